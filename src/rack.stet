@@ -1,0 +1,77 @@
+// Racks, devices, and the geometry that says whether a device fits.
+must not panic
+
+// A height in rack units, or the number of a unit. The bottom unit is 1.
+pub type Units = Int where it >= 1, "must be at least 1"
+
+pub type Millimeters = Int where it >= 1, "must be at least 1"
+
+pub type Name = Text where not it.is_blank(), "can't be blank"
+
+// The rails that a device mounts on.
+pub type Side = front | rear
+
+pub data Rack { name: Name, units: Units, depth: Millimeters }
+
+pub data Device { model: Name, height: Units, depth: Millimeters, side: Side }
+
+// A device, and the lowest unit that it takes.
+pub data Placement { device: Device, bottom: Units }
+
+pub fn Placement.covers(self, unit: Units) -> Bool {
+  claim result == (@bottom <= unit < @bottom + @device.height)
+
+  @bottom <= unit and unit - @bottom < @device.height
+}
+
+// Returns whether the placement is within the rack's units and its depth.
+pub fn Rack.encloses(self, placement: Placement) -> Bool {
+  claim result
+    == (placement.bottom + placement.device.height - 1 <= @units
+      and placement.device.depth <= @depth)
+
+  placement.bottom - 1 <= @units - placement.device.height and placement.device.depth <= @depth
+}
+
+// Returns whether the two devices can be in the same unit of this rack.
+pub fn Rack.can_share_unit(self, a: Device, b: Device) -> Bool {
+  claim result == (a.side != b.side and a.depth + b.depth <= @depth)
+
+  a.side != b.side and a.depth <= @depth - b.depth
+}
+
+pub fn Rack.collides(self, a: Placement, b: Placement) -> Bool {
+  (a.covers(b.bottom) or b.covers(a.bottom)) and not @can_share_unit(a.device, b.device)
+}
+
+// The rack as a space, which claims use to judge the arithmetic above. This is true if the device
+// fills the millimeter of this unit that starts `offset` behind the front rails.
+pub spec fn Rack.is_filled_by(self, placement: Placement, unit: Int, offset: Int) -> Bool {
+  start = if placement.device.side is :front { 0 } else { @depth - placement.device.depth }
+  placement.bottom <= unit < placement.bottom + placement.device.height
+    and start <= offset < start + placement.device.depth
+}
+
+// Two devices in a rack collide exactly when some point would be inside both.
+pub proof fn collision_is_physical(rack: Rack, a: Placement, b: Placement) {
+  require rack.encloses(a) and rack.encloses(b)
+
+  claim rack.collides(a, b) == any unit: Int, offset: Int {
+    rack.is_filled_by(a, unit, offset) and rack.is_filled_by(b, unit, offset)
+  }
+
+  spec unit = max(a.bottom, b.bottom)
+  spec offset = if a.device.side is :rear and b.device.side is :rear {
+    rack.depth - 1
+  } else if a.device.side is :rear {
+    rack.depth - a.device.depth
+  } else if b.device.side is :rear {
+    rack.depth - b.device.depth
+  } else {
+    0
+  }
+
+  prove if rack.collides(a, b) {
+    rack.is_filled_by(a, unit, offset) and rack.is_filled_by(b, unit, offset)
+  }
+}
