@@ -3,7 +3,7 @@
 must not panic
 
 import idmap { Groups, Id, IdMap }
-import ./rack { Placement, Rack }
+import ./rack { Device, Placement, Rack, Units }
 
 pub type RackId = Id<Rack>
 pub type PlacedId = Id<Placement>
@@ -59,6 +59,35 @@ pub fn Plan.obstacle(self, home: RackId, placement: Placement) -> Obstacle? {
   }
 
   none
+}
+
+// Returns the lowest unit that the device's bottom can go in, or none if it fits nowhere.
+pub fn Plan.lowest_fit(self, home: RackId, device: Device) -> Units? {
+  require @racks.has(home)
+  claim if result is some(bottom) { @fits(home, Placement { device, bottom }) }
+  claim every bottom: Units {
+    if @fits(home, Placement { device, bottom }) { result is some(lowest) and lowest <= bottom }
+  }
+
+  claim terminates
+
+  rack = @racks.at(home)
+  var bottom: Units = 1
+  loop {
+    invariant every lower: Units {
+      if lower < bottom { not @fits(home, Placement { device, bottom: lower }) }
+    }
+
+    decreases rack.units - bottom
+
+    obstacle = @obstacle(home, Placement { device, bottom }) else return bottom
+    :device(other) = obstacle else return none
+
+    // That device is also in the way of every position up to its own top.
+    top = @placed.at(other).top()
+    if top == rack.units { return none }
+    bottom = top + 1
+  }
 }
 
 pub fn Plan.place(edit self, home: RackId, take placement: Placement) -> PlacedId {

@@ -24,6 +24,12 @@ pub fn Placement.covers(self, unit: Units) -> Bool {
   @bottom <= unit and unit - @bottom < @device.height
 }
 
+pub fn Placement.top(self) -> Units {
+  require @bottom - 1 <= Int.max_value() - @device.height
+
+  @bottom - 1 + @device.height
+}
+
 // Returns whether the placement is within the rack's units and its depth.
 pub fn Rack.encloses(self, placement: Placement) -> Bool {
   claim result
