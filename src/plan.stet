@@ -40,33 +40,43 @@ pub fn Plan.add_rack(edit self, take rack: Rack) -> RackId {
   @racks.add(rack)
 }
 
-pub spec fn Plan.fits(self, home: RackId, placement: Placement) -> Bool {
+// Here and below, `moving` is a device whose own space counts as free, since it's being moved.
+pub spec fn Plan.fits(self, home: RackId, placement: Placement, moving: PlacedId?) -> Bool {
   @racks.has(home) and @racks.at(home).encloses(placement) and every other: PlacedId {
-    if @homes.owner_of(other) == home { not @racks.at(home).collides(placement, @placed.at(other)) }
+    if @homes.owner_of(other) == home and other != moving {
+      not @racks.at(home).collides(placement, @placed.at(other))
+    }
   }
 }
 
 // Returns what's in the way of this placement, or none if it fits.
-pub fn Plan.obstacle(self, home: RackId, placement: Placement) -> Obstacle? {
+pub fn Plan.obstacle(
+  self,
+  home: RackId,
+  placement: Placement,
+  moving: PlacedId? = none,
+) -> Obstacle? {
   require @racks.has(home)
-  claim (result is none) == @fits(home, placement)
+  claim (result is none) == @fits(home, placement, moving)
 
   rack = @racks.at(home)
   if placement.device.depth > rack.depth { return :too_deep }
   if not rack.encloses(placement) { return :above_top }
   for other in @homes.members_of(home) {
-    if rack.collides(placement, @placed.at(other)) { return :device(other) }
+    if other != moving and rack.collides(placement, @placed.at(other)) { return :device(other) }
   }
 
   none
 }
 
 // Returns the lowest unit that the device's bottom can go in, or none if it fits nowhere.
-pub fn Plan.lowest_fit(self, home: RackId, device: Device) -> Units? {
+pub fn Plan.lowest_fit(self, home: RackId, device: Device, moving: PlacedId? = none) -> Units? {
   require @racks.has(home)
-  claim if result is some(bottom) { @fits(home, Placement { device, bottom }) }
+  claim if result is some(bottom) { @fits(home, Placement { device, bottom }, moving) }
   claim every bottom: Units {
-    if @fits(home, Placement { device, bottom }) { result is some(lowest) and lowest <= bottom }
+    if @fits(home, Placement { device, bottom }, moving) {
+      result is some(lowest) and lowest <= bottom
+    }
   }
 
   claim terminates
@@ -75,12 +85,12 @@ pub fn Plan.lowest_fit(self, home: RackId, device: Device) -> Units? {
   var bottom: Units = 1
   loop {
     invariant every lower: Units {
-      if lower < bottom { not @fits(home, Placement { device, bottom: lower }) }
+      if lower < bottom { not @fits(home, Placement { device, bottom: lower }, moving) }
     }
 
     decreases rack.units - bottom
 
-    obstacle = @obstacle(home, Placement { device, bottom }) else return bottom
+    obstacle = @obstacle(home, Placement { device, bottom }, moving) else return bottom
     :device(other) = obstacle else return none
 
     // That device is also in the way of every position up to its own top.
@@ -92,7 +102,7 @@ pub fn Plan.lowest_fit(self, home: RackId, device: Device) -> Units? {
 
 pub fn Plan.place(edit self, home: RackId, take placement: Placement) -> PlacedId {
   require @racks.has(home)
-  claim succeeds == (old self).fits(home, placement)
+  claim succeeds == (old self).fits(home, placement, none)
   claim if fails { identical(self, old self) }
   claim if succeeds {
     not (old @placed).has(result)
@@ -107,8 +117,30 @@ pub fn Plan.place(edit self, home: RackId, take placement: Placement) -> PlacedI
   id
 }
 
+// Moves a device within its rack, or to another.
+pub fn Plan.move(edit self, id: PlacedId, home: RackId, bottom: Units) {
+  require @placed.has(id) and @racks.has(home)
+  claim succeeds == (old self).fits(home, Placement { ..(old @placed).at(id), bottom }, id)
+  claim if fails { identical(self, old self) }
+  claim if succeeds {
+    @homes.owner_of(id) == home
+      and @placed.at(id) == Placement { ..(old @placed).at(id), bottom }
+      and @differs_only_in(old self, id)
+  }
+
+  if @obstacle(home, Placement { ..@placed.at(id), bottom }, id) is some(obstacle) { fail obstacle }
+  @placed.at(id).bottom = bottom
+  @homes.put(home, id)
+}
+
 pub fn Plan.remove(edit self, id: PlacedId) {
   claim not @placed.has(id) and @differs_only_in(old self, id)
+
+  // All the space that the device held is free, and no other space has changed.
+  claim every home: RackId, unit: Int, offset: Int {
+    @is_taken(home, unit, offset)
+      == ((old self).is_taken(home, unit, offset) and not (old self).fills(id, home, unit, offset))
+  }
 
   _ = @homes.remove_member(id)
   _ = @placed.remove(id)
@@ -121,4 +153,28 @@ spec fn Plan.differs_only_in(self, before: Plan, changed: PlacedId) -> Bool {
       @homes.owner_of(id) == before.homes.owner_of(id) and @placed.get(id) == before.placed.get(id)
     }
   }
+}
+
+// True if the device is in this rack, and fills this millimeter of this unit.
+spec fn Plan.fills(self, id: PlacedId, home: RackId, unit: Int, offset: Int) -> Bool {
+  @homes.owner_of(id) == home and @racks.at(home).is_filled_by(@placed.at(id), unit, offset)
+}
+
+spec fn Plan.is_taken(self, home: RackId, unit: Int, offset: Int) -> Bool {
+  any id: PlacedId { @fills(id, home, unit, offset) }
+}
+
+// Whatever the rules for fitting say, a technician is never sent to put a device where another one
+// is, or outside the rack.
+pub proof fn every_plan_can_be_built(
+  plan: Plan,
+  id: PlacedId,
+  home: RackId,
+  unit: Int,
+  offset: Int,
+) {
+  require plan.fills(id, home, unit, offset)
+
+  claim 1 <= unit <= plan.racks.at(home).units and 0 <= offset < plan.racks.at(home).depth
+  claim every other: PlacedId { other == id or not plan.fills(other, home, unit, offset) }
 }

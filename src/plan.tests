@@ -68,3 +68,101 @@ test "the tallest rack can be filled" {
   _ = plan.place(home, at(most, panel))
   expect plan.lowest_fit(home, panel) is none
 }
+
+test "a device can move onto units that it holds itself" {
+  var (plan, home) = empty_rack()
+  id = plan.place(home, at(2, server))
+  expect plan.lowest_fit(home, server, id) == 1
+  plan.move(id, home, 3)
+  expect plan.placed.values == [at(3, server)]
+}
+
+test "a move to a shallower rack is judged by that rack's depth" {
+  var (plan, home) = empty_rack()
+  shallow = plan.add_rack(Rack { name: "Wall", units: 6, depth: 600 })
+  id = plan.place(home, at(1, server))
+  expect plan.move(id, shallow, 1) fails :too_deep
+  expect plan.homes.owner_of(id) == home
+}
+
+// The model is a grid with a cell for each millimeter of each unit of two tiny racks. A cell holds
+// the device that fills it.
+type Small = Int where 1 <= it <= 5
+type Shape { height: Small, depth: Small, is_rear: Bool }
+type Step = snap(Shape, Bool) | put(Shape, Bool, Small) | move(u8, Bool, Small) | remove(u8)
+type Cell { rack: Int, unit: Int, offset: Int }
+
+const tiny_racks = [Rack { name: "A", units: 5, depth: 4 }, Rack { name: "B", units: 3, depth: 5 }]
+
+fn Shape.device(self) -> Device {
+  Device {
+    model: "Box",
+    height: @height,
+    depth: @depth,
+    side: if @is_rear { :rear } else { :front },
+  }
+}
+
+// Returns the cells that the device would fill, or none if any is taken or outside the rack.
+fn free_cells(grid: Map<Cell, PlacedId>, rack: Int, device: Device, bottom: Int) -> List<Cell>? {
+  size = tiny_racks[rack]
+  var cells = List<Cell>()
+  for unit in bottom..bottom + device.height {
+    for distance in 0..device.depth {
+      offset = if device.side is :front { distance } else { size.depth - 1 - distance }
+      cell = Cell { rack, unit, offset }
+      if unit > size.units or distance >= size.depth or grid.has(cell) { return none }
+      cells.push(cell)
+    }
+  }
+
+  cells
+}
+
+test "a plan agrees with a grid of cells" (steps: List<Step>) {
+  var plan = Plan.new(), grid = Map<Cell, PlacedId>(), devices = List<(PlacedId, Device)>()
+  homes = [plan.add_rack(tiny_racks[0]), plan.add_rack(tiny_racks[1])]
+  for step in steps {
+    match step {
+      :snap(shape, is_second) => {
+        rack = Int(is_second)
+        lowest = [1, 2, 3, 4, 5].first_where(
+          unit => free_cells(grid, rack, shape.device(), unit) is not none
+        )
+        expect plan.lowest_fit(homes[rack], shape.device()) == lowest
+      }
+      :put(shape, is_second, bottom) => {
+        rack = Int(is_second)
+        if free_cells(grid, rack, shape.device(), bottom) is some(cells) {
+          id = plan.place(homes[rack], at(bottom, shape.device()))
+          devices.push((id, shape.device()))
+          for cell in cells { grid[cell] = id }
+        } else {
+          expect plan.place(homes[rack], at(bottom, shape.device())) fails _
+        }
+      }
+      :move(choice, is_second, bottom) => {
+        if devices.is_empty() { continue }
+        rack = Int(is_second)
+        (id, device) = devices[choice % devices.size]
+        var lifted = copy grid
+        lifted.retain((_, holder) => holder != id)
+        if free_cells(lifted, rack, device, bottom) is some(cells) {
+          plan.move(id, homes[rack], bottom)
+          grid = lifted
+          for cell in cells { grid[cell] = id }
+        } else {
+          expect plan.move(id, homes[rack], bottom) fails _
+        }
+      }
+      :remove(choice) => {
+        if devices.is_empty() { continue }
+        (id, _) = devices.remove(choice % devices.size)
+        plan.remove(id)
+        grid.retain((_, holder) => holder != id)
+      }
+    }
+
+    expect plan.placed.size() == devices.size
+  }
+}
