@@ -1,0 +1,46 @@
+// The devices that can be placed, and the search for them by name.
+import csv
+import unicode
+import extra/fuzzy
+import ./rack { Device, Millimeters, Name, Side, Units }
+
+pub type Catalog { pub readonly devices: List<Device>, models: List<Text> }
+  where models.size == devices.size
+
+data Row is csv.Csv { model: Name, height_u: Units, depth_mm: Millimeters, mount: Side }
+
+// The picker couldn't tell two devices with one name apart.
+pub data RepeatedModel { model: Text, line: Int }
+
+RepeatedModel is Shown {
+  fn text(self) -> LogLine { "line {@line}: {@model} is already in the catalog" }
+}
+
+pub fn Catalog.new(take devices: List<Device>) -> Catalog {
+  models: List<Text> = devices.map(device => device.model)
+  Catalog { devices, models }
+}
+
+pub fn Catalog.from_csv(text: Str) -> Catalog {
+  var reader = csv.named_reader(text, ','), devices = List<Device>(), seen = Set<Text>()
+  while reader.next() {
+    row = reader.decode<Row>(csv.RecordOptions { trim_cells: true })
+    key = unicode.name_key(row.model)
+    if seen.has(key) { fail RepeatedModel { model: row.model, line: reader.line } }
+    seen.add(key)
+    devices.push(Device {
+      model: row.model,
+      height: row.height_u,
+      depth: row.depth_mm,
+      side: row.mount,
+    })
+  }
+
+  Catalog.new(devices)
+}
+
+// Returns the positions in `devices` of all that match, with the best first.
+pub fn Catalog.search(self, typed: Str) -> List<Size> {
+  // A capital letter would make the search match by case, and "DELL" should find "Dell".
+  fuzzy.query(unicode.lower_simple(typed)).best_match_indexes(@models, @models.size)
+}

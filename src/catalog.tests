@@ -1,0 +1,45 @@
+import ./samples { panel, server, switch }
+
+const header = "model,height_u,depth_mm,mount\n"
+
+fn models_found(typed: Str) -> List<Text> {
+  catalog = Catalog.new([server, panel, switch])
+  catalog.search(typed).map(index => catalog.devices[index].model)
+}
+
+fn complaint(text: Str) -> Text {
+  _ = Catalog.from_csv(text) catch e { return "{e}" }
+  panic("the catalog was accepted")
+}
+
+test "a catalog is read by its columns' names, and other columns are ignored" {
+  text = "mount, model, watts, height_u, depth_mm\r\nrear, Short Switch, 90, 1, 300\r\n"
+  expect Catalog.from_csv(text).devices == [switch]
+}
+
+test "a bad row is refused, with its line and column" {
+  (row, column) = each(
+    (" ,1,100,front", "model"),
+    ("Fan,0,100,front", "height_u"),
+    ("Fan,1.5,100,front", "height_u"),
+    ("Fan,1,-100,front", "depth_mm"),
+    ("Fan,1,100,top", "mount"),
+  )
+  message = complaint("{header}Panel,1,100,front\n{row}\n")
+  expect message.contains("line 3") and message.contains(column)
+}
+
+test "a model can't be listed twice" {
+  expect complaint("{header}Fan,1,100,front\nFAN,1,100,rear\n")
+    == "line 3: FAN is already in the catalog"
+}
+
+test "part of a name finds a device, in any case and any order of words" {
+  expect models_found(each("swi", "SWITCH", "shsw", "switch short")) == ["Short Switch"]
+  expect models_found("router").is_empty()
+}
+
+test "the best match comes first, and an empty search lists the whole catalog" {
+  expect models_found("p") == ["Patch Panel", "Deep Server"]
+  expect models_found("") == ["Deep Server", "Patch Panel", "Short Switch"]
+}
