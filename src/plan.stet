@@ -3,17 +3,21 @@
 must not panic
 
 import idmap { Groups, Id, IdMap }
-import ./rack { Device, Placement, Rack, Units }
+import unicode
+import ./rack { Device, Placement, Rack, Side, Units }
 
 pub type RackId = Id<Rack>
 pub type PlacedId = Id<Placement>
 
 pub type Plan {
   pub readonly racks: IdMap<Rack> = IdMap.new(),
+  // The racks in the order they were added, which an IdMap doesn't keep after a removal.
+  pub readonly order: List<RackId> = [],
   pub readonly placed: IdMap<Placement> = IdMap.new(),
   pub readonly homes: Groups<Rack, Placement> = Groups.new(),
 }
   claim @homes.joins(@racks, @placed)
+  claim every id: RackId { @order.has(id) == @racks.has(id) }
 
   // Every device is in a rack, and doesn't stick out of it.
   claim every id: PlacedId {
@@ -32,12 +36,41 @@ pub type Plan {
 // Why a device can't go somewhere.
 pub type Obstacle = too_deep | above_top | device(PlacedId)
 
+pub data NameTaken {}
+pub data RackNotEmpty {}
+
 pub fn Plan.new() -> Plan { Plan {} }
 
 pub fn Plan.add_rack(edit self, take rack: Rack) -> RackId {
-  claim @racks.has(result)
+  claim if succeeds { @racks.has(result) and @racks.at(result) == rack }
+  claim identical(@placed, old @placed) and identical(@homes, old @homes)
 
-  @racks.add(rack)
+  if @racks.values.any(other => unicode.equals_no_case(other.name, rack.name)) { fail NameTaken {} }
+  id = @racks.add(rack)
+  @order.push(id)
+  id
+}
+
+pub fn Plan.remove_rack(edit self, home: RackId) {
+  claim if succeeds { not @racks.has(home) } else { identical(self, old self) }
+  claim identical(@placed, old @placed) and identical(@homes, old @homes)
+
+  if not @homes.members_of(home).is_empty() { fail RackNotEmpty {} }
+  _ = @racks.remove(home)
+  @order.retain(id => id != home)
+}
+
+// Returns the device that's on these rails in this unit.
+pub fn Plan.occupant(self, home: RackId, unit: Units, side: Side) -> PlacedId? {
+  claim every id: PlacedId {
+    (result == id)
+      == (@homes.owner_of(id) == home
+        and @placed.at(id).device.side == side
+        and @placed.at(id).covers(unit))
+  }
+
+  @homes.members_of(home)
+    .first_where(id => @placed.at(id).device.side == side and @placed.at(id).covers(unit))
 }
 
 // Here and below, `moving` is a device whose own space counts as free, since it's being moved.

@@ -85,6 +85,29 @@ test "a move to a shallower rack is judged by that rack's depth" {
   expect plan.homes.owner_of(id) == home
 }
 
+test "a unit has an occupant for each side" {
+  var (plan, home) = empty_rack()
+  front = plan.place(home, at(2, Device { ..panel, height: 2 }))
+  rear = plan.place(home, at(3, switch))
+  expect [1, 2, 3, 4].map(unit => plan.occupant(home, unit, :front)) == [none, front, front, none]
+  expect [1, 2, 3, 4].map(unit => plan.occupant(home, unit, :rear)) == [none, none, rear, none]
+}
+
+test "two racks can't have one name" {
+  var (plan, _) = empty_rack()
+  expect plan.add_rack(Rack { ..small_rack, name: "a1" }) fails NameTaken {}
+}
+
+test "only an empty rack can be removed, and the others keep their order" {
+  var (plan, home) = empty_rack()
+  others = ["B1", "C1"].map(name => plan.add_rack(Rack { ..small_rack, name }))
+  id = plan.place(home, at(1, panel))
+  expect plan.remove_rack(home) fails RackNotEmpty {}
+  plan.remove(id)
+  plan.remove_rack(home)
+  expect plan.order == others
+}
+
 // The model is a grid with a cell for each millimeter of each unit of two tiny racks. A cell holds
 // the device that fills it.
 type Small = Int where 1 <= it <= 5
