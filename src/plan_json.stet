@@ -1,0 +1,152 @@
+// The saved form of a plan. Each rack has its devices, from which the plan is rebuilt, and its
+// elevation, which shows a reader what's on the front and the rear of each unit.
+import json { Json }
+import ./plan { NameTaken, Plan, RackId }
+import ./rack { Device, Millimeters, Name, Placement, Rack, Side, Units }
+
+data SavedPlan { racks: List<SavedRack> }
+SavedPlan is Json { is_saved = true }
+
+// Someone who edits the devices by hand can leave the elevation out.
+data SavedRack {
+  name: Name,
+  units: Units,
+  depth_mm: Millimeters,
+  elevation: List<Row>? = none,
+  devices: List<SavedDevice>,
+}
+
+SavedRack is Json
+
+// An occupied unit, or a run of empty ones that starts at `unit`.
+data Row { unit: Units, front: Text? = none, rear: Text? = none, empty_down_to: Units? = none }
+Row is Json
+
+data SavedDevice {
+  bottom_unit: Units,
+  model: Name,
+  height_u: Units,
+  depth_mm: Millimeters,
+  mount: Side,
+}
+
+SavedDevice is Json
+
+// A file that's well formed, but that the editor wouldn't have saved.
+pub type Inconsistency =
+  | repeated_name(rack: Text)
+  | no_room(rack: Text, model: Text, bottom: Units)
+  | stale_elevation(rack: Text)
+
+Inconsistency is Shown {
+  fn text(self) -> LogLine {
+    match self {
+      :repeated_name(rack) => "two racks are named {rack}"
+      :no_room(rack, model, bottom) => "{model} doesn't fit at U{bottom} of rack {rack}"
+      :stale_elevation(rack) => "the elevation of rack {rack} doesn't match its devices"
+    }
+  }
+}
+
+fn model_at(plan: Plan, home: RackId, unit: Units, side: Side) -> Text? {
+  plan.placed.at(try plan.occupant(home, unit, side)).device.model
+}
+
+// Returns the lowest unit of the run of empty ones that this unit is in.
+fn bottom_of_gap(plan: Plan, home: RackId, unit: Units) -> Units {
+  var bottom: Units = 1
+  for id in plan.homes.members_of(home) {
+    top = plan.placed.at(id).top()
+    if bottom <= top < unit { bottom = top + 1 }
+  }
+
+  bottom
+}
+
+// Returns the rack's rows from the top down, as a technician sees them.
+fn elevation(plan: Plan, home: RackId) -> List<Row> {
+  var rows = List<Row>(), unit: Int = plan.racks.at(home).units
+  while unit >= 1 {
+    front = model_at(plan, home, unit, :front)
+    rear = model_at(plan, home, unit, :rear)
+    empty_down_to: Units? = if front is none and rear is none {
+      bottom_of_gap(plan, home, unit)
+    } else {
+      none
+    }
+
+    rows.push(Row { unit, front, rear, empty_down_to })
+    unit = (empty_down_to else unit) - 1
+  }
+
+  rows
+}
+
+fn saved_devices(plan: Plan, home: RackId) -> List<SavedDevice> {
+  var devices = plan.homes.members_of(home).map(id => {
+    Placement { device, bottom } = plan.placed.at(id)
+    SavedDevice {
+      bottom_unit: bottom,
+      model: device.model,
+      height_u: device.height,
+      depth_mm: device.depth,
+      mount: device.side,
+    }
+  })
+
+  devices.sort_by(device => (-device.bottom_unit, Int(device.mount)))
+  devices
+}
+
+// Lays out a JSON array with a line for each item. `json.pretty` would spread a unit over five.
+fn array(items: [Text], indent: Str) -> Text {
+  if items.is_empty() { return "[]" }
+  lines = items.map(item => "{indent}  {item}").join(",\n")
+  "[\n{lines}\n{indent}]"
+}
+
+fn encode_rack(plan: Plan, home: RackId) -> Text {
+  rack = plan.racks.at(home)
+  indent = "      "
+  members = [
+    "\"name\": {json.quote(rack.name)}",
+    "\"units\": {rack.units}",
+    "\"depth_mm\": {rack.depth}",
+    "\"elevation\": {array(elevation(plan, home).map(row => json.encode(row)), indent)}",
+    "\"devices\": {array(saved_devices(plan, home).map(device => json.encode(device)), indent)}",
+  ]
+  "\{\n{indent}{members.join(",\n{indent}")}\n    }"
+}
+
+pub fn encode(plan: Plan) -> Text {
+  racks = plan.order.map(home => encode_rack(plan, home))
+  "\{\n  \"racks\": {array(racks, "  ")}\n}\n"
+}
+
+// Each device is placed as the editor would place it, so a file can't get around the rules.
+pub fn decode(source: [u8]) -> Plan {
+  var plan = Plan.new()
+  for saved in json.decode_saved<SavedPlan>(source).racks {
+    rack = Rack { name: saved.name, units: saved.units, depth: saved.depth_mm }
+    home = plan.add_rack(rack) catch NameTaken {} { fail Inconsistency.repeated_name(saved.name) }
+    for entry in saved.devices {
+      device = Device {
+        model: entry.model,
+        height: entry.height_u,
+        depth: entry.depth_mm,
+        side: entry.mount,
+      }
+
+      _ = plan.place(home, Placement { device, bottom: entry.bottom_unit }) catch _ {
+        fail Inconsistency.no_room(saved.name, entry.model, entry.bottom_unit)
+      }
+    }
+
+    // Otherwise a change that was made only to the elevation would be lost at the next save.
+    if saved.elevation is some(rows) and rows != elevation(plan, home) {
+      fail Inconsistency.stale_elevation(saved.name)
+    }
+  }
+
+  plan
+}

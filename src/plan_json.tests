@@ -1,0 +1,108 @@
+import ./samples { at, panel, server, small_rack, switch }
+
+const sample = """
+  \{
+    "racks": [
+      \{
+        "name": "A1",
+        "units": 6,
+        "depth_mm": 1000,
+        "elevation": [
+          \{"unit":6,"empty_down_to":4},
+          \{"unit":3,"front":"Patch Panel","rear":"Short Switch"},
+          \{"unit":2,"front":"Deep Server"},
+          \{"unit":1,"front":"Deep Server"}
+        ],
+        "devices": [
+          \{"bottom_unit":3,"model":"Patch Panel","height_u":1,"depth_mm":100,"mount":"front"},
+          \{"bottom_unit":3,"model":"Short Switch","height_u":1,"depth_mm":300,"mount":"rear"},
+          \{"bottom_unit":1,"model":"Deep Server","height_u":2,"depth_mm":800,"mount":"front"}
+        ]
+      }
+    ]
+  }
+
+  """
+
+// Returns each rack with its placements, in a fixed order and without their ids.
+fn contents(plan: Plan) -> List<(Rack, List<Placement>)> {
+  plan.order.map(home => {
+    placements = plan.homes.members_of(home).map(id => plan.placed.at(id))
+    (plan.racks.at(home), placements.sorted_by(item => (item.bottom, Int(item.device.side))))
+  })
+}
+
+test "the file shows the front and the rear of each unit" {
+  var plan = Plan.new()
+  home = plan.add_rack(small_rack)
+  for placement in [at(1, server), at(3, switch), at(3, panel)] { _ = plan.place(home, placement) }
+  expect encode(plan) == sample
+  expect contents(decode(sample)) == contents(plan)
+}
+
+test "a file whose devices collide or stick out is refused" {
+  bottom = each(2, 6)
+  expect decode(
+    sample.replace(`"bottom_unit":1`, "\"bottom_unit\":{bottom}")
+  ) fails Inconsistency.no_room("A1", "Deep Server", bottom)
+}
+
+test "a file that was changed only in its elevation is refused" {
+  expect decode(sample.replace(`,"rear":"Short Switch"`, "")) fails Inconsistency.stale_elevation(
+    "A1"
+  )
+}
+
+test "a file may leave out the elevation, but not repeat a rack's name" {
+  rack = `{"name":"A1","units":6,"depth_mm":1000,"devices":[]}`
+  expect contents(decode("\{\"racks\":[{rack}]}")) == [(small_rack, [])]
+  expect decode("\{\"racks\":[{rack},{rack}]}") fails Inconsistency.repeated_name("A1")
+}
+
+test "a number out of range, or a field that a save would erase, is refused" {
+  expect decode(sample.replace(`"units": 6`, `"units": 0`)) fails json.Error { .. }
+  expect decode(sample.replace(`"units": 6`, `"units": 6, "row": 3`)) fails json.Error { .. }
+}
+
+test "the tallest rack can be saved" {
+  var plan = Plan.new()
+  home = plan.add_rack(Rack { ..small_rack, units: Int.max_value() })
+  _ = plan.place(home, at(Int.max_value(), panel))
+  expect contents(decode(encode(plan))) == contents(plan)
+}
+
+type Small = Int where 1 <= it <= 9
+type Attempt { model: Name, height: Small, depth: Small, side: Side, bottom: Small }
+
+test "any plan reads back, and its file lists every unit truly" (
+  racks: List<(Name, List<Attempt>)>,
+) {
+  var plan = Plan.new()
+  for (name, attempts) in racks {
+    home = plan.add_rack(Rack { name, units: 12, depth: 10 }) catch _ { continue }
+    for Attempt { model, height, depth, side, bottom } in attempts {
+      _ = plan.place(home, at(bottom, Device { model, height, depth, side })) catch _ { continue }
+    }
+  }
+
+  text = encode(plan)
+  expect contents(decode(text)) == contents(plan)
+
+  for index, (_, placements) in contents(plan) {
+    var expected = List.filled_by(12, row => Row { unit: 12 - row }), listed = List<Row>()
+    for Placement { device, bottom } in placements {
+      for unit in bottom..bottom + device.height {
+        edit row = expected[12 - unit]
+        if device.side is :front { row.front = device.model } else { row.rear = device.model }
+      }
+    }
+
+    for row in json.decode<SavedPlan>(text).racks[index].elevation else [] {
+      for unit in reverse (row.empty_down_to else row.unit)..=row.unit {
+        listed.push(Row { unit, front: row.front, rear: row.rear })
+      }
+    }
+
+    expect listed == expected
+  }
+}
