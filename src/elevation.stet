@@ -1,0 +1,121 @@
+// Draws a rack. Each unit is a row, with its number, the device on the front rails, a side view of
+// the depth that's taken, and the device on the rear rails.
+import unicode
+import extra/tui { Color, Frame, Style }
+import ./editor { Editor }
+import ./rack { Millimeters, Placement, Rack, Side, Units }
+
+const muted = Style { dim: true }
+
+table color_of(side: Side) -> Color {
+  :front => :cyan
+  :rear  => :magenta
+}
+
+// The sides differ in texture too, for a terminal with no color.
+table texture_of(side: Side) -> Str {
+  :front => "█"
+  :rear  => "▓"
+}
+
+// The widths of a row's parts.
+data Layout { number: Int, name: Int, side_view: Int }
+
+fn Layout.new(columns: Int, rack: Rack) -> Layout {
+  number = "U{rack.units}".size + 1
+  room = max(columns - number - 2, 3)  // The rails take two columns.
+  name = room * 3 / 8
+  Layout { number, name, side_view: room - 2 * name }
+}
+
+fn Layout.side_view_start(self) -> Int { @number + @name + 1 }
+
+fn Layout.name_start(self, side: Side) -> Int {
+  match side {
+    :front => @number
+    :rear => @side_view_start() + @side_view + 1
+  }
+}
+
+pub fn draw(edit frame: Frame, editor: Editor) {
+  rack = editor.rack()
+  layout = Layout.new(frame.columns, rack)
+  draw_headings(edit frame, layout)
+
+  // A rack that's taller than the screen scrolls, to keep the cursor near the middle.
+  rows = min(frame.rows - 1, rack.units)
+  if rows < 1 { return }
+  lowest = (editor.unit - rows / 2).clamp(1, rack.units - rows + 1)
+  for row in 1..=rows {
+    draw_unit(edit frame, layout, row, editor, lowest + (rows - row))
+  }
+}
+
+fn draw_headings(edit frame: Frame, layout: Layout) {
+  frame.put(layout.name_start(:front), 0, "  Front", muted)
+  frame.put(layout.side_view_start(), 0, unicode.center("Depth", layout.side_view), muted)
+  frame.put(layout.name_start(:rear), 0, "  Rear", muted)
+}
+
+fn draw_unit(edit frame: Frame, layout: Layout, row: Int, editor: Editor, unit: Units) {
+  has_cursor = unit == editor.unit
+  frame.put(
+    0,
+    row,
+    "U{unit}".pad_start(layout.number - 1),
+    if has_cursor { Style { bold: true } } else { muted },
+  )
+  frame.put(layout.side_view_start() - 1, row, "│{"·".repeat(layout.side_view)}│", muted)
+
+  for side in Side.all {
+    var name = ""
+    if editor.plan.occupant(editor.home(), unit, side) is some(id) {
+      placement = editor.plan.placed.at(id)
+      name = name_in(placement, unit)
+      draw_depth(
+        edit frame,
+        layout,
+        row,
+        editor.rack().depth,
+        placement,
+        texture_of(side),
+        color_of(side),
+      )
+    }
+
+    style = Style { color: color_of(side), reverse: has_cursor and side == editor.side }
+    frame.put(layout.name_start(side), row, unicode.fit(name, layout.name), style)
+  }
+}
+
+// A bracket joins the units of one device, which tells it from a neighbor of the same model.
+fn name_in(placement: Placement, unit: Units) -> Text {
+  bracket = match (
+    unit == placement.bottom,
+    unit - placement.bottom == placement.device.height - 1,
+  ) {
+    (true, true) => "╶"
+    (true, false) => "└"
+    (false, true) => "┌"
+    (false, false) => "│"
+  }
+
+  "{bracket} {placement.device.model}"
+}
+
+fn draw_depth(
+  edit frame: Frame,
+  layout: Layout,
+  row: Int,
+  rack_depth: Millimeters,
+  placement: Placement,
+  texture: Str,
+  color: Color,
+) {
+  device = placement.device
+  share = min(device.depth, rack_depth).mul_div(layout.side_view, rack_depth, :down)
+    else panic("a share of the width is no more than the width")
+  cells = max(share, 1)
+  offset = if device.side is :front { 0 } else { layout.side_view - cells }
+  frame.put(layout.side_view_start() + offset, row, texture.repeat(cells), Style { color })
+}
