@@ -1,8 +1,19 @@
 // The state of the editor, and what the technician can do to it. There are no ports here.
+import ./catalog { Catalog }
 import ./plan { PlacedId, Plan, RackId }
-import ./rack { Rack, Side, Units }
+import ./rack { Device, Placement, Rack, Side, Units }
+
+pub type Mode = browsing | searching(Search) | placing(Held)
+
+// `matches` are positions in the catalog, and `selected` is a position among those.
+pub data Search { typed: Text, matches: List<Size>, selected: Size = 0 }
+
+// The device that follows the cursor. The cursor's unit is the device's lowest.
+pub data Held { device: Device }
 
 pub type Editor {
+  pub readonly catalog: Frozen<Catalog>,
+  pub readonly mode: Mode = :browsing,
   pub readonly plan: Plan,
   // The rack on the screen, which is none only if the plan has no racks.
   pub readonly shown: RackId?,
@@ -11,9 +22,9 @@ pub type Editor {
   pub readonly side: Side = :front,
 }
 
-pub fn Editor.new(take plan: Plan) -> Editor {
+pub fn Editor.new(take catalog: Catalog, take plan: Plan) -> Editor {
   shown = plan.order.first()
-  Editor { plan, shown }
+  Editor { catalog: Frozen.of(catalog), plan, shown }
 }
 
 pub fn Editor.home(self) -> RackId {
@@ -30,7 +41,15 @@ pub fn Editor.position(self) -> Size {
 pub fn Editor.under_cursor(self) -> PlacedId? { @plan.occupant(@home(), @unit, @side) }
 
 // Moves the cursor up by this many units, or down if that's negative. It stops at the rack's ends.
-pub fn Editor.step(edit self, units: Int) { @unit += units.clamp(1 - @unit, @rack().units - @unit) }
+pub fn Editor.step(edit self, units: Int) {
+  @unit += units.clamp(1 - @unit, @highest_unit() - @unit)
+}
+
+// The cursor goes only as high as keeps a held device's top in the rack.
+fn Editor.highest_unit(self) -> Units {
+  :placing(held) = @mode else return @rack().units
+  max(@rack().units - held.device.height + 1, 1)
+}
 
 pub fn Editor.face(edit self, side: Side) { @side = side }
 
@@ -41,5 +60,55 @@ pub fn Editor.switch_rack(edit self, places: Int) {
 
 fn Editor.show(edit self, home: RackId) {
   @shown = home
-  @unit = min(@unit, @rack().units)
+  @unit = min(@unit, @highest_unit())
+  @snap()
+}
+
+pub fn Editor.cancel(edit self) { @mode = :browsing }
+
+pub fn Editor.search(edit self, typed: Str) {
+  @mode = :searching(Search { typed, matches: @catalog.search(typed) })
+}
+
+pub fn Editor.select_match(edit self, selected: Size) {
+  if edit @mode is :searching(search) { search.selected = selected }
+}
+
+pub fn Editor.selected_device(self) -> Device? {
+  :searching(search) = @mode else return none
+  @catalog.devices[try search.matches.get(search.selected)]
+}
+
+// Takes the selected match in hand, at its lowest fit.
+pub fn Editor.pick(edit self) {
+  device = @selected_device() else return
+  @side = device.side
+  @mode = :placing(Held { device })
+  @unit = min(@unit, @highest_unit())
+  @snap()
+}
+
+// Moves the cursor to the held device's lowest fit. If it has none, the cursor stays where it is.
+pub fn Editor.snap(edit self) {
+  :placing(held) = @mode else return
+  if @plan.lowest_fit(@home(), held.device) is some(bottom) { @unit = bottom }
+}
+
+// Returns where the held device is, or where the selected match would snap to.
+pub fn Editor.preview(self) -> Placement? {
+  if @mode is :placing(held) { return Placement { device: held.device, bottom: @unit } }
+  device = try @selected_device()
+  Placement { device, bottom: try @plan.lowest_fit(@home(), device) }
+}
+
+pub fn Editor.is_blocked(self) -> Bool {
+  @preview() is some(placement) and @plan.obstacle(@home(), placement) is not none
+}
+
+// Puts the held device at the cursor. If something is in the way, it stays in hand, and the screen
+// already says why.
+pub fn Editor.put_down(edit self) {
+  :placing(held) = @mode else return
+  _ = @plan.place(@home(), Placement { device: held.device, bottom: @unit }) catch _ { return }
+  @mode = :browsing
 }

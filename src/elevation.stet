@@ -45,9 +45,18 @@ pub fn draw(edit frame: Frame, editor: Editor) {
   // A rack that's taller than the screen scrolls, to keep the cursor near the middle.
   rows = min(frame.rows - 1, rack.units)
   if rows < 1 { return }
-  lowest = (editor.unit - rows / 2).clamp(1, rack.units - rows + 1)
+  preview = editor.preview()
+  focus = preview?.bottom else editor.unit
+  rows_below = max(rows - (preview?.device.height else 1), 0) / 2
+  lowest = (focus - rows_below).clamp(1, rack.units - rows + 1)
+  is_blocked = editor.is_blocked()
+
   for row in 1..=rows {
-    draw_unit(edit frame, layout, row, editor, lowest + (rows - row))
+    unit = lowest + (rows - row)
+    draw_unit(edit frame, layout, row, editor, unit)
+    if preview is some(placement) and placement.covers(unit) {
+      draw_preview(edit frame, layout, row, rack, placement, unit, is_blocked)
+    }
   }
 }
 
@@ -58,7 +67,7 @@ fn draw_headings(edit frame: Frame, layout: Layout) {
 }
 
 fn draw_unit(edit frame: Frame, layout: Layout, row: Int, editor: Editor, unit: Units) {
-  has_cursor = unit == editor.unit
+  has_cursor = editor.mode is :browsing and unit == editor.unit
   frame.put(
     0,
     row,
@@ -86,6 +95,22 @@ fn draw_unit(edit frame: Frame, layout: Layout, row: Int, editor: Editor, unit: 
     style = Style { color: color_of(side), reverse: has_cursor and side == editor.side }
     frame.put(layout.name_start(side), row, unicode.fit(name, layout.name), style)
   }
+}
+
+fn draw_preview(
+  edit frame: Frame,
+  layout: Layout,
+  row: Int,
+  rack: Rack,
+  placement: Placement,
+  unit: Units,
+  is_blocked: Bool,
+) {
+  color: Color = if is_blocked { :red } else { :green }
+  name = unicode.fit(name_in(placement, unit), layout.name)
+  frame.put(layout.name_start(placement.device.side), row, name, Style { color, reverse: true })
+  texture = if is_blocked { "x" } else { "▒" }
+  draw_depth(edit frame, layout, row, rack.depth, placement, texture, color)
 }
 
 // A bracket joins the units of one device, which tells it from a neighbor of the same model.

@@ -1,4 +1,4 @@
-// rack-slots PLAN
+// rack-slots CATALOG PLAN
 //
 // Edits the rack elevations in PLAN on a full screen.
 import cli
@@ -6,16 +6,18 @@ import io
 import screen_io { ScreenIo }
 import terminal
 import extra/term_ui as ui
+import ./catalog { Catalog }
 import ./editor { Editor }
 import ./plan_file
 import ./view
 
 // Plans rack elevations.
 data Options {
-  plan: cli.File,  // the JSON file of racks to edit, which needn't exist yet
+  catalog: cli.File,  // a CSV file with the columns model, height_u, depth_mm and mount
+  plan: cli.File,     // the JSON file of racks to edit, which needn't exist yet
 }
 
-Options is cli.Cli { plan as "PLAN" }
+Options is cli.Cli { catalog as "CATALOG", plan as "PLAN" }
 
 // How long the program has to finish after a signal such as SIGTERM.
 const time_to_stop = 5s
@@ -36,11 +38,15 @@ fn run_on_screen(edit editor: Editor) -> ui.Ending {
 
 fn main() -> u8 {
   options = cli.read<Options>("rack-slots") catch e { return cli.report(e) }
+  catalog = Catalog.from_csv(io.read_text(options.catalog.path())) catch e {
+    return io.report(1, "rack-slots: can't read the catalog: {e}")
+  }
+
   (_, plan) = plan_file.open(options.plan.path()) catch e {
     return io.report(1, "rack-slots: can't open the plan: {e}")
   }
 
-  var editor = Editor.new(plan)
+  var editor = Editor.new(catalog, plan)
   ending = run_on_screen(edit editor) catch e {
     return io.report(1, "rack-slots: can't use the terminal: {e}")
   }

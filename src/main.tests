@@ -3,8 +3,16 @@ import sockets { FakeSignals }
 import system { FakeDisk, FakeEnv, FakeLog, FakeStdin, FakeStdout }
 import unix { FakeTerminal }
 
-with Env = FakeEnv { vars: Map(), arguments: ["plan.json"] },
-  Fs, Disk, FileInfo, FileControl = FakeDisk.new(),
+const catalog_csv = "model,height_u,depth_mm,mount\nDeep Server,2,800,front\n"
+
+fn disk_with_catalog() -> FakeDisk {
+  var disk = FakeDisk.new()
+  disk.files["catalog.csv"] = copy catalog_csv.bytes
+  disk
+}
+
+with Env = FakeEnv { vars: Map(), arguments: ["catalog.csv", "plan.json"] },
+  Fs, Disk, FileInfo, FileControl = disk_with_catalog(),
   Log = FakeLog.new(),
   Signals = FakeSignals.new(),
   Stdin = FakeStdin { input: [], stays_open: true },
@@ -41,4 +49,10 @@ test "a file that isn't a plan is reported and left alone" {
   Fs.files["plan.json"] = copy "shopping list".bytes
   expect main() == 1 and Fs.files["plan.json"] == "shopping list"
   expect Log.lines.any(line => line.contains("can't open the plan"))
+}
+
+test "a mistake in the catalog is reported with its line" {
+  Fs.files["catalog.csv"] = concat([catalog_csv, "Fan,0,100,rear\n"])
+  expect main() == 1
+  expect Log.lines.any(line => line.contains("can't read the catalog") and line.contains("line 3"))
 }

@@ -1,6 +1,7 @@
 // What the screen shows, and what each key does.
 import extra/term_ui as ui
-import ./editor { Editor }
+import extra/tui { Style }
+import ./editor { Editor, Held, Search }
 import ./elevation
 import ./wording
 
@@ -8,12 +9,10 @@ const units_per_page = 10
 
 // This runs again after every key, so it changes the editor only inside a handler.
 pub fn show(edit editor: Editor) {
-  if editor.shown is none {
-    ui.text("This plan has no racks.")
-  } else {
-    rack_panel(editor)
-    ui.column(height: :fixed(2), () => ui.text(wording.cursor_status(editor)))
-    browsing_keys(edit editor)
+  match editor.mode {
+    :browsing => browsing(edit editor)
+    :searching(search) => searching(edit editor, search)
+    :placing(held) => placing(edit editor, held)
   }
 
   if ui.is_pressed(:char('q'), mods: :ctrl) { ui.quit() }
@@ -27,11 +26,76 @@ fn rack_panel(editor: Editor) {
   })
 }
 
-fn browsing_keys(edit editor: Editor) {
+// The status always has two rows, so that the rack doesn't jump about as the sentence changes.
+fn footer(status: Str, style: Style, keys: [Str]) {
+  ui.column(height: :fixed(2), () => ui.text(status, style))
+  ui.text(keys.join("  "), ui.theme().muted)
+}
+
+fn browsing(edit editor: Editor) {
+  if editor.shown is none { return ui.text("This plan has no racks.") }
+  rack_panel(editor)
+  footer(wording.cursor_status(editor), Style {}, [
+    "Type to find a device",
+    "Tab next rack",
+    "^Q quit",
+  ])
+
   unit_keys(edit editor)
   rack_keys(edit editor)
   if ui.is_pressed(:left) { editor.face(:front) }
   if ui.is_pressed(:right) { editor.face(:rear) }
+  ui.on_event(event => {
+    match event {
+      :key(:char(char), :plain) => editor.search("{char}".trim())
+      :paste(text) => editor.search(text.words().list().join(" "))
+      else => return false
+    }
+
+    true
+  })
+}
+
+fn searching(edit editor: Editor, search: Search) {
+  ui.row(height: :fill, () => {
+    rack_panel(editor)
+    ui.panel("Catalog", width: :percent(40), () => catalog_picker(edit editor, search))
+  })
+
+  footer(wording.search_status(editor), Style {}, [
+    "↑↓ choose", "Enter pick", "Tab next rack", "Esc cancel",
+  ])
+  rack_keys(edit editor)
+  if ui.is_pressed(:escape) { editor.cancel() }
+}
+
+fn catalog_picker(edit editor: Editor, search: Search) {
+  var typed = search.typed
+  is_picked = ui.text_input("model", edit typed, placeholder: "Part of a model name")
+  ui.separator()
+  selected = ui.list("matches", search.matches.size, search.selected, takes_focus: false, row => {
+    device = editor.catalog.devices[search.matches[row]]
+    remark = if editor.plan.lowest_fit(editor.home(), device) is none { ", no room" } else { "" }
+    ui.label(device.model)
+    ui.label(" {wording.dimensions(device)}{remark}", ui.theme().muted)
+  })
+
+  if typed != search.typed { editor.search(typed) } else { editor.select_match(selected) }
+  if is_picked { editor.pick() }
+}
+
+fn placing(edit editor: Editor, held: Held) {
+  rack_panel(editor)
+  style = Style { color: if editor.is_blocked() { :red } else { :green } }
+  footer(wording.placing_status(editor, held), style, [
+    "Enter place", "↑↓ override", "Space snap", "Tab next rack", "Esc cancel",
+  ])
+
+  unit_keys(edit editor)
+  rack_keys(edit editor)
+  if ui.is_pressed(:char(' ')) { editor.snap() }
+  if ui.is_pressed(:enter) { editor.put_down() }
+  if ui.is_pressed(:escape) { editor.cancel() }
 }
 
 fn unit_keys(edit editor: Editor) {

@@ -1,6 +1,7 @@
 // A Session runs the view with no terminal.
+import ./catalog { Catalog }
 import ./plan { Plan }
-import ./rack { Rack }
+import ./rack { Device, Rack }
 import ./samples { at, panel, server, small_rack, switch }
 
 const up = "\x1b[A"
@@ -8,13 +9,17 @@ const down = "\x1b[B"
 const right = "\x1b[C"
 const home = "\x1b[H"
 const page_down = "\x1b[6~"
+const escape = "\x1b"
+const backspace = "\x7f"
 const shift_tab = "\x1b[Z"
 
 // An editor, and the screen that it's on.
 type Bench { editor: Editor, session: ui.Session }
 
 fn Bench.new(take plan: Plan, size: (Int, Int) = (80, 14)) -> Bench {
-  Bench { editor: Editor.new(plan), session: ui.Session.new(size) }
+  chassis = Device { model: "Blade Chassis", height: 10, depth: 500, side: :front }
+  catalog = Catalog.new([server, panel, switch, chassis])
+  Bench { editor: Editor.new(catalog, plan), session: ui.Session.new(size) }
 }
 
 // Returns the text on the screen after these keys.
@@ -72,5 +77,63 @@ test "Tab goes round the racks, and a tall one scrolls with the cursor" {
 
 test "a screen of any size can be drawn" {
   var bench = Bench.new(two_racks(), (each(0, 1, 5, 12, 300), each(0, 1, 4, 5, 100)))
-  expect bench.press("{home}\t") succeeds
+  expect bench.press(each("{home}\t", "ser", "blade\r")) succeeds
+}
+
+test "typing finds a device, and picking it snaps to the lowest fit" {
+  var bench = Bench.new(two_racks())
+  screen = bench.press("swi")
+  expect screen.contains("Short Switch would snap to U4.") and not screen.contains("Blade Chassis")
+  expect bench.press("\r").contains("Short Switch fits at U4, its lowest fit.")
+  expect bench.press("\r").contains("U4: Short Switch (1U, 300 mm, rear)")
+  expect bench.editor.plan.placed.values.last() == at(4, switch)
+}
+
+test "the arrows choose among the matches, and more typing goes back to the best" {
+  var bench = Bench.new(two_racks())
+  expect bench.press(" {down}{down}").contains("Short Switch would snap")
+  expect bench.press("p").contains("Patch Panel would snap")
+}
+
+test "a pasted name is searched for" {
+  var bench = Bench.new(two_racks())
+  expect bench.press("\x1b[200~Deep\tServer\r\x1b[201~")
+    .contains("Deep Server would snap to U4-U5.")
+}
+
+test "with no match, Enter picks nothing" {
+  var bench = Bench.new(two_racks())
+  expect bench.press("z\r").contains("Nothing in the catalog matches.")
+  expect bench.press("{backspace}pan").contains("Patch Panel would snap")
+}
+
+test "the snap can be overridden, but not past the top, and Space goes back to it" {
+  var bench = Bench.new(two_racks())
+  expect bench.press("server\r{up.repeat(5)}").contains("fits at U5-U6. The lowest fit is U4.")
+  expect bench.press(" ").contains("fits at U4-U5, its lowest fit.")
+  _ = bench.press("{up}\r")
+  expect bench.editor.plan.placed.values.last() == at(5, server)
+}
+
+test "an override onto another device is refused, with the reason" {
+  var bench = Bench.new(two_racks(), (120, 14))
+  expect bench.press("swi\r{down}\r")
+    .contains("Can't go at U3: Short Switch in U3 is on the same rails.")
+  screen = bench.press("{down}\r")
+  expect screen.contains("Can't go at U2: it needs 300 mm, and Deep Server in U1-U2 leaves 200 mm.")
+  expect screen.contains("xxx")
+  _ = bench.press(escape)
+  expect bench.editor.mode is :browsing and bench.editor.plan.placed.size() == 3
+}
+
+test "the editor says when there's no room, and Tab tries the next rack" {
+  var bench = Bench.new(two_racks(), (120, 14))
+  expect bench.press("blade").contains("10U, 500 mm, front, no room")
+  expect bench.press("\r\r")
+    .contains("No room in A1 for Blade Chassis: it's 10U, and the rack is 6U.")
+  expect bench.press("\t").contains("Blade Chassis fits at U1-U10, its lowest fit.")
+  _ = bench.press(escape)
+  expect bench.press("server").contains("No room in B1 for Deep Server: it's 800 mm deep")
+  expect bench.press("\t\r\rserver\r")
+    .contains("no run of 2U has 800 mm free behind the front rails.")
 }

@@ -1,6 +1,6 @@
 // The sentences that tell the technician what's under the cursor.
-import ./editor { Editor }
-import ./rack { Device, Placement, Side }
+import ./editor { Editor, Held }
+import ./rack { Device, Placement, Rack, Side }
 
 pub fn dimensions(device: Device) -> Text {
   "{device.height}U, {device.depth} mm, {device.side.name}"
@@ -22,4 +22,45 @@ pub fn cursor_status(editor: Editor) -> Text {
     else return "U{editor.unit} {editor.side.name}: empty, with {free} mm free."
   placement = editor.plan.placed.at(id)
   "{span(placement)}: {placement.device.model} ({dimensions(placement.device)}). U{editor.unit} has {free} mm free."
+}
+
+pub fn search_status(editor: Editor) -> Text {
+  device = editor.selected_device() else return "Nothing in the catalog matches."
+  placement = editor.preview() else return no_room(editor.rack(), device)
+  "{device.model} would snap to {span(placement)}."
+}
+
+// Says where the held device is, and whether it can go there.
+pub fn placing_status(editor: Editor, held: Held) -> Text {
+  device = held.device
+  placement = Placement { device, bottom: editor.unit }
+  lowest = editor.plan.lowest_fit(editor.home(), device) else return no_room(editor.rack(), device)
+  if editor.plan.obstacle(editor.home(), placement) is :device(id) {
+    reason = collision(editor.rack(), device, editor.plan.placed.at(id))
+    return "Can't go at {span(placement)}: {reason}. The lowest fit is U{lowest}."
+  }
+
+  if lowest == editor.unit {
+    return "{device.model} fits at {span(placement)}, its lowest fit."
+  }
+
+  "{device.model} fits at {span(placement)}. The lowest fit is U{lowest}."
+}
+
+fn no_room(rack: Rack, device: Device) -> Text {
+  reason = if device.depth > rack.depth {
+    "it's {device.depth} mm deep, and the rack is {rack.depth} mm"
+  } else if device.height > rack.units {
+    "it's {device.height}U, and the rack is {rack.units}U"
+  } else {
+    "no run of {device.height}U has {device.depth} mm free behind the {device.side.name} rails"
+  }
+
+  "No room in {rack.name} for {device.model}: {reason}."
+}
+
+fn collision(rack: Rack, device: Device, other: Placement) -> Text {
+  name = "{other.device.model} in {span(other)}"
+  if other.device.side == device.side { return "{name} is on the same rails" }
+  "it needs {device.depth} mm, and {name} leaves {rack.depth - other.device.depth} mm"
 }

@@ -2,6 +2,7 @@
 //
 // Keep this to starting, a key or two and quitting. Test whole screens with a ui.Session.
 import exec
+import io
 import net
 import settings
 import tasks
@@ -25,7 +26,9 @@ fn main() {
     input_permit: exec.any_input(),
   }
 
-  :started(child) = exec.start("{program} plan.json", options) else panic("it didn't start")
+  io.save("catalog.csv", "model,height_u,depth_mm,mount\nDeep Server,2,800,front\n")
+  :started(child) =
+    exec.start("{program} catalog.csv plan.json", options) else panic("it didn't start")
   terminal = Exec.stream(child, :input) else panic("it has no terminal")
   var screen = tui.Pane.new(80, 24, 0)
   wait_for(terminal, edit screen, "no racks")
