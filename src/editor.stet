@@ -1,6 +1,6 @@
 // The state of the editor, and what the technician can do to it. There are no ports here.
 import ./catalog { Catalog }
-import ./plan { PlacedId, Plan, RackId }
+import ./plan { Obstacle, PlacedId, Plan, RackId }
 import ./rack { Device, Placement, Rack, Side, Units }
 
 pub type Mode = browsing | searching(Search) | placing(Held)
@@ -9,11 +9,19 @@ pub type Mode = browsing | searching(Search) | placing(Held)
 pub data Search { typed: Text, matches: List<Size>, selected: Size = 0 }
 
 // The device that follows the cursor. The cursor's unit is the device's lowest.
-pub data Held { device: Device }
+pub data Held {
+  device: Device,
+  // A device that's being moved stays in the plan until it's put down, so it can't be lost.
+  moving: PlacedId? = none,
+}
+
+// News of what the last key did.
+pub type Notice = removed(Placement)
 
 pub type Editor {
   pub readonly catalog: Frozen<Catalog>,
   pub readonly mode: Mode = :browsing,
+  pub readonly notice: Notice? = none,
   pub readonly plan: Plan,
   // The rack on the screen, which is none only if the plan has no racks.
   pub readonly shown: RackId?,
@@ -88,27 +96,55 @@ pub fn Editor.pick(edit self) {
   @snap()
 }
 
+// Takes the device under the cursor in hand, where it is.
+pub fn Editor.pick_up(edit self) {
+  id = @under_cursor() else return
+  placement = @plan.placed.at(id)
+  @unit = placement.bottom
+  @mode = :placing(Held { device: placement.device, moving: id })
+}
+
+pub fn Editor.remove(edit self) {
+  id = @under_cursor() else return
+  @notice = :removed(@plan.placed.at(id))
+  @plan.remove(id)
+}
+
+pub fn Editor.dismiss_notice(edit self) { @notice = none }
+
+pub fn Editor.moving(self) -> PlacedId? {
+  if @mode is :placing(held) { held.moving } else { none }
+}
+
+pub fn Editor.lowest_fit(self, device: Device) -> Units? {
+  @plan.lowest_fit(@home(), device, @moving())
+}
+
 // Moves the cursor to the held device's lowest fit. If it has none, the cursor stays where it is.
 pub fn Editor.snap(edit self) {
   :placing(held) = @mode else return
-  if @plan.lowest_fit(@home(), held.device) is some(bottom) { @unit = bottom }
+  if @lowest_fit(held.device) is some(bottom) { @unit = bottom }
 }
 
 // Returns where the held device is, or where the selected match would snap to.
 pub fn Editor.preview(self) -> Placement? {
   if @mode is :placing(held) { return Placement { device: held.device, bottom: @unit } }
   device = try @selected_device()
-  Placement { device, bottom: try @plan.lowest_fit(@home(), device) }
+  Placement { device, bottom: try @lowest_fit(device) }
 }
 
-pub fn Editor.is_blocked(self) -> Bool {
-  @preview() is some(placement) and @plan.obstacle(@home(), placement) is not none
-}
+// Returns what's in the way of the preview.
+pub fn Editor.obstacle(self) -> Obstacle? { @plan.obstacle(@home(), try @preview(), @moving()) }
 
 // Puts the held device at the cursor. If something is in the way, it stays in hand, and the screen
 // already says why.
 pub fn Editor.put_down(edit self) {
   :placing(held) = @mode else return
-  _ = @plan.place(@home(), Placement { device: held.device, bottom: @unit }) catch _ { return }
+  if held.moving is some(id) {
+    @plan.move(id, @home(), @unit) catch _ { return }
+  } else {
+    _ = @plan.place(@home(), Placement { device: held.device, bottom: @unit }) catch _ { return }
+  }
+
   @mode = :browsing
 }

@@ -49,7 +49,7 @@ pub fn draw(edit frame: Frame, editor: Editor) {
   focus = preview?.bottom else editor.unit
   rows_below = max(rows - (preview?.device.height else 1), 0) / 2
   lowest = (focus - rows_below).clamp(1, rack.units - rows + 1)
-  is_blocked = editor.is_blocked()
+  is_blocked = editor.obstacle() is not none
 
   for row in 1..=rows {
     unit = lowest + (rows - row)
@@ -78,7 +78,7 @@ fn draw_unit(edit frame: Frame, layout: Layout, row: Int, editor: Editor, unit: 
 
   for side in Side.all {
     var name = ""
-    if editor.plan.occupant(editor.home(), unit, side) is some(id) {
+    if editor.plan.occupant(editor.home(), unit, side) is some(id) and id != editor.moving() {
       placement = editor.plan.placed.at(id)
       name = name_in(placement, unit)
       draw_depth(

@@ -9,6 +9,12 @@ const units_per_page = 10
 
 // This runs again after every key, so it changes the editor only inside a handler.
 pub fn show(edit editor: Editor) {
+  // A notice lasts until the next key, which then does what it usually does.
+  ui.intercept_keys(_ => {
+    editor.dismiss_notice()
+    false
+  })
+
   match editor.mode {
     :browsing => browsing(edit editor)
     :searching(search) => searching(edit editor, search)
@@ -35,16 +41,19 @@ fn footer(status: Str, style: Style, keys: [Str]) {
 fn browsing(edit editor: Editor) {
   if editor.shown is none { return ui.text("This plan has no racks.") }
   rack_panel(editor)
-  footer(wording.cursor_status(editor), Style {}, [
-    "Type to find a device",
-    "Tab next rack",
-    "^Q quit",
-  ])
+  keys = ["Type to find a device", "Enter move", "Del remove", "Tab next rack", "^Q quit"]
+  if editor.notice is some(notice) {
+    footer(wording.notice_status(notice), Style { color: :yellow }, keys)
+  } else {
+    footer(wording.cursor_status(editor), Style {}, keys)
+  }
 
   unit_keys(edit editor)
   rack_keys(edit editor)
   if ui.is_pressed(:left) { editor.face(:front) }
   if ui.is_pressed(:right) { editor.face(:rear) }
+  if ui.is_pressed(:enter) { editor.pick_up() }
+  if ui.is_pressed(:delete) { editor.remove() }
   ui.on_event(event => {
     match event {
       :key(:char(char), :plain) => editor.search("{char}".trim())
@@ -75,7 +84,7 @@ fn catalog_picker(edit editor: Editor, search: Search) {
   ui.separator()
   selected = ui.list("matches", search.matches.size, search.selected, takes_focus: false, row => {
     device = editor.catalog.devices[search.matches[row]]
-    remark = if editor.plan.lowest_fit(editor.home(), device) is none { ", no room" } else { "" }
+    remark = if editor.lowest_fit(device) is none { ", no room" } else { "" }
     ui.label(device.model)
     ui.label(" {wording.dimensions(device)}{remark}", ui.theme().muted)
   })
@@ -86,7 +95,7 @@ fn catalog_picker(edit editor: Editor, search: Search) {
 
 fn placing(edit editor: Editor, held: Held) {
   rack_panel(editor)
-  style = Style { color: if editor.is_blocked() { :red } else { :green } }
+  style = Style { color: if editor.obstacle() is none { :green } else { :red } }
   footer(wording.placing_status(editor, held), style, [
     "Enter place", "↑↓ override", "Space snap", "Tab next rack", "Esc cancel",
   ])

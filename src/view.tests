@@ -11,6 +11,7 @@ const home = "\x1b[H"
 const page_down = "\x1b[6~"
 const escape = "\x1b"
 const backspace = "\x7f"
+const delete = "\x1b[3~"
 const shift_tab = "\x1b[Z"
 
 // An editor, and the screen that it's on.
@@ -136,4 +137,35 @@ test "the editor says when there's no room, and Tab tries the next rack" {
   expect bench.press("server").contains("No room in B1 for Deep Server: it's 800 mm deep")
   expect bench.press("\t\r\rserver\r")
     .contains("no run of 2U has 800 mm free behind the front rails.")
+}
+
+test "Enter picks a device up by any of its units, and it isn't in its own way" {
+  var bench = Bench.new(two_racks())
+  expect bench.press("{up}\r").contains("Deep Server fits at U1-U2, its lowest fit.")
+  expect bench.press("{up}\r").contains("Can't go at U2-U3: Patch Panel in U3")
+  _ = bench.press("{up}{up}\r")
+  expect bench.editor.plan.placed.values == [at(4, server), at(3, panel), at(3, switch)]
+}
+
+test "a device that's carried to another rack snaps there" {
+  var bench = Bench.new(two_racks())
+  expect bench.press("{up}{up}\r\t\r").contains("U1: Patch Panel")
+  expect not bench.press("\t").contains("Patch Panel")
+  expect bench.editor.plan.placed.size() == 3
+}
+
+test "a move that's refused or canceled leaves the plan as it was" {
+  var bench = Bench.new(two_racks())
+  expect bench.press("\r\t\r").contains("No room in B1")
+  _ = bench.press(escape)
+  expect bench.editor.plan.placed.values == two_racks().placed.values
+  expect bench.press("\t").contains("U1-U2: Deep Server")
+}
+
+test "Delete removes the device on the cursor's side, and its space can be used again" {
+  var bench = Bench.new(two_racks())
+  expect bench.press("{right}{delete}").contains("U1 rear: empty")
+  expect bench.press("{up}{up}{delete}").contains("Removed Short Switch from U3.")
+  expect bench.press(right).contains("U3 rear: empty, with 900 mm free.")
+  expect bench.press("swi").contains("would snap to U3.")
 }

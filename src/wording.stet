@@ -1,5 +1,5 @@
-// The sentences that tell the technician what's under the cursor.
-import ./editor { Editor, Held }
+// The sentences that tell the technician what's under the cursor, and what has just happened.
+import ./editor { Editor, Held, Notice }
 import ./rack { Device, Placement, Rack, Side }
 
 pub fn dimensions(device: Device) -> Text {
@@ -9,6 +9,12 @@ pub fn dimensions(device: Device) -> Text {
 pub fn span(placement: Placement) -> Text {
   if placement.device.height == 1 { return "U{placement.bottom}" }
   "U{placement.bottom}-U{placement.top()}"
+}
+
+pub fn notice_status(notice: Notice) -> Text {
+  match notice {
+    :removed(placement) => "Removed {placement.device.model} from {span(placement)}."
+  }
 }
 
 pub fn cursor_status(editor: Editor) -> Text {
@@ -34,8 +40,8 @@ pub fn search_status(editor: Editor) -> Text {
 pub fn placing_status(editor: Editor, held: Held) -> Text {
   device = held.device
   placement = Placement { device, bottom: editor.unit }
-  lowest = editor.plan.lowest_fit(editor.home(), device) else return no_room(editor.rack(), device)
-  if editor.plan.obstacle(editor.home(), placement) is :device(id) {
+  lowest = editor.lowest_fit(device) else return no_room(editor.rack(), device)
+  if editor.obstacle() is :device(id) {
     reason = collision(editor.rack(), device, editor.plan.placed.at(id))
     return "Can't go at {span(placement)}: {reason}. The lowest fit is U{lowest}."
   }
