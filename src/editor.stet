@@ -1,9 +1,10 @@
 // The state of the editor, and what the technician can do to it. There are no ports here.
 import ./catalog { Catalog }
-import ./plan { Obstacle, PlacedId, Plan, RackId }
+import ./plan { NameTaken, Obstacle, PlacedId, Plan, RackId, RackNotEmpty }
 import ./rack { Device, Placement, Rack, Side, Units }
+import ./rack_form { RackForm }
 
-pub type Mode = browsing | searching(Search) | placing(Held)
+pub type Mode = browsing | searching(Search) | placing(Held) | adding_rack(RackForm)
 
 // `matches` are positions in the catalog, and `selected` is a position among those.
 pub data Search { typed: Text, matches: List<Size>, selected: Size = 0 }
@@ -16,7 +17,7 @@ pub data Held {
 }
 
 // News of what the last key did.
-pub type Notice = removed(Placement)
+pub type Notice = removed(Placement) | rack_not_empty
 
 pub type Editor {
   pub readonly catalog: Frozen<Catalog>,
@@ -32,7 +33,8 @@ pub type Editor {
 
 pub fn Editor.new(take catalog: Catalog, take plan: Plan) -> Editor {
   shown = plan.order.first()
-  Editor { catalog: Frozen.of(catalog), plan, shown }
+  mode: Mode = if shown is none { :adding_rack(RackForm {}) } else { :browsing }
+  Editor { catalog: Frozen.of(catalog), mode, plan, shown }
 }
 
 pub fn Editor.home(self) -> RackId {
@@ -70,6 +72,34 @@ fn Editor.show(edit self, home: RackId) {
   @shown = home
   @unit = min(@unit, @highest_unit())
   @snap()
+}
+
+pub fn Editor.open_rack_form(edit self) {
+  @mode = :adding_rack(if @shown is none { RackForm {} } else { RackForm.like(@rack()) })
+}
+
+pub fn Editor.fill_rack_form(edit self, take form: RackForm) { @mode = :adding_rack(form) }
+
+pub fn Editor.add_rack(edit self, form: RackForm) {
+  rack = form.rack() catch mistake { return @fill_rack_form(RackForm { ..form, mistake }) }
+  home = @plan.add_rack(rack) catch NameTaken {} {
+    return @fill_rack_form(RackForm { ..form, mistake: :name_taken })
+  }
+
+  @mode = :browsing
+  @unit = 1
+  @show(home)
+}
+
+pub fn Editor.remove_rack(edit self) {
+  position = @position()
+  @plan.remove_rack(@home()) catch RackNotEmpty {} {
+    @notice = :rack_not_empty
+    return
+  }
+
+  neighbor = @plan.order.get(position) else @plan.order.last()
+  if neighbor is some(home) { @show(home) } else { @shown = none }
 }
 
 pub fn Editor.cancel(edit self) { @mode = :browsing }

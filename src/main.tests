@@ -22,7 +22,8 @@ with Env = FakeEnv { vars: Map(), arguments: ["catalog.csv", "plan.json"] },
 test "Ctrl-Q quits, and the terminal is put back" {
   // If the key were lost, the program would rightly keep running.
   run_as_written()
-  Stdin.after(1s, "\x11")
+  Stdin.after(1s, "\x1b")
+  Stdin.after(2s, "\x11")
   expect main() == 0 and Terminal.mode is :normal
   expect Stdout.out.contains("racks.")  // Spaces are sent as moves of the cursor.
 }

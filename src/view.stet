@@ -3,6 +3,7 @@ import extra/term_ui as ui
 import extra/tui { Style }
 import ./editor { Editor, Held, Search }
 import ./elevation
+import ./rack_form { RackForm }
 import ./wording
 
 const units_per_page = 10
@@ -19,6 +20,7 @@ pub fn show(edit editor: Editor) {
     :browsing => browsing(edit editor)
     :searching(search) => searching(edit editor, search)
     :placing(held) => placing(edit editor, held)
+    :adding_rack(form) => adding_rack(edit editor, form)
   }
 
   if ui.is_pressed(:char('q'), mods: :ctrl) { ui.quit() }
@@ -38,15 +40,29 @@ fn footer(status: Str, style: Style, keys: [Str]) {
   ui.text(keys.join("  "), ui.theme().muted)
 }
 
-fn browsing(edit editor: Editor) {
-  if editor.shown is none { return ui.text("This plan has no racks.") }
-  rack_panel(editor)
-  keys = ["Type to find a device", "Enter move", "Del remove", "Tab next rack", "^Q quit"]
+// The screen for browsing, which also stays behind each dialog.
+fn overview(editor: Editor) {
+  var status = "", keys: List<Str> = ["^N new rack", "^Q quit"]
+  if editor.shown is none {
+    ui.panel("Rack Slot Picker", height: :fill, () => ui.text("This plan has no racks."))
+  } else {
+    rack_panel(editor)
+    status = wording.cursor_status(editor)
+    keys = ["Type to find a device", "Enter move", "Del remove", "Tab next rack", "^X remove rack"]
+      + keys
+  }
+
   if editor.notice is some(notice) {
     footer(wording.notice_status(notice), Style { color: :yellow }, keys)
   } else {
-    footer(wording.cursor_status(editor), Style {}, keys)
+    footer(status, Style {}, keys)
   }
+}
+
+fn browsing(edit editor: Editor) {
+  overview(editor)
+  if ui.is_pressed(:char('n'), mods: :ctrl) { editor.open_rack_form() }
+  if editor.shown is none { return }
 
   unit_keys(edit editor)
   rack_keys(edit editor)
@@ -54,6 +70,7 @@ fn browsing(edit editor: Editor) {
   if ui.is_pressed(:right) { editor.face(:rear) }
   if ui.is_pressed(:enter) { editor.pick_up() }
   if ui.is_pressed(:delete) { editor.remove() }
+  if ui.is_pressed(:char('x'), mods: :ctrl) { editor.remove_rack() }
   ui.on_event(event => {
     match event {
       :key(:char(char), :plain) => editor.search("{char}".trim())
@@ -105,6 +122,35 @@ fn placing(edit editor: Editor, held: Held) {
   if ui.is_pressed(:char(' ')) { editor.snap() }
   if ui.is_pressed(:enter) { editor.put_down() }
   if ui.is_pressed(:escape) { editor.cancel() }
+}
+
+fn adding_rack(edit editor: Editor, form: RackForm) {
+  overview(editor)
+  ui.dialog("new rack", "New rack", () => {
+    var draft = form
+    is_submitted = [
+      field("Name", edit draft.name),
+      field("Units", edit draft.units),
+      field("Usable depth (mm)", edit draft.depth),
+    ].has(true)
+    ui.text(form.mistake?.message else "", ui.theme().error)
+    ui.text("Enter add  Tab next field  Esc cancel", ui.theme().muted)
+
+    if draft != form { editor.fill_rack_form(RackForm { ..draft, mistake: none }) }
+    if is_submitted { editor.add_rack(draft) }
+    if ui.is_pressed(:escape) { editor.cancel() }
+  })
+}
+
+// Returns true at Enter.
+fn field(title: Str, edit value: Text) -> Bool {
+  var is_submitted = false
+  ui.row(() => {
+    ui.label(title, Style { bold: ui.has_focus(title) }, width: :fixed(19))
+    is_submitted = ui.text_input(title, edit value)
+  })
+
+  is_submitted
 }
 
 fn unit_keys(edit editor: Editor) {

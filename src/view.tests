@@ -12,6 +12,9 @@ const page_down = "\x1b[6~"
 const escape = "\x1b"
 const backspace = "\x7f"
 const delete = "\x1b[3~"
+const clear_field = "\x15"
+const new_rack = "\x0e"
+const remove_rack = "\x18"
 const shift_tab = "\x1b[Z"
 
 // An editor, and the screen that it's on.
@@ -78,7 +81,7 @@ test "Tab goes round the racks, and a tall one scrolls with the cursor" {
 
 test "a screen of any size can be drawn" {
   var bench = Bench.new(two_racks(), (each(0, 1, 5, 12, 300), each(0, 1, 4, 5, 100)))
-  expect bench.press(each("{home}\t", "ser", "blade\r")) succeeds
+  expect bench.press(each("{home}\t", "ser", "blade\r", new_rack)) succeeds
 }
 
 test "typing finds a device, and picking it snaps to the lowest fit" {
@@ -168,4 +171,25 @@ test "Delete removes the device on the cursor's side, and its space can be used 
   expect bench.press("{up}{up}{delete}").contains("Removed Short Switch from U3.")
   expect bench.press(right).contains("U3 rear: empty, with 900 mm free.")
   expect bench.press("swi").contains("would snap to U3.")
+}
+
+test "a plan with no racks begins by asking for one" {
+  var bench = Bench.new(Plan.new())
+  expect bench.press("").contains("New rack")
+  expect bench.press("R7\t{clear_field}12\t{clear_field}900\r").contains("R7: 12U, 900 mm deep")
+}
+
+test "a new rack starts out like the one that's shown, and needs a name of its own" {
+  var bench = Bench.new(two_racks())
+  expect bench.press("{new_rack}\r").contains("Give the rack a name.")
+  expect bench.press("b1\r").contains("Another rack has that name.")
+  expect bench.press("0\r").contains("b10: 6U, 1000 mm deep (rack 3 of 3)")
+}
+
+test "only an empty rack can be removed, and a plan can end up with none" {
+  var bench = Bench.new(two_racks())
+  expect bench.press(remove_rack).contains("Only an empty rack can be removed.")
+  expect bench.press("\t{remove_rack}").contains("A1: 6U, 1000 mm deep (rack 1 of 1)")
+  screen = bench.press("{delete}{up}{up}{delete}{right}{delete}{remove_rack}s\t\r{up}")
+  expect screen.contains("This plan has no racks.")
 }

@@ -14,6 +14,7 @@ pub fn span(placement: Placement) -> Text {
 pub fn notice_status(notice: Notice) -> Text {
   match notice {
     :removed(placement) => "Removed {placement.device.model} from {span(placement)}."
+    :rack_not_empty => "Only an empty rack can be removed."
   }
 }
 

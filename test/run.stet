@@ -31,7 +31,9 @@ fn main() {
     exec.start("{program} catalog.csv plan.json", options) else panic("it didn't start")
   terminal = Exec.stream(child, :input) else panic("it has no terminal")
   var screen = tui.Pane.new(80, 24, 0)
-  wait_for(terminal, edit screen, "no racks")
+  wait_for(terminal, edit screen, "New rack")
+  terminal.add("A1\rdeep\r\r".bytes)
+  wait_for(terminal, edit screen, "U1-U2: Deep Server")
   terminal.add("\x11".bytes)
 
   // Read to the end, since it can't end while the terminal's buffer is full.
