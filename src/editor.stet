@@ -4,7 +4,12 @@ import ./plan { NameTaken, Obstacle, PlacedId, Plan, RackId, RackNotEmpty }
 import ./rack { Device, Placement, Rack, Side, Units }
 import ./rack_form { RackForm }
 
-pub type Mode = browsing | searching(Search) | placing(Held) | adding_rack(RackForm)
+pub type Mode =
+  | browsing
+  | searching(Search)
+  | placing(Held)
+  | adding_rack(RackForm)
+  | confirming_overwrite
 
 // `matches` are positions in the catalog, and `selected` is a position among those.
 pub data Search { typed: Text, matches: List<Size>, selected: Size = 0 }
@@ -17,13 +22,14 @@ pub data Held {
 }
 
 // News of what the last key did.
-pub type Notice = removed(Placement) | rack_not_empty
+pub type Notice = removed(Placement) | rack_not_empty | saved | not_saved(reason: Text)
 
 pub type Editor {
   pub readonly catalog: Frozen<Catalog>,
   pub readonly mode: Mode = :browsing,
   pub readonly notice: Notice? = none,
   pub readonly plan: Plan,
+  pub readonly has_unsaved_changes: Bool = false,
   // The rack on the screen, which is none only if the plan has no racks.
   pub readonly shown: RackId?,
   // The cursor is on one side of one unit of that rack.
@@ -86,6 +92,7 @@ pub fn Editor.add_rack(edit self, form: RackForm) {
     return @fill_rack_form(RackForm { ..form, mistake: :name_taken })
   }
 
+  @has_unsaved_changes = true
   @mode = :browsing
   @unit = 1
   @show(home)
@@ -98,6 +105,7 @@ pub fn Editor.remove_rack(edit self) {
     return
   }
 
+  @has_unsaved_changes = true
   neighbor = @plan.order.get(position) else @plan.order.last()
   if neighbor is some(home) { @show(home) } else { @shown = none }
 }
@@ -138,6 +146,7 @@ pub fn Editor.remove(edit self) {
   id = @under_cursor() else return
   @notice = :removed(@plan.placed.at(id))
   @plan.remove(id)
+  @has_unsaved_changes = true
 }
 
 pub fn Editor.dismiss_notice(edit self) { @notice = none }
@@ -176,5 +185,15 @@ pub fn Editor.put_down(edit self) {
     _ = @plan.place(@home(), Placement { device: held.device, bottom: @unit }) catch _ { return }
   }
 
+  @has_unsaved_changes = true
   @mode = :browsing
 }
+
+pub fn Editor.mark_saved(edit self) {
+  @has_unsaved_changes = false
+  @notice = :saved
+}
+
+pub fn Editor.mark_not_saved(edit self, reason: Str) { @notice = :not_saved(reason) }
+
+pub fn Editor.ask_to_overwrite(edit self) { @mode = :confirming_overwrite }

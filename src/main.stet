@@ -8,7 +8,7 @@ import terminal
 import extra/term_ui as ui
 import ./catalog { Catalog }
 import ./editor { Editor }
-import ./plan_file
+import ./plan_file { PlanFile }
 import ./view
 
 // Plans rack elevations.
@@ -22,12 +22,14 @@ Options is cli.Cli { catalog as "CATALOG", plan as "PLAN" }
 // How long the program has to finish after a signal such as SIGTERM.
 const time_to_stop = 5s
 
+type State { editor: Editor, file: PlanFile }
+
 // Takes over the terminal, runs the view until it ends, and then puts the terminal back.
-fn run_on_screen(edit editor: Editor) -> ui.Ending {
+fn run_on_screen(edit state: State) -> ui.Ending {
   options = ui.Options { uses_mouse: false }
   (ending, received) = terminal.full_screen(time_to_stop, screen => with ScreenIo = screen.io() {
-    ui.run(edit editor, options, (edit draft, edit provider) => with ui.View = edit provider {
-      view.show(edit draft)
+    ui.run(edit state, options, (edit draft, edit provider) => with ui.View = edit provider {
+      view.show(edit draft.editor, edit draft.file)
     })
   })
 
@@ -42,12 +44,12 @@ fn main() -> u8 {
     return io.report(1, "rack-slots: can't read the catalog: {e}")
   }
 
-  (_, plan) = plan_file.open(options.plan.path()) catch e {
+  (file, plan) = plan_file.open(options.plan.path()) catch e {
     return io.report(1, "rack-slots: can't open the plan: {e}")
   }
 
-  var editor = Editor.new(catalog, plan)
-  ending = run_on_screen(edit editor) catch e {
+  var state = State { editor: Editor.new(catalog, plan), file }
+  ending = run_on_screen(edit state) catch e {
     return io.report(1, "rack-slots: can't use the terminal: {e}")
   }
 

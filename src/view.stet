@@ -3,13 +3,14 @@ import extra/term_ui as ui
 import extra/tui { Style }
 import ./editor { Editor, Held, Search }
 import ./elevation
+import ./plan_file { PlanFile }
 import ./rack_form { RackForm }
 import ./wording
 
 const units_per_page = 10
 
 // This runs again after every key, so it changes the editor only inside a handler.
-pub fn show(edit editor: Editor) {
+pub fn show(edit editor: Editor, edit file: PlanFile) {
   // A notice lasts until the next key, which then does what it usually does.
   ui.intercept_keys(_ => {
     editor.dismiss_notice()
@@ -21,28 +22,35 @@ pub fn show(edit editor: Editor) {
     :searching(search) => searching(edit editor, search)
     :placing(held) => placing(edit editor, held)
     :adding_rack(form) => adding_rack(edit editor, form)
+    :confirming_overwrite => confirming_overwrite(edit editor, edit file)
   }
 
+  if ui.is_pressed(:char('s'), mods: :ctrl) { save(edit editor, edit file) }
   if ui.is_pressed(:char('q'), mods: :ctrl) { ui.quit() }
 }
 
 fn rack_panel(editor: Editor) {
   rack = editor.rack()
   title = "{rack.name}: {rack.units}U, {rack.depth} mm deep (rack {editor.position() + 1} of {editor.plan.order.size})"
-  ui.panel(title, width: :fill, height: :fill, () => {
+  mark = if editor.has_unsaved_changes { "[unsaved] " } else { "" }
+  ui.panel("{mark}{title}", width: :fill, height: :fill, () => {
     ui.canvas((edit frame) => elevation.draw(edit frame, editor))
   })
 }
 
 // The status always has two rows, so that the rack doesn't jump about as the sentence changes.
-fn footer(status: Str, style: Style, keys: [Str]) {
-  ui.column(height: :fixed(2), () => ui.text(status, style))
+fn footer(editor: Editor, status: Str, style: Style, keys: [Str]) {
+  ui.column(height: :fixed(2), () => match editor.notice {
+    some(notice) => ui.text(wording.notice_status(notice), Style { color: :yellow, bold: true })
+    none => ui.text(status, style)
+  })
+
   ui.text(keys.join("  "), ui.theme().muted)
 }
 
 // The screen for browsing, which also stays behind each dialog.
 fn overview(editor: Editor) {
-  var status = "", keys: List<Str> = ["^N new rack", "^Q quit"]
+  var status = "", keys: List<Str> = ["^N new rack", "^S save", "^Q quit"]
   if editor.shown is none {
     ui.panel("Rack Slot Picker", height: :fill, () => ui.text("This plan has no racks."))
   } else {
@@ -52,11 +60,7 @@ fn overview(editor: Editor) {
       + keys
   }
 
-  if editor.notice is some(notice) {
-    footer(wording.notice_status(notice), Style { color: :yellow }, keys)
-  } else {
-    footer(status, Style {}, keys)
-  }
+  footer(editor, status, Style {}, keys)
 }
 
 fn browsing(edit editor: Editor) {
@@ -88,7 +92,7 @@ fn searching(edit editor: Editor, search: Search) {
     ui.panel("Catalog", width: :percent(40), () => catalog_picker(edit editor, search))
   })
 
-  footer(wording.search_status(editor), Style {}, [
+  footer(editor, wording.search_status(editor), Style {}, [
     "↑↓ choose", "Enter pick", "Tab next rack", "Esc cancel",
   ])
   rack_keys(edit editor)
@@ -113,7 +117,7 @@ fn catalog_picker(edit editor: Editor, search: Search) {
 fn placing(edit editor: Editor, held: Held) {
   rack_panel(editor)
   style = Style { color: if editor.obstacle() is none { :green } else { :red } }
-  footer(wording.placing_status(editor, held), style, [
+  footer(editor, wording.placing_status(editor, held), style, [
     "Enter place", "↑↓ override", "Space snap", "Tab next rack", "Esc cancel",
   ])
 
@@ -151,6 +155,35 @@ fn field(title: Str, edit value: Text) -> Bool {
   })
 
   is_submitted
+}
+
+fn save(edit editor: Editor, edit file: PlanFile) {
+  file.save(editor.plan) catch e {
+    return if e.reason is :changed {
+      editor.ask_to_overwrite()
+    } else {
+      editor.mark_not_saved("{e}")
+    }
+  }
+
+  editor.mark_saved()
+}
+
+fn overwrite(edit editor: Editor, edit file: PlanFile) {
+  editor.cancel()
+  file.overwrite(editor.plan) catch e { return editor.mark_not_saved("{e}") }
+  editor.mark_saved()
+}
+
+fn confirming_overwrite(edit editor: Editor, edit file: PlanFile) {
+  overview(editor)
+  ui.dialog("overwrite", "Not saved", () => ui.column(gap: 1, () => {
+    ui.text("The file has changed since it was opened or last saved here.")
+    ui.row(gap: 1, () => {
+      if ui.button("cancel", "Cancel") or ui.is_pressed(:escape) { editor.cancel() }
+      if ui.button("overwrite", "Replace it with this plan") { overwrite(edit editor, edit file) }
+    })
+  }))
 }
 
 fn unit_keys(edit editor: Editor) {

@@ -1,4 +1,5 @@
 // A Session runs the view with no terminal.
+import system { FakeDisk }
 import ./catalog { Catalog }
 import ./plan { Plan }
 import ./rack { Device, Rack }
@@ -15,21 +16,28 @@ const delete = "\x1b[3~"
 const clear_field = "\x15"
 const new_rack = "\x0e"
 const remove_rack = "\x18"
+const save_key = "\x13"
 const shift_tab = "\x1b[Z"
 
+with Fs, Disk, FileInfo, FileControl = FakeDisk.new()
+
 // An editor, and the screen that it's on.
-type Bench { editor: Editor, session: ui.Session }
+type Bench { editor: Editor, file: PlanFile, session: ui.Session }
 
 fn Bench.new(take plan: Plan, size: (Int, Int) = (80, 14)) -> Bench {
   chassis = Device { model: "Blade Chassis", height: 10, depth: 500, side: :front }
   catalog = Catalog.new([server, panel, switch, chassis])
-  Bench { editor: Editor.new(catalog, plan), session: ui.Session.new(size) }
+  (file, _) = plan_file.open("plan.json")
+  Bench { editor: Editor.new(catalog, plan), file, session: ui.Session.new(size) }
 }
 
 // Returns the text on the screen after these keys.
 fn Bench.press(edit self, keys: Str) -> Text {
   @session.send_keys(keys)
-  frame = @session.render((edit provider) => with ui.View = edit provider { show(edit @editor) })
+  frame = @session.render((edit provider) => with ui.View = edit provider {
+    show(edit @editor, edit @file)
+  })
+
   frame.text()
 }
 
@@ -192,4 +200,40 @@ test "only an empty rack can be removed, and a plan can end up with none" {
   expect bench.press("\t{remove_rack}").contains("A1: 6U, 1000 mm deep (rack 1 of 1)")
   screen = bench.press("{delete}{up}{up}{delete}{right}{delete}{remove_rack}s\t\r{up}")
   expect screen.contains("This plan has no racks.")
+}
+
+fn saved_device_count() -> Size { plan_file.open("plan.json").1.placed.size() }
+
+test "each kind of change is marked as unsaved, until it's saved" {
+  var bench = Bench.new(two_racks())
+  expect not bench.press("").contains("[unsaved]")
+  change = each("swi\r\r", "\r\x1b[H\r", delete, "{new_rack}C1\r", "\t{remove_rack}")
+  expect bench.press(change).contains("[unsaved]")
+  screen = bench.press(save_key)
+  expect screen.contains("Saved.") and not screen.contains("[unsaved]")
+  expect saved_device_count() == bench.editor.plan.placed.size()
+}
+
+test "a save in the middle of a move has the device where it was" {
+  var bench = Bench.new(two_racks())
+  expect bench.press("\r\t{save_key}").contains("Saved.")
+  expect saved_device_count() == 3
+}
+
+test "a save that fails says so, and can be tried again" {
+  var bench = Bench.new(two_racks())
+  Fs.free_bytes = 0
+  screen = bench.press("{delete}{save_key}")
+  expect screen.contains("Not saved: ") and screen.contains("[unsaved]")
+  Fs.free_bytes = 1 << 20
+  expect bench.press(save_key).contains("Saved.") and saved_device_count() == 2
+}
+
+test "someone else's save is replaced only if the technician says so" {
+  var mine = Bench.new(two_racks()), theirs = Bench.new(two_racks())
+  expect theirs.press("swi\r\r{save_key}").contains("Saved.")
+  expect mine.press("{delete}{save_key}").contains("The file has changed")
+  expect mine.press("\r").contains("[unsaved]") and saved_device_count() == 4
+  expect mine.press("{save_key}\t\r").contains("Saved.") and saved_device_count() == 2
+  expect mine.press("swi\r\r{save_key}").contains("Saved.") and saved_device_count() == 3
 }

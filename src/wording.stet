@@ -15,6 +15,8 @@ pub fn notice_status(notice: Notice) -> Text {
   match notice {
     :removed(placement) => "Removed {placement.device.model} from {span(placement)}."
     :rack_not_empty => "Only an empty rack can be removed."
+    :saved => "Saved."
+    :not_saved(reason) => "Not saved: {reason}"
   }
 }
 

@@ -34,9 +34,14 @@ fn main() {
   wait_for(terminal, edit screen, "New rack")
   terminal.add("A1\rdeep\r\r".bytes)
   wait_for(terminal, edit screen, "U1-U2: Deep Server")
+  terminal.add("\x13".bytes)
+  wait_for(terminal, edit screen, "Saved.")
   terminal.add("\x11".bytes)
 
   // Read to the end, since it can't end while the terminal's buffer is full.
   while tasks.limit_waits(10s, () => terminal.next()) is not none {}
   if not exec.wait_for_end(child) is :exited(0) { panic("it didn't end cleanly") }
+  if not io.read_text("plan.json").contains(`{"unit":2,"front":"Deep Server"}`) {
+    panic("it didn't save the server")
+  }
 }
