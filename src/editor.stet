@@ -10,6 +10,7 @@ pub type Mode =
   | placing(Held)
   | adding_rack(RackForm)
   | confirming_overwrite
+  | confirming_quit
 
 // `matches` are positions in the catalog, and `selected` is a position among those.
 pub data Search { typed: Text, matches: List<Size>, selected: Size = 0 }
@@ -197,3 +198,5 @@ pub fn Editor.mark_saved(edit self) {
 pub fn Editor.mark_not_saved(edit self, reason: Str) { @notice = :not_saved(reason) }
 
 pub fn Editor.ask_to_overwrite(edit self) { @mode = :confirming_overwrite }
+
+pub fn Editor.ask_to_quit(edit self) { @mode = :confirming_quit }

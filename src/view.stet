@@ -1,6 +1,6 @@
 // What the screen shows, and what each key does.
 import extra/term_ui as ui
-import extra/tui { Style }
+import extra/tui { Event, Style }
 import ./editor { Editor, Held, Search }
 import ./elevation
 import ./plan_file { PlanFile }
@@ -11,10 +11,10 @@ const units_per_page = 10
 
 // This runs again after every key, so it changes the editor only inside a handler.
 pub fn show(edit editor: Editor, edit file: PlanFile) {
-  // A notice lasts until the next key, which then does what it usually does.
-  ui.intercept_keys(_ => {
+  ui.intercept_keys(event => {
+    // A notice lasts until the next key, which then does what it usually does.
     editor.dismiss_notice()
-    false
+    quit_keys(edit editor, event)
   })
 
   match editor.mode {
@@ -23,10 +23,27 @@ pub fn show(edit editor: Editor, edit file: PlanFile) {
     :placing(held) => placing(edit editor, held)
     :adding_rack(form) => adding_rack(edit editor, form)
     :confirming_overwrite => confirming_overwrite(edit editor, edit file)
+    :confirming_quit => confirming_quit(edit editor, edit file)
   }
 
   if ui.is_pressed(:char('s'), mods: :ctrl) { save(edit editor, edit file) }
-  if ui.is_pressed(:char('q'), mods: :ctrl) { ui.quit() }
+}
+
+// These have to work inside dialogs too, where Ctrl-C would otherwise quit without asking. Returns
+// whether it took the event.
+fn quit_keys(edit editor: Editor, event: Event) -> Bool {
+  match event {
+    :key(:char('q'), :ctrl) => if editor.has_unsaved_changes {
+      editor.ask_to_quit()
+    } else {
+      ui.quit()
+    }
+    :key(:char('c'), :ctrl) if editor.has_unsaved_changes and editor.mode is not :confirming_quit =>
+      editor.ask_to_quit()
+    else => return false
+  }
+
+  true
 }
 
 fn rack_panel(editor: Editor) {
@@ -182,6 +199,23 @@ fn confirming_overwrite(edit editor: Editor, edit file: PlanFile) {
     ui.row(gap: 1, () => {
       if ui.button("cancel", "Cancel") or ui.is_pressed(:escape) { editor.cancel() }
       if ui.button("overwrite", "Replace it with this plan") { overwrite(edit editor, edit file) }
+    })
+  }))
+}
+
+fn confirming_quit(edit editor: Editor, edit file: PlanFile) {
+  overview(editor)
+  ui.dialog("quit", "Quit", () => ui.column(gap: 1, () => {
+    ui.text("This plan has changes that aren't saved.")
+    ui.row(gap: 1, () => {
+      if ui.button("save", "Save and quit") {
+        editor.cancel()
+        save(edit editor, edit file)
+        if not editor.has_unsaved_changes { ui.quit() }
+      }
+
+      if ui.button("discard", "Discard them") { ui.quit() }
+      if ui.button("cancel", "Cancel") or ui.is_pressed(:escape) { editor.cancel() }
     })
   }))
 }

@@ -2,6 +2,7 @@
 import system { FakeDisk }
 import ./catalog { Catalog }
 import ./plan { Plan }
+import ./plan_json
 import ./rack { Device, Rack }
 import ./samples { at, panel, server, small_rack, switch }
 
@@ -17,6 +18,8 @@ const clear_field = "\x15"
 const new_rack = "\x0e"
 const remove_rack = "\x18"
 const save_key = "\x13"
+const quit_key = "\x11"
+const ctrl_c = "\x03"
 const shift_tab = "\x1b[Z"
 
 with Fs, Disk, FileInfo, FileControl = FakeDisk.new()
@@ -236,4 +239,64 @@ test "someone else's save is replaced only if the technician says so" {
   expect mine.press("\r").contains("[unsaved]") and saved_device_count() == 4
   expect mine.press("{save_key}\t\r").contains("Saved.") and saved_device_count() == 2
   expect mine.press("swi\r\r{save_key}").contains("Saved.") and saved_device_count() == 3
+}
+
+test "quitting asks only if there are unsaved changes, even from a dialog" {
+  key = each(quit_key, ctrl_c)
+  var unchanged = Bench.new(two_racks()), changed = Bench.new(two_racks())
+  _ = unchanged.press(key)
+  expect unchanged.session.has_quit()
+
+  expect changed.press("{delete}{each("", "swi", new_rack)}{key}").contains("aren't saved")
+  expect changed.press(escape).contains("[unsaved]") and not changed.session.has_quit()
+}
+
+test "the changes can be saved or discarded on the way out" {
+  (answer, device_count) = each(("\r", 2), ("\t\r", 3), (ctrl_c, 3))
+  var bench = Bench.new(two_racks())
+  _ = bench.press("{save_key}{delete}{quit_key}{answer}")
+  expect bench.session.has_quit() and saved_device_count() == device_count
+}
+
+test "the editor stays open if the save on the way out doesn't happen" {
+  var bench = Bench.new(two_racks())
+  if each(true, false) { Fs.free_bytes = 0 } else { Fs.files["plan.json"] = copy "theirs".bytes }
+  expect bench.press("{delete}{quit_key}\r").contains("Not saved") and not bench.session.has_quit()
+}
+
+test "whatever keys are pressed, the cursor is in the rack and no change passes for saved" (
+  choices: List<u8>,
+) {
+  keys = [
+    up,
+    down,
+    right,
+    home,
+    page_down,
+    "\t",
+    "\r",
+    "\r",
+    escape,
+    delete,
+    backspace,
+    " ",
+    "swi\r",
+    "pan\r",
+    "ser\r",
+    "blade",
+    "7",
+    new_rack,
+    remove_rack,
+    save_key,
+    quit_key,
+  ]
+  var bench = Bench.new(two_racks())
+  _ = bench.press(save_key)
+  for choice in choices.first_items(60) {
+    _ = bench.press(keys[choice % keys.size])
+    editor = bench.editor
+    expect (editor.shown is none) == editor.plan.order.is_empty()
+    expect editor.shown is none or editor.unit <= editor.rack().units
+    expect editor.has_unsaved_changes or Fs.files["plan.json"] == plan_json.encode(editor.plan)
+  }
 }
