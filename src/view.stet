@@ -55,26 +55,28 @@ fn rack_panel(editor: Editor) {
   })
 }
 
-// The status always has two rows, so that the rack doesn't jump about as the sentence changes.
-fn footer(editor: Editor, status: Str, style: Style, keys: [Str]) {
+// The footer's height is fixed, so that the rack doesn't jump about as its words change.
+fn footer(editor: Editor, status: Str, style: Style, keys: Str) {
   ui.column(height: :fixed(2), () => match editor.notice {
     some(notice) => ui.text(wording.notice_status(notice), Style { color: :yellow, bold: true })
     none => ui.text(status, style)
   })
 
-  ui.text(keys.join("  "), ui.theme().muted)
+  ui.column(height: :fixed(2), () => ui.text(keys, ui.theme().muted))
 }
 
 // The screen for browsing, which also stays behind each dialog.
 fn overview(editor: Editor) {
-  var status = "", keys: List<Str> = ["^N new rack", "^S save", "^Q quit"]
+  var status = "", keys: Str = "^N new rack  ^S save  ^Q quit"
   if editor.shown is none {
     ui.panel("Rack Slot Picker", height: :fill, () => ui.text("This plan has no racks."))
   } else {
     rack_panel(editor)
     status = wording.cursor_status(editor)
-    keys = ["Type to find a device", "Enter move", "Del remove", "Tab next rack", "^X remove rack"]
-      + keys
+    keys = """
+      Type to find a device  Space catalog  Arrows cursor  Enter move  Del remove
+      Tab next rack  ^N new rack  ^X remove rack  ^S save  ^Q quit
+      """
   }
 
   footer(editor, status, Style {}, keys)
@@ -109,9 +111,12 @@ fn searching(edit editor: Editor, search: Search) {
     ui.panel("Catalog", width: :percent(40), () => catalog_picker(edit editor, search))
   })
 
-  footer(editor, wording.search_status(editor), Style {}, [
-    "↑↓ choose", "Enter pick", "Tab next rack", "Esc cancel",
-  ])
+  footer(
+    editor,
+    wording.search_status(editor),
+    Style {},
+    "↑↓ choose  Enter pick  Tab next rack  Esc cancel",
+  )
   rack_keys(edit editor)
   if ui.is_pressed(:escape) { editor.cancel() }
 }
@@ -134,9 +139,12 @@ fn catalog_picker(edit editor: Editor, search: Search) {
 fn placing(edit editor: Editor, held: Held) {
   rack_panel(editor)
   style = Style { color: if editor.obstacle() is none { :green } else { :red } }
-  footer(editor, wording.placing_status(editor, held), style, [
-    "Enter place", "↑↓ override", "Space snap", "Tab next rack", "Esc cancel",
-  ])
+  footer(
+    editor,
+    wording.placing_status(editor, held),
+    style,
+    "Enter place  ↑↓ override  Space snap  Tab next rack  Esc cancel",
+  )
 
   unit_keys(edit editor)
   rack_keys(edit editor)

@@ -75,6 +75,13 @@ test "the status line describes what's under the cursor" {
     .contains("U3: Short Switch (1U, 300 mm, rear). U3 has 600 mm free.")
 }
 
+test "the keys all fit on a screen of 80 columns" {
+  var bench = Bench.new(two_racks())
+  screen = bench.press("")
+  expect screen.contains("Enter move  Del remove")
+    and screen.contains("^N new rack  ^X remove rack  ^S save  ^Q quit")
+}
+
 test "the cursor stops at the top and the bottom" {
   var bench = Bench.new(two_racks())
   expect bench.press(up.repeat(9)).contains("U6 front")
