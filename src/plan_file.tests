@@ -1,0 +1,44 @@
+import system { FakeDisk }
+import tasks
+import ./rack { Rack }
+import ./samples { small_rack }
+
+with Fs, Disk, FileInfo, FileControl = FakeDisk.new()
+
+fn plan_of(name: Str) -> Plan {
+  var plan = Plan.new()
+  _ = plan.add_rack(Rack { ..small_rack, name })
+  plan
+}
+
+fn saved_rack_name() -> Text { open("plan.json").1.racks.values[0].name }
+
+test "after a power cut, the file is the old plan or the new one, and the new one if it was saved" {
+  var (file, _) = open("plan.json")
+  file.save(plan_of("old"))
+
+  Disk.power_loss_after = each(0..12)
+  is_saved = {
+    if each(true, false) { file.save(plan_of("new")) } else { file.overwrite(plan_of("new")) }
+    true
+  } catch _ {
+    false
+  }
+
+  Disk.restart(each(0..10))
+
+  expect saved_rack_name() == "new" or (not is_saved and saved_rack_name() == "old")
+}
+
+test "of several editors that save at the same time, one succeeds and the others are told" {
+  (original, _) = open("plan.json")
+  names: List<Text> = ["A", "B", "C"]
+  winners = tasks.map(names, name => {
+    var file = copy original
+    file.save(plan_of(name)) catch io.Error { reason: :changed, .. } { return false }
+    true
+  })
+
+  expect winners.count(has_won => has_won) == 1
+  expect winners.find(true) == names.find(saved_rack_name())
+}

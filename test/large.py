@@ -1,0 +1,55 @@
+#!/usr/bin/env python3
+"""Edits a whole data hall with the built program: 1,000 full racks, a rack of 2,000 units, and a
+catalog of 50,000 models."""
+import fcntl, json, os, pty, select, struct, subprocess, termios, time
+
+
+def device(unit, mount):
+    return {"bottom_unit": unit, "model": f"Box {mount}", "height_u": 1, "depth_mm": 400, "mount": mount}
+
+
+def rack(name, units):
+    """Returns a rack that's full on both sides, apart from its top unit."""
+    devices = [device(unit, mount) for unit in range(1, units) for mount in ("front", "rear")]
+    return {"name": name, "units": units, "depth_mm": 1000, "devices": devices}
+
+
+with open("catalog.csv", "w") as catalog:
+    catalog.write("model,height_u,depth_mm,mount\n")
+    catalog.writelines(f"Model {number},1,500,rear\n" for number in range(50_000))
+with open("plan.json", "w") as plan:
+    json.dump({"racks": [rack("Tower", 2000)] + [rack(f"R{n}", 42) for n in range(1000)]}, plan)
+
+terminal, device_end = pty.openpty()
+fcntl.ioctl(terminal, termios.TIOCSWINSZ, struct.pack("HHHH", 24, 80, 0, 0))
+editor = subprocess.Popen(
+    [os.environ["PROGRAM"], "catalog.csv", "plan.json"],
+    stdin=device_end, stdout=device_end, stderr=device_end, start_new_session=True,
+    preexec_fn=lambda: fcntl.ioctl(0, termios.TIOCSCTTY, 0))
+
+
+def press(keys, word):
+    """Types the keys, and waits for the program to draw the word."""
+    started, output = time.monotonic(), b""
+    os.write(terminal, keys.encode())
+    while word.encode() not in output:
+        assert select.select([terminal], [], [], 60)[0], f"{word} wasn't shown"
+        output += os.read(terminal, 65536)
+    print(f"{keys!r}: {time.monotonic() - started:.2f} s")
+
+
+try:
+    press("", "Tower")
+    press("m", "Catalog")
+    press("odel 49999\r\r", "[unsaved]")
+    press("\x13", "Saved.")
+    press("\x11", "\x1b[?1049l")  # This leaves the full screen.
+    assert editor.wait(60) == 0
+finally:
+    editor.kill()
+
+with open("plan.json") as plan:
+    racks = json.load(plan)["racks"]
+assert len(racks) == 1001
+assert racks[0]["elevation"][0] == {"unit": 2000, "rear": "Model 49999"}
+assert racks[1000]["elevation"][-1] == {"unit": 1, "front": "Box front", "rear": "Box rear"}
