@@ -57,3 +57,11 @@ test "a mistake in the catalog is reported with its line" {
   expect main() == 1
   expect Log.lines.any(line => line.contains("can't read the catalog") and line.contains("line 3"))
 }
+
+test "a plan that breaks the rules is reported with the device at fault" {
+  device = `{"bottom_unit":2,"model":"Server","height_u":2,"depth_mm":800,"mount":"front"}`
+  rack = "\{\"name\":\"A1\",\"units\":2,\"depth_mm\":1000,\"devices\":[{device}]}"
+  Fs.files["plan.json"] = concat(["\{\"racks\":[{rack}]}"])
+  expect main() == 1
+  expect Log.lines.any(line => line.contains("Server doesn't fit at U2 of rack A1"))
+}

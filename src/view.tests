@@ -10,6 +10,9 @@ const up = "\x1b[A"
 const down = "\x1b[B"
 const right = "\x1b[C"
 const home = "\x1b[H"
+const left = "\x1b[D"
+const end = "\x1b[F"
+const page_up = "\x1b[5~"
 const page_down = "\x1b[6~"
 const escape = "\x1b"
 const backspace = "\x7f"
@@ -88,6 +91,12 @@ test "the cursor stops at the top and the bottom" {
   expect bench.press("{page_down}{down}").contains("U1 has")
 }
 
+test "Page Up, End and Left move the cursor" {
+  var bench = Bench.new(two_racks())
+  expect bench.press("\t{right}{page_up}").contains("U11 rear")
+  expect bench.press("{end}{left}").contains("U1 front")
+}
+
 test "Tab goes round the racks, and a tall one scrolls with the cursor" {
   var bench = Bench.new(two_racks())
   screen = bench.press("\t")
@@ -115,6 +124,11 @@ test "the arrows choose among the matches, and more typing goes back to the best
   var bench = Bench.new(two_racks())
   expect bench.press(" {down}{down}").contains("Short Switch would snap")
   expect bench.press("p").contains("Patch Panel would snap")
+}
+
+test "Esc leaves the search with the cursor where it was" {
+  var bench = Bench.new(two_racks())
+  expect bench.press("{right}swi{escape}").contains("U1 rear: empty")
 }
 
 test "a pasted name is searched for" {
@@ -210,6 +224,7 @@ test "only an empty rack can be removed, and a plan can end up with none" {
   expect bench.press("\t{remove_rack}").contains("A1: 6U, 1000 mm deep (rack 1 of 1)")
   screen = bench.press("{delete}{up}{up}{delete}{right}{delete}{remove_rack}s\t\r{up}")
   expect screen.contains("This plan has no racks.")
+  expect bench.press("{new_rack}C1\r").contains("C1: 42U, 1000 mm deep")
 }
 
 fn saved_device_count() -> Size { plan_file.open("plan.json").1.placed.size() }
@@ -246,6 +261,16 @@ test "someone else's save is replaced only if the technician says so" {
   expect mine.press("\r").contains("[unsaved]") and saved_device_count() == 4
   expect mine.press("{save_key}\t\r").contains("Saved.") and saved_device_count() == 2
   expect mine.press("swi\r\r{save_key}").contains("Saved.") and saved_device_count() == 3
+}
+
+test "a replacement that fails says so, and leaves the other file" {
+  var bench = Bench.new(two_racks())
+  Fs.files["plan.json"] = copy "theirs".bytes
+  _ = bench.press("{delete}{save_key}")
+  Fs.free_bytes = 0
+  screen = bench.press("\t\r")
+  expect screen.contains("Not saved: ") and screen.contains("[unsaved]")
+  expect Fs.files["plan.json"] == "theirs"
 }
 
 test "quitting asks only if there are unsaved changes, even from a dialog" {
