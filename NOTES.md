@@ -16,3 +16,17 @@
 5. A placement or a move that's refused changes nothing, and a move never loses or copies a device.
 6. The saved file shows what's on the front and the rear of each unit, and opens as the same plan.
 7. A save never leaves half a file, and never replaces someone else's changes without asking.
+
+## Other rules
+- Heights are whole units, and depths are whole millimeters. Both are at least 1.
+- Names can't be blank. No two racks, and no two catalog models, have names that differ only in case.
+- The search ignores case. The catalog's other columns are ignored, and one bad row stops the editor
+  from starting.
+- A placed device keeps the size that it was placed with, even if the catalog changes later.
+- A device that's picked up stays at its position until it's moved or snapped. One that's carried to
+  another rack snaps there.
+- A new rack's form starts with the size of the rack that's shown, or else with 42 units and 1,000 mm.
+- A plan isn't opened if its devices don't fit, if its elevation doesn't match them, or if it has a
+  field that the editor doesn't know.
+- The plan is saved only when the technician asks. With unsaved changes, Ctrl-Q and Ctrl-C ask first,
+  and a second Ctrl-C discards them. A signal or a closed terminal discards them too.
