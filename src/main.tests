@@ -63,5 +63,5 @@ test "a plan that breaks the rules is reported with the device at fault" {
   rack = "\{\"name\":\"A1\",\"units\":2,\"depth_mm\":1000,\"devices\":[{device}]}"
   Fs.files["plan.json"] = concat(["\{\"racks\":[{rack}]}"])
   expect main() == 1
-  expect Log.lines.any(line => line.contains("Server doesn't fit at U2 of rack A1"))
+  expect Log.lines.any(line => line.contains(`"Server" doesn't fit at U2 of rack A1`))
 }
