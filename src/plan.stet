@@ -117,6 +117,7 @@ pub fn Plan.lowest_fit(self, home: RackId, device: Device, moving: PlacedId? = n
   rack = @racks.at(home)
   var bottom: Units = 1
   loop {
+    // Nothing that has been skipped fits, so the first fit is the lowest.
     invariant every lower: Units {
       if lower < bottom { not @fits(home, Placement { device, bottom: lower }, moving) }
     }
