@@ -17,7 +17,17 @@ pub type Plan {
   pub readonly homes: Groups<Rack, Placement> = Groups.new(),
 }
   claim @homes.joins(@racks, @placed)
+
+  // The screen and the save go through `order`, so it has every rack exactly once.
   claim every id: RackId { @order.has(id) == @racks.has(id) }
+  claim @order.all_distinct(id => id)
+
+  // No two racks have one name.
+  claim every a: RackId, b: RackId {
+    if a != b and @racks.has(a) and @racks.has(b) {
+      not unicode.equals_no_case(@racks.at(a).name, @racks.at(b).name)
+    }
+  }
 
   // Every device is in a rack, and doesn't stick out of it.
   claim every id: PlacedId {
@@ -41,19 +51,31 @@ pub data RackNotEmpty {}
 
 pub fn Plan.new() -> Plan { Plan {} }
 
-pub fn Plan.add_rack(edit self, take rack: Rack) -> RackId {
-  claim if succeeds { @racks.has(result) and @racks.at(result) == rack }
-  claim identical(@placed, old @placed) and identical(@homes, old @homes)
+pub spec fn Plan.has_rack_named(self, name: Str) -> Bool {
+  any id: RackId {
+    @racks.has(id) and unicode.equals_no_case(@racks.at(id).name, name)
+  }
+}
 
-  if @racks.values.any(other => unicode.equals_no_case(other.name, rack.name)) { fail NameTaken {} }
+pub spec fn Plan.is_empty_rack(self, home: RackId) -> Bool {
+  every id: PlacedId { @homes.owner_of(id) != home }
+}
+
+pub fn Plan.add_rack(edit self, take rack: Rack) -> RackId {
+  claim succeeds == not (old self).has_rack_named(rack.name)
+  claim if fails { identical(self, old self) }
+  claim if succeeds { @has_added_rack(old self, result, rack) }
+
+  if @order.any(id => unicode.equals_no_case(@racks.at(id).name, rack.name)) { fail NameTaken {} }
   id = @racks.add(rack)
   @order.push(id)
   id
 }
 
 pub fn Plan.remove_rack(edit self, home: RackId) {
-  claim if succeeds { not @racks.has(home) } else { identical(self, old self) }
-  claim identical(@placed, old @placed) and identical(@homes, old @homes)
+  claim succeeds == (old self).is_empty_rack(home)
+  claim if fails { identical(self, old self) }
+  claim if succeeds { @has_removed_rack(old self, home) }
 
   if not @homes.members_of(home).is_empty() { fail RackNotEmpty {} }
   _ = @racks.remove(home)
@@ -180,9 +202,32 @@ pub fn Plan.remove(edit self, id: PlacedId) {
   _ = @placed.remove(id)
 }
 
-// True if the racks, and all the devices but this one, are as they were.
+// True if the only change is this new, empty rack, which comes last.
+pub spec fn Plan.has_added_rack(self, before: Plan, home: RackId, rack: Rack) -> Bool {
+  not before.racks.has(home)
+    and @racks.get(home) == rack
+    and @is_empty_rack(home)
+    and @order == before.order + [home]
+    and @differs_only_in_rack(before, home)
+}
+
+// True if the only change is that this rack is gone. The others keep their order.
+pub spec fn Plan.has_removed_rack(self, before: Plan, home: RackId) -> Bool {
+  not @racks.has(home)
+    and @order == before.order.filter(id => id != home)
+    and @differs_only_in_rack(before, home)
+}
+
+// True if the devices, and the names and sizes of all the racks but this one, are as they were.
+pub spec fn Plan.differs_only_in_rack(self, before: Plan, changed: RackId) -> Bool {
+  identical(@placed, before.placed) and identical(@homes, before.homes) and every id: RackId {
+    if id != changed { @racks.get(id) == before.racks.get(id) }
+  }
+}
+
+// True if the racks, their order, and all the devices but this one, are as they were.
 spec fn Plan.differs_only_in(self, before: Plan, changed: PlacedId) -> Bool {
-  identical(@racks, before.racks) and every id: PlacedId {
+  identical(@racks, before.racks) and @order == before.order and every id: PlacedId {
     if id != changed {
       @homes.owner_of(id) == before.homes.owner_of(id) and @placed.get(id) == before.placed.get(id)
     }
