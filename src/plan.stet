@@ -4,7 +4,7 @@ must not panic
 
 import idmap { Groups, Id, IdMap }
 import unicode
-import ./rack { Device, Placement, Rack, Side, Units }
+import ./rack { Device, Placement, Rack, Side, Units, collision_is_physical }
 
 pub type RackId = Id<Rack>
 pub type PlacedId = Id<Placement>
@@ -104,6 +104,27 @@ pub spec fn Plan.fits(self, home: RackId, placement: Placement, moving: PlacedId
   }
 }
 
+// True if the obstacle really stops this placement. A device does only if it's another one in this
+// rack, and some point would be inside both.
+pub spec fn Plan.is_stopped_by(
+  self,
+  obstacle: Obstacle,
+  home: RackId,
+  placement: Placement,
+  moving: PlacedId?,
+) -> Bool {
+  @racks.has(home) and match obstacle {
+    :too_deep => placement.device.depth > @racks.at(home).depth
+    :above_top => placement.bottom + placement.device.height - 1 > @racks.at(home).units
+    :device(other) => other != moving
+      and @homes.owner_of(other) == home
+      and any unit: Int, offset: Int {
+        @racks.at(home).is_filled_by(placement, unit, offset)
+          and @racks.at(home).is_filled_by(@placed.at(other), unit, offset)
+      }
+  }
+}
+
 // Returns what's in the way of this placement, or none if it fits.
 pub fn Plan.obstacle(
   self,
@@ -113,12 +134,19 @@ pub fn Plan.obstacle(
 ) -> Obstacle? {
   require @racks.has(home)
   claim (result is none) == @fits(home, placement, moving)
+  claim if result is some(obstacle) { @is_stopped_by(obstacle, home, placement, moving) }
+
+  // A device is blamed only if the placement is otherwise possible, so moving it away would help.
+  claim if result is :device(_) { @racks.at(home).encloses(placement) }
 
   rack = @racks.at(home)
   if placement.device.depth > rack.depth { return :too_deep }
   if not rack.encloses(placement) { return :above_top }
   for other in @homes.members_of(home) {
-    if other != moving and rack.collides(placement, @placed.at(other)) { return :device(other) }
+    if other != moving and rack.collides(placement, @placed.at(other)) {
+      proof collision_is_physical(rack, placement, @placed.at(other))
+      return :device(other)
+    }
   }
 
   none
@@ -160,6 +188,7 @@ pub fn Plan.place(edit self, home: RackId, take placement: Placement) -> PlacedI
   require @racks.has(home)
   claim succeeds == (old self).fits(home, placement, none)
   claim if fails { identical(self, old self) }
+  claim if fails obstacle { (old self).is_stopped_by(obstacle, home, placement, none) }
   claim if succeeds {
     not (old @placed).has(result)
       and @homes.owner_of(result) == home
@@ -178,6 +207,10 @@ pub fn Plan.move(edit self, id: PlacedId, home: RackId, bottom: Units) {
   require @placed.has(id) and @racks.has(home)
   claim succeeds == (old self).fits(home, Placement { ..(old @placed).at(id), bottom }, id)
   claim if fails { identical(self, old self) }
+  claim if fails obstacle {
+    (old self).is_stopped_by(obstacle, home, Placement { ..(old @placed).at(id), bottom }, id)
+  }
+
   claim if succeeds {
     @homes.owner_of(id) == home
       and @placed.at(id) == Placement { ..(old @placed).at(id), bottom }
