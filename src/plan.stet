@@ -82,14 +82,16 @@ pub fn Plan.remove_rack(edit self, home: RackId) {
   @order.retain(id => id != home)
 }
 
+// True if the device is in this rack, on these rails, and takes up this unit.
+pub spec fn Plan.is_mounted(self, id: PlacedId, home: RackId, unit: Int, side: Side) -> Bool {
+  @homes.owner_of(id) == home
+    and @placed.at(id).device.side == side
+    and @placed.at(id).bottom <= unit < @placed.at(id).bottom + @placed.at(id).device.height
+}
+
 // Returns the device that's on these rails in this unit.
 pub fn Plan.occupant(self, home: RackId, unit: Units, side: Side) -> PlacedId? {
-  claim every id: PlacedId {
-    (result == id)
-      == (@homes.owner_of(id) == home
-        and @placed.at(id).device.side == side
-        and @placed.at(id).covers(unit))
-  }
+  claim every id: PlacedId { (result == id) == @is_mounted(id, home, unit, side) }
 
   @homes.members_of(home)
     .first_where(id => @placed.at(id).device.side == side and @placed.at(id).covers(unit))

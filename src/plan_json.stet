@@ -1,7 +1,7 @@
 // The saved form of a plan. Each rack has its devices, from which the plan is rebuilt, and its
 // elevation, which shows a reader what's on the front and the rear of each unit.
 import json { Json }
-import ./plan { NameTaken, Plan, RackId }
+import ./plan { NameTaken, PlacedId, Plan, RackId }
 import ./rack { Device, Millimeters, Name, Placement, Rack, Side, Units }
 
 data SavedPlan { racks: List<SavedRack> }
@@ -48,12 +48,83 @@ Inconsistency is Shown {
   }
 }
 
+spec fn Row.lowest(self) -> Int { @empty_down_to else @unit }
+
+// True if this is the model that's on these rails in this unit, or none if they're empty.
+spec fn is_model_at(model: Text?, plan: Plan, home: RackId, unit: Int, side: Side) -> Bool {
+  match model {
+    some(name) => any id: PlacedId {
+      plan.is_mounted(id, home, unit, side) and plan.placed.at(id).device.model == name
+    }
+    none => every id: PlacedId { not plan.is_mounted(id, home, unit, side) }
+  }
+}
+
+// True if the row has the right front and rear for each of its units.
+spec fn Row.is_true_of(self, plan: Plan, home: RackId) -> Bool {
+  @lowest() <= @unit and every unit in @lowest()..=@unit {
+    is_model_at(@front, plan, home, unit, :front) and is_model_at(@rear, plan, home, unit, :rear)
+  }
+}
+
+// True if the rows go down from `top` to `bottom`, and neither skip a unit nor repeat one.
+spec fn runs_down(rows: [Row], top: Int, bottom: Int) -> Bool {
+  if rows.size == 0 { return bottom == top + 1 }
+  rows[0].unit == top
+    and rows[rows.size - 1].lowest() == bottom
+    and every i in 1..rows.size { rows[i].unit == rows[i - 1].lowest() - 1 }
+}
+
+spec fn is_elevation_of(rows: [Row], plan: Plan, home: RackId) -> Bool {
+  plan.racks.has(home)
+    and runs_down(rows, plan.racks.at(home).units, 1)
+    and every row in rows { row.is_true_of(plan, home) }
+}
+
+// Whatever unit a technician looks up, one row has it, and that row names just what's mounted
+// there.
+pub proof fn every_unit_is_shown_once(rows: [Row], plan: Plan, home: RackId, unit: Int) {
+  require is_elevation_of(rows, plan, home) and 1 <= unit <= plan.racks.at(home).units
+
+  claim rows.count(row => row.lowest() <= unit <= row.unit) == 1
+  claim every row in rows {
+    if row.lowest() <= unit <= row.unit {
+      every id: PlacedId {
+        (if plan.is_mounted(id, home, unit, :front) {
+          row.front == plan.placed.at(id).device.model
+        })
+          and (if plan.is_mounted(id, home, unit, :rear) {
+            row.rear == plan.placed.at(id).device.model
+          })
+      }
+    }
+  }
+
+  count_rows(rows, plan.racks.at(home).units, 1, unit)
+}
+
+proof fn count_rows(rows: [Row], top: Int, bottom: Int, unit: Int) {
+  require runs_down(rows, top, bottom), every row in rows { row.lowest() <= row.unit }
+
+  claim bottom <= top + 1
+  claim rows.count(row => row.lowest() <= unit <= row.unit) == Int(bottom <= unit <= top)
+
+  if rows.last() is some(last) { count_rows(rows[..rows.size - 1], top, last.unit + 1, unit) }
+}
+
 fn model_at(plan: Plan, home: RackId, unit: Units, side: Side) -> Text? {
+  claim is_model_at(result, plan, home, unit, side)
+
   plan.placed.at(try plan.occupant(home, unit, side)).device.model
 }
 
 // Returns the lowest unit of the run of empty ones that this unit is in.
 fn bottom_of_gap(plan: Plan, home: RackId, unit: Units) -> Units {
+  claim result <= unit
+  claim every id: PlacedId {
+    if plan.homes.owner_of(id) == home { not (result <= plan.placed.at(id).top() < unit) }
+  }
+
   var bottom: Units = 1
   for id in plan.homes.members_of(home) {
     top = plan.placed.at(id).top()
@@ -65,8 +136,16 @@ fn bottom_of_gap(plan: Plan, home: RackId, unit: Units) -> Units {
 
 // Returns the rack's rows from the top down, as a technician sees them.
 fn elevation(plan: Plan, home: RackId) -> List<Row> {
+  require plan.racks.has(home)
+  claim is_elevation_of(result, plan, home)
+  claim terminates
+
   var rows = List<Row>(), unit: Int = plan.racks.at(home).units
   while unit >= 1 {
+    invariant unit >= 0 and runs_down(rows, plan.racks.at(home).units, unit + 1)
+    invariant every row in rows { row.is_true_of(plan, home) }
+    decreases unit
+
     front = model_at(plan, home, unit, :front)
     rear = model_at(plan, home, unit, :rear)
     empty_down_to: Units? = if front is none and rear is none {
