@@ -1,5 +1,7 @@
 // The saved form of a plan. Each rack has its devices, from which the plan is rebuilt, and its
 // elevation, which shows a reader what's on the front and the rear of each unit.
+part plan_json_rules
+
 import json { Json }
 import ./plan { NameTaken, PlacedId, Plan, RackId }
 import ./rack { Device, Millimeters, Name, Placement, Rack, Side, Units }
@@ -46,70 +48,6 @@ Inconsistency is Shown {
       :stale_elevation(rack) => "the elevation of rack {rack} doesn't match its devices"
     }
   }
-}
-
-spec fn Row.lowest(self) -> Int { @empty_down_to else @unit }
-
-// True if this is the model that's on these rails in this unit, or none if they're empty.
-spec fn is_model_at(model: Text?, plan: Plan, home: RackId, unit: Int, side: Side) -> Bool {
-  match model {
-    some(name) => any id: PlacedId {
-      plan.is_mounted(id, home, unit, side) and plan.placed.at(id).device.model == name
-    }
-    none => every id: PlacedId { not plan.is_mounted(id, home, unit, side) }
-  }
-}
-
-// True if the row has the right front and rear for each of its units.
-spec fn Row.is_true_of(self, plan: Plan, home: RackId) -> Bool {
-  @lowest() <= @unit and every unit in @lowest()..=@unit {
-    is_model_at(@front, plan, home, unit, :front) and is_model_at(@rear, plan, home, unit, :rear)
-  }
-}
-
-// True if the rows go down from `top` to `bottom`, and neither skip a unit nor repeat one.
-spec fn runs_down(rows: [Row], top: Int, bottom: Int) -> Bool {
-  if rows.size == 0 { return bottom == top + 1 }
-  rows[0].unit == top
-    and rows[rows.size - 1].lowest() == bottom
-    and every i in 1..rows.size { rows[i].unit == rows[i - 1].lowest() - 1 }
-}
-
-spec fn is_elevation_of(rows: [Row], plan: Plan, home: RackId) -> Bool {
-  plan.racks.has(home)
-    and runs_down(rows, plan.racks.at(home).units, 1)
-    and every row in rows { row.is_true_of(plan, home) }
-}
-
-// Whatever unit a technician looks up, one row has it, and that row names just what's mounted
-// there.
-pub proof fn every_unit_is_shown_once(rows: [Row], plan: Plan, home: RackId, unit: Int) {
-  require is_elevation_of(rows, plan, home) and 1 <= unit <= plan.racks.at(home).units
-
-  claim rows.count(row => row.lowest() <= unit <= row.unit) == 1
-  claim every row in rows {
-    if row.lowest() <= unit <= row.unit {
-      every id: PlacedId {
-        (if plan.is_mounted(id, home, unit, :front) {
-          row.front == plan.placed.at(id).device.model
-        })
-          and (if plan.is_mounted(id, home, unit, :rear) {
-            row.rear == plan.placed.at(id).device.model
-          })
-      }
-    }
-  }
-
-  count_rows(rows, plan.racks.at(home).units, 1, unit)
-}
-
-proof fn count_rows(rows: [Row], top: Int, bottom: Int, unit: Int) {
-  require runs_down(rows, top, bottom), every row in rows { row.lowest() <= row.unit }
-
-  claim bottom <= top + 1
-  claim rows.count(row => row.lowest() <= unit <= row.unit) == Int(bottom <= unit <= top)
-
-  if rows.last() is some(last) { count_rows(rows[..rows.size - 1], top, last.unit + 1, unit) }
 }
 
 fn model_at(plan: Plan, home: RackId, unit: Units, side: Side) -> Text? {
@@ -162,6 +100,8 @@ fn elevation(plan: Plan, home: RackId) -> List<Row> {
 }
 
 fn saved_devices(plan: Plan, home: RackId) -> List<SavedDevice> {
+  claim lists_devices_of(result, plan, home)
+
   var devices = plan.homes.members_of(home).map(id => {
     Placement { device, bottom } = plan.placed.at(id)
     SavedDevice {
@@ -177,6 +117,20 @@ fn saved_devices(plan: Plan, home: RackId) -> List<SavedDevice> {
   devices
 }
 
+fn saved_rack(plan: Plan, home: RackId) -> SavedRack {
+  require plan.racks.has(home)
+  claim result.describes(plan, home)
+
+  rack = plan.racks.at(home)
+  SavedRack {
+    name: rack.name,
+    units: rack.units,
+    depth_mm: rack.depth,
+    elevation: elevation(plan, home),
+    devices: saved_devices(plan, home),
+  }
+}
+
 // Lays out a JSON array with a line for each item. `json.pretty` would spread a unit over five.
 fn array(items: [Text], indent: Str) -> Text {
   if items.is_empty() { return "[]" }
@@ -184,22 +138,34 @@ fn array(items: [Text], indent: Str) -> Text {
   "[\n{lines}\n{indent}]"
 }
 
-fn encode_rack(plan: Plan, home: RackId) -> Text {
-  rack = plan.racks.at(home)
+fn lay_out_rack(rack: SavedRack) -> Text {
   indent = "      "
+  rows = rack.elevation else panic("a save always has an elevation")
   members = [
     "\"name\": {json.quote(rack.name)}",
     "\"units\": {rack.units}",
-    "\"depth_mm\": {rack.depth}",
-    "\"elevation\": {array(elevation(plan, home).map(row => json.encode(row)), indent)}",
-    "\"devices\": {array(saved_devices(plan, home).map(device => json.encode(device)), indent)}",
+    "\"depth_mm\": {rack.depth_mm}",
+    "\"elevation\": {array(rows.map(row => json.encode(row)), indent)}",
+    "\"devices\": {array(rack.devices.map(device => json.encode(device)), indent)}",
   ]
   "\{\n{indent}{members.join(",\n{indent}")}\n    }"
 }
 
-pub fn encode(plan: Plan) -> Text {
-  racks = plan.order.map(home => encode_rack(plan, home))
+fn lay_out(saved: SavedPlan) -> Text {
+  racks = saved.racks.map(rack => lay_out_rack(rack))
   "\{\n  \"racks\": {array(racks, "  ")}\n}\n"
+}
+
+pub fn encode(plan: Plan) -> Text {
+  claim is_file_of(result, plan)
+
+  saved = SavedPlan { racks: plan.order.map(home => saved_rack(plan, home)) }
+  text = lay_out(saved)
+
+  // The layout isn't proved, so this keeps a slip in it from replacing a good file.
+  read_back = json.decode_saved<SavedPlan>(text) catch _ { panic("a save is valid JSON") }
+  if read_back != saved { panic("the layout keeps what a save says") }
+  text
 }
 
 // Each device is placed as the editor would place it, so a file can't get around the rules.

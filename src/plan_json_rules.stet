@@ -1,0 +1,106 @@
+// What it means for a saved file to be true to its plan. Only claims use this.
+part of plan_json
+
+// True if these bytes are JSON that has each of the plan's racks, in order, and nothing else.
+pub spec fn is_file_of(source: [u8], plan: Plan) -> Bool {
+  any saved: SavedPlan { json.means_as_saved(source, saved) and saved.describes(plan) }
+}
+
+spec fn SavedPlan.describes(self, plan: Plan) -> Bool {
+  @racks.size == plan.order.size
+    and every i in 0..@racks.size { @racks[i].describes(plan, plan.order[i]) }
+}
+
+spec fn SavedRack.describes(self, plan: Plan, home: RackId) -> Bool {
+  plan.racks.get(home) is some(rack)
+    and @name == rack.name
+    and @units == rack.units
+    and @depth_mm == rack.depth
+    and lists_devices_of(@devices, plan, home)
+    and @elevation is some(rows)
+    and is_elevation_of(rows, plan, home)
+}
+
+spec fn SavedDevice.describes(self, placement: Placement) -> Bool {
+  @bottom_unit == placement.bottom
+    and @model == placement.device.model
+    and @height_u == placement.device.height
+    and @depth_mm == placement.device.depth
+    and @mount == placement.device.side
+}
+
+// True if there's an entry for each of the rack's devices, and no more.
+spec fn lists_devices_of(entries: [SavedDevice], plan: Plan, home: RackId) -> Bool {
+  ids = plan.homes.members_of(home)
+  entries.size == ids.size
+    and (every id in ids {
+      any entry in entries { entry.describes(plan.placed.at(id)) }
+    })
+    and every entry in entries {
+      any id in ids { entry.describes(plan.placed.at(id)) }
+    }
+}
+
+spec fn Row.lowest(self) -> Int { @empty_down_to else @unit }
+
+// True if this is the model that's on these rails in this unit, or none if they're empty.
+spec fn is_model_at(model: Text?, plan: Plan, home: RackId, unit: Int, side: Side) -> Bool {
+  match model {
+    some(name) => any id: PlacedId {
+      plan.is_mounted(id, home, unit, side) and plan.placed.at(id).device.model == name
+    }
+    none => every id: PlacedId { not plan.is_mounted(id, home, unit, side) }
+  }
+}
+
+// True if the row has the right front and rear for each of its units.
+spec fn Row.is_true_of(self, plan: Plan, home: RackId) -> Bool {
+  @lowest() <= @unit and every unit in @lowest()..=@unit {
+    is_model_at(@front, plan, home, unit, :front) and is_model_at(@rear, plan, home, unit, :rear)
+  }
+}
+
+// True if the rows go down from `top` to `bottom`, and neither skip a unit nor repeat one.
+spec fn runs_down(rows: [Row], top: Int, bottom: Int) -> Bool {
+  if rows.size == 0 { return bottom == top + 1 }
+  rows[0].unit == top
+    and rows[rows.size - 1].lowest() == bottom
+    and every i in 1..rows.size { rows[i].unit == rows[i - 1].lowest() - 1 }
+}
+
+spec fn is_elevation_of(rows: [Row], plan: Plan, home: RackId) -> Bool {
+  plan.racks.has(home)
+    and runs_down(rows, plan.racks.at(home).units, 1)
+    and every row in rows { row.is_true_of(plan, home) }
+}
+
+// Whatever unit a technician looks up, one row has it, and that row names just what's mounted
+// there.
+pub proof fn every_unit_is_shown_once(rows: [Row], plan: Plan, home: RackId, unit: Int) {
+  require is_elevation_of(rows, plan, home) and 1 <= unit <= plan.racks.at(home).units
+
+  claim rows.count(row => row.lowest() <= unit <= row.unit) == 1
+  claim every row in rows {
+    if row.lowest() <= unit <= row.unit {
+      every id: PlacedId {
+        (if plan.is_mounted(id, home, unit, :front) {
+          row.front == plan.placed.at(id).device.model
+        })
+          and (if plan.is_mounted(id, home, unit, :rear) {
+            row.rear == plan.placed.at(id).device.model
+          })
+      }
+    }
+  }
+
+  count_rows(rows, plan.racks.at(home).units, 1, unit)
+}
+
+proof fn count_rows(rows: [Row], top: Int, bottom: Int, unit: Int) {
+  require runs_down(rows, top, bottom), every row in rows { row.lowest() <= row.unit }
+
+  claim bottom <= top + 1
+  claim rows.count(row => row.lowest() <= unit <= row.unit) == Int(bottom <= unit <= top)
+
+  if rows.last() is some(last) { count_rows(rows[..rows.size - 1], top, last.unit + 1, unit) }
+}
