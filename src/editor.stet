@@ -37,6 +37,25 @@ pub type Editor {
   pub readonly unit: Units = 1,
   pub readonly side: Side = :front,
 }
+  // The cursor is in one of the plan's racks, whenever there is one.
+  claim match @shown {
+    some(home) => @plan.racks.has(home) and @unit <= @plan.racks.at(home).units
+    none => @plan.order.is_empty() and @mode is not :searching(_) | :placing(_)
+  }
+
+  // The cursor is on a held device's side, and keeps its top in the rack unless it's too tall.
+  claim if @mode is :placing(held) and @shown is some(home) {
+    @side == held.device.side
+      and (@unit == 1 or @unit + held.device.height - 1 <= @plan.racks.at(home).units)
+  }
+
+  // A device that's being moved is still in the plan, and is the one that's shown in hand.
+  claim if @mode is :placing(held) and held.moving is some(id) {
+    @plan.placed.has(id) and @plan.placed.at(id).device == held.device
+  }
+
+  // No change passes for saved.
+  claim every method { @has_unsaved_changes or identical(@plan, old @plan) }
 
 pub fn Editor.new(take catalog: Catalog, take plan: Plan) -> Editor {
   shown = plan.order.first()
@@ -59,25 +78,26 @@ pub fn Editor.under_cursor(self) -> PlacedId? { @plan.occupant(@home(), @unit, @
 
 // Moves the cursor up by this many units, or down if that's negative. It stops at the rack's ends.
 pub fn Editor.step(edit self, units: Int) {
-  @unit += units.clamp(1 - @unit, @highest_unit() - @unit)
+  @unit += units.clamp(1 - @unit, highest_unit(@rack(), @mode) - @unit)
 }
 
 // The cursor goes only as high as keeps a held device's top in the rack.
-fn Editor.highest_unit(self) -> Units {
-  :placing(held) = @mode else return @rack().units
-  max(@rack().units - held.device.height + 1, 1)
+fn highest_unit(rack: Rack, mode: Mode) -> Units {
+  :placing(held) = mode else return rack.units
+  max(rack.units - held.device.height + 1, 1)
 }
 
-pub fn Editor.face(edit self, side: Side) { @side = side }
+pub fn Editor.face(edit self, side: Side) {
+  require @mode is :browsing
+
+  @side = side
+}
 
 // Shows the rack that's this many places further on, and wraps around at the ends.
 pub fn Editor.switch_rack(edit self, places: Int) {
-  @show(@plan.order[(@position() + places).floor_mod(@plan.order.size)])
-}
-
-fn Editor.show(edit self, home: RackId) {
+  home = @plan.order[(@position() + places).floor_mod(@plan.order.size)]
   @shown = home
-  @unit = min(@unit, @highest_unit())
+  @unit = min(@unit, highest_unit(@plan.racks.at(home), @mode))
   @snap()
 }
 
@@ -95,11 +115,13 @@ pub fn Editor.add_rack(edit self, form: RackForm) {
 
   @has_unsaved_changes = true
   @mode = :browsing
+  @shown = home
   @unit = 1
-  @show(home)
 }
 
 pub fn Editor.remove_rack(edit self) {
+  require @mode is :browsing
+
   position = @position()
   @plan.remove_rack(@home()) catch RackNotEmpty {} {
     @notice = :rack_not_empty
@@ -107,13 +129,15 @@ pub fn Editor.remove_rack(edit self) {
   }
 
   @has_unsaved_changes = true
-  neighbor = @plan.order.get(position) else @plan.order.last()
-  if neighbor is some(home) { @show(home) } else { @shown = none }
+  @shown = @plan.order.get(position) else @plan.order.last()
+  if @shown is some(home) { @unit = min(@unit, @plan.racks.at(home).units) }
 }
 
 pub fn Editor.cancel(edit self) { @mode = :browsing }
 
 pub fn Editor.search(edit self, typed: Str) {
+  require @shown is not none
+
   @mode = :searching(Search { typed, matches: @catalog.search(typed) })
 }
 
@@ -129,9 +153,10 @@ pub fn Editor.selected_device(self) -> Device? {
 // Takes the selected match in hand, at its lowest fit.
 pub fn Editor.pick(edit self) {
   device = @selected_device() else return
+  mode: Mode = :placing(Held { device })
+  @unit = min(@unit, highest_unit(@rack(), mode))
   @side = device.side
-  @mode = :placing(Held { device })
-  @unit = min(@unit, @highest_unit())
+  @mode = mode
   @snap()
 }
 
@@ -144,6 +169,8 @@ pub fn Editor.pick_up(edit self) {
 }
 
 pub fn Editor.remove(edit self) {
+  require @mode is :browsing
+
   id = @under_cursor() else return
   @notice = :removed(@plan.placed.at(id))
   @plan.remove(id)
