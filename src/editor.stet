@@ -96,6 +96,8 @@ pub fn Editor.face(edit self, side: Side) {
 // Shows the rack that's this many places further on, and wraps around at the ends.
 pub fn Editor.switch_rack(edit self, places: Int) {
   home = @plan.order[(@position() + places).floor_mod(@plan.order.size)]
+  if home == @shown { return }
+
   @shown = home
   @unit = min(@unit, highest_unit(@plan.racks.at(home), @mode))
   @snap()

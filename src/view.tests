@@ -189,6 +189,12 @@ test "a device that's carried to another rack snaps there" {
   expect bench.editor.plan.placed.size() == 3
 }
 
+test "with one rack, Tab carries a device nowhere, so it isn't snapped" {
+  var bench = Bench.new(two_racks())
+  _ = bench.press("\t{remove_rack}server\r{up}")
+  expect bench.press(each("\t", shift_tab)).contains("fits at U5-U6. The lowest fit is U4.")
+}
+
 test "a move that's refused or canceled leaves the plan as it was" {
   var bench = Bench.new(two_racks())
   expect bench.press("\r\t\r").contains("No room in B1")
