@@ -1,4 +1,6 @@
 // The state of the editor, and what the technician can do to it. There are no ports here.
+must only panic explicitly
+
 import ./catalog { Catalog }
 import ./plan { NameTaken, Obstacle, PlacedId, Plan, RackId, RackNotEmpty }
 import ./rack { Device, Placement, Rack, Side, Units }
@@ -57,6 +59,32 @@ pub type Editor {
   // No change passes for saved.
   claim every method { @has_unsaved_changes or identical(@plan, old @plan) }
 
+// True if the device fits in the rack that's shown, with its bottom in this unit.
+pub spec fn Editor.fits_at(self, device: Device, bottom: Units) -> Bool {
+  moving = if @mode is :placing(held) { held.moving } else { none }
+  @shown is some(home) and @plan.fits(home, Placement { device, bottom }, moving)
+}
+
+pub spec fn Editor.has_room_for(self, device: Device) -> Bool {
+  any bottom: Units { @fits_at(device, bottom) }
+}
+
+pub spec fn Editor.is_lowest_fit(self, device: Device, bottom: Units) -> Bool {
+  @fits_at(device, bottom) and every lower: Units {
+    if lower < bottom { not @fits_at(device, lower) }
+  }
+}
+
+// True if the cursor is at the held device's lowest fit, or if that device fits nowhere.
+pub spec fn Editor.is_snapped(self) -> Bool {
+  @mode is :placing(held) and (@is_lowest_fit(held.device, @unit) or not @has_room_for(held.device))
+}
+
+// True if the device is in the rack that's shown, on the cursor's side of the cursor's unit.
+pub spec fn Editor.points_at(self, id: PlacedId) -> Bool {
+  @shown is some(home) and @plan.is_mounted(id, home, @unit, @side)
+}
+
 pub fn Editor.new(take catalog: Catalog, take plan: Plan) -> Editor {
   shown = plan.order.first()
   mode: Mode = if shown is none { :adding_rack(RackForm {}) } else { :browsing }
@@ -74,10 +102,17 @@ pub fn Editor.position(self) -> Size {
   @plan.order.find(@home()) else panic("the rack that's shown is in the plan")
 }
 
-pub fn Editor.under_cursor(self) -> PlacedId? { @plan.occupant(@home(), @unit, @side) }
+pub fn Editor.under_cursor(self) -> PlacedId? {
+  claim every id: PlacedId { (result == id) == @points_at(id) }
+
+  @plan.occupant(@home(), @unit, @side)
+}
 
 // Moves the cursor up by this many units, or down if that's negative. It stops at the rack's ends.
 pub fn Editor.step(edit self, units: Int) {
+  claim identical(self, Editor { ..old self, unit: @unit })
+  claim @unit == min(max(old @unit + units, 1), highest_unit(@rack(), @mode))
+
   @unit += units.clamp(1 - @unit, highest_unit(@rack(), @mode) - @unit)
 }
 
@@ -94,7 +129,12 @@ pub fn Editor.face(edit self, side: Side) {
 }
 
 // Shows the rack that's this many places further on, and wraps around at the ends.
-pub fn Editor.switch_rack(edit self, places: Int) {
+pub fn Editor.switch_rack(edit self, places: i32) {
+  claim identical(self, Editor { ..old self, shown: @shown, unit: @unit })
+  claim @shown == @plan.order[((old self).position() + places).floor_mod(@plan.order.size)]
+  claim if @shown == old @shown { @unit == old @unit }
+  claim if @shown != old @shown and @mode is :placing(_) { @is_snapped() }
+
   home = @plan.order[(@position() + places).floor_mod(@plan.order.size)]
   if home == @shown { return }
 
@@ -110,6 +150,12 @@ pub fn Editor.open_rack_form(edit self) {
 pub fn Editor.fill_rack_form(edit self, take form: RackForm) { @mode = :adding_rack(form) }
 
 pub fn Editor.add_rack(edit self, form: RackForm) {
+  claim if form.rack() returns rack and not (old @plan).has_rack_named(rack.name) {
+    @shown is some(home) and @plan.has_added_rack(old @plan, home, rack) and @mode is :browsing
+  } else {
+    identical(@plan, old @plan) and @mode is :adding_rack(again) and again.mistake is not none
+  }
+
   rack = form.rack() catch mistake { return @fill_rack_form(RackForm { ..form, mistake }) }
   home = @plan.add_rack(rack) catch NameTaken {} {
     return @fill_rack_form(RackForm { ..form, mistake: :name_taken })
@@ -123,6 +169,12 @@ pub fn Editor.add_rack(edit self, form: RackForm) {
 
 pub fn Editor.remove_rack(edit self) {
   require @mode is :browsing
+  claim old @shown is some(home)
+    and if (old @plan).is_empty_rack(home) {
+      @plan.has_removed_rack(old @plan, home)
+    } else {
+      identical(self, Editor { ..old self, notice: :rack_not_empty })
+    }
 
   position = @position()
   @plan.remove_rack(@home()) catch RackNotEmpty {} {
@@ -135,7 +187,11 @@ pub fn Editor.remove_rack(edit self) {
   if @shown is some(home) { @unit = min(@unit, @plan.racks.at(home).units) }
 }
 
-pub fn Editor.cancel(edit self) { @mode = :browsing }
+pub fn Editor.cancel(edit self) {
+  claim identical(self, Editor { ..old self, mode: :browsing })
+
+  @mode = :browsing
+}
 
 pub fn Editor.search(edit self, typed: Str) {
   require @shown is not none
@@ -149,11 +205,18 @@ pub fn Editor.select_match(edit self, selected: Size) {
 
 pub fn Editor.selected_device(self) -> Device? {
   :searching(search) = @mode else return none
-  @catalog.devices[try search.matches.get(search.selected)]
+  at = try search.matches.get(search.selected)
+  @catalog.devices.get(at) else panic("a match is a position in the catalog")
 }
 
 // Takes the selected match in hand, at its lowest fit.
 pub fn Editor.pick(edit self) {
+  claim identical(@plan, old @plan) and @shown == old @shown
+  claim match (old self).selected_device() {
+    some(device) => @mode == :placing(Held { device }) and @is_snapped()
+    none => identical(self, old self)
+  }
+
   device = @selected_device() else return
   mode: Mode = :placing(Held { device })
   @unit = min(@unit, highest_unit(@rack(), mode))
@@ -164,6 +227,13 @@ pub fn Editor.pick(edit self) {
 
 // Takes the device under the cursor in hand, where it is.
 pub fn Editor.pick_up(edit self) {
+  claim identical(@plan, old @plan) and @shown == old @shown
+  claim match (old self).under_cursor() {
+    some(id) => @mode == :placing(Held { device: @plan.placed.at(id).device, moving: id })
+      and @unit == @plan.placed.at(id).bottom
+    none => identical(self, old self)
+  }
+
   id = @under_cursor() else return
   placement = @plan.placed.at(id)
   @unit = placement.bottom
@@ -172,6 +242,13 @@ pub fn Editor.pick_up(edit self) {
 
 pub fn Editor.remove(edit self) {
   require @mode is :browsing
+  claim @shown == old @shown and @unit == old @unit and @side == old @side
+  claim match (old self).under_cursor() {
+    some(id) => not @plan.placed.has(id)
+      and @plan.differs_only_in(old @plan, id)
+      and @notice == :removed((old @plan).placed.at(id))
+    none => identical(self, old self)
+  }
 
   id = @under_cursor() else return
   @notice = :removed(@plan.placed.at(id))
@@ -186,17 +263,39 @@ pub fn Editor.moving(self) -> PlacedId? {
 }
 
 pub fn Editor.lowest_fit(self, device: Device) -> Units? {
+  claim match result {
+    some(bottom) => @is_lowest_fit(device, bottom)
+    none => not @has_room_for(device)
+  }
+
   @plan.lowest_fit(@home(), device, @moving())
 }
 
 // Moves the cursor to the held device's lowest fit. If it has none, the cursor stays where it is.
 pub fn Editor.snap(edit self) {
+  claim identical(self, Editor { ..old self, unit: @unit })
+  claim if @mode is :placing(held) and @has_room_for(held.device) {
+    @is_lowest_fit(held.device, @unit)
+  } else {
+    @unit == old @unit
+  }
+
   :placing(held) = @mode else return
   if @lowest_fit(held.device) is some(bottom) { @unit = bottom }
 }
 
 // Returns where the held device is, or where the selected match would snap to.
 pub fn Editor.preview(self) -> Placement? {
+  claim if @mode is :placing(held) {
+    result == Placement { device: held.device, bottom: @unit }
+  } else if @selected_device() is some(device) and @has_room_for(device) {
+    result is some(placement)
+      and placement.device == device
+      and @is_lowest_fit(device, placement.bottom)
+  } else {
+    result is none
+  }
+
   if @mode is :placing(held) { return Placement { device: held.device, bottom: @unit } }
   device = try @selected_device()
   Placement { device, bottom: try @lowest_fit(device) }
@@ -208,6 +307,18 @@ pub fn Editor.obstacle(self) -> Obstacle? { @plan.obstacle(@home(), try @preview
 // Puts the held device at the cursor. If something is in the way, it stays in hand, and the screen
 // already says why.
 pub fn Editor.put_down(edit self) {
+  claim @shown == old @shown and @unit == old @unit and @side == old @side
+  claim if old @mode is :placing(held) and (old self).fits_at(held.device, @unit) {
+    @mode is :browsing
+      and @under_cursor() is some(id)
+      and @plan.placed.at(id) == Placement { device: held.device, bottom: @unit }
+      and @plan.differs_only_in(old @plan, id)
+      // A move is of the same device, so it's neither lost nor copied.
+      and if held.moving is none { not (old @plan).placed.has(id) } else { id == held.moving }
+  } else {
+    identical(self, old self)
+  }
+
   :placing(held) = @mode else return
   if held.moving is some(id) {
     @plan.move(id, @home(), @unit) catch _ { return }

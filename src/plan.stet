@@ -261,7 +261,7 @@ pub spec fn Plan.differs_only_in_rack(self, before: Plan, changed: RackId) -> Bo
 }
 
 // True if the racks, their order, and all the devices but this one, are as they were.
-spec fn Plan.differs_only_in(self, before: Plan, changed: PlacedId) -> Bool {
+pub spec fn Plan.differs_only_in(self, before: Plan, changed: PlacedId) -> Bool {
   identical(@racks, before.racks) and @order == before.order and every id: PlacedId {
     if id != changed {
       @homes.owner_of(id) == before.homes.owner_of(id) and @placed.get(id) == before.placed.get(id)
