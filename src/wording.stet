@@ -34,6 +34,13 @@ pub fn cursor_status(editor: Editor) -> Text {
 }
 
 pub fn search_status(editor: Editor) -> Text {
+  claim if editor.selected_device() is some(device) {
+    match editor.lowest_fit(device) {
+      some(bottom) => result == "{device.model} would snap to {span(Placement { device, bottom })}."
+      none => result.starts_with("No room in ")
+    }
+  }
+
   device = editor.selected_device() else return "Nothing in the catalog matches."
   placement = editor.preview() else return no_room(editor.rack(), device)
   "{device.model} would snap to {span(placement)}."
@@ -41,6 +48,17 @@ pub fn search_status(editor: Editor) -> Text {
 
 // Says where the held device is, and whether it can go there.
 pub fn placing_status(editor: Editor, held: Held) -> Text {
+  require editor.mode == :placing(held)
+
+  // It says that the device fits exactly when Enter would put it down.
+  claim if editor.fits_at(held.device, editor.unit) {
+    result.starts_with("{held.device.model} fits at ")
+  } else if editor.has_room_for(held.device) {
+    result.starts_with("Can't go at ")
+  } else {
+    result.starts_with("No room in ")
+  }
+
   device = held.device
   placement = Placement { device, bottom: editor.unit }
   lowest = editor.lowest_fit(device) else return no_room(editor.rack(), device)
