@@ -2,6 +2,7 @@
 //
 // Edits the rack elevations in PLAN on a full screen.
 import cli
+import file_changes
 import io
 import screen_io { ScreenIo }
 import terminal
@@ -10,6 +11,15 @@ import ./catalog { Catalog }
 import ./editor { Editor }
 import ./plan_file { PlanFile }
 import ./view
+
+// Every write is a save, which replaces the whole file or none of it.
+claim never uses files except [
+  io.read_text,
+  file_changes.snapshot,
+  file_changes.Snapshot.replace_if_unchanged,
+]
+
+claim never uses file_changes.Snapshot.replace_if_unchanged except [PlanFile.save]
 
 // Plans rack elevations.
 data Options {

@@ -1,6 +1,5 @@
 // The file that a plan is kept in.
 import file_changes { Snapshot }
-import io
 import ./plan { Plan }
 import ./plan_json
 
@@ -16,13 +15,30 @@ pub fn open(path: Path) -> (PlanFile, Plan) {
 
 // Fails with `changed` if something else has written the file since this run saw it.
 pub fn PlanFile.save(edit self, plan: Plan) {
+  claim before Snapshot.replace_if_unchanged(seen, _, contents) {
+    seen.bytes == old @seen.bytes and plan_json.is_file_of(contents, plan)
+  }
+
+  claim if succeeds { Snapshot.replace_if_unchanged returned _ }
+
   contents = plan_json.encode(plan).into_bytes()
   @seen.replace_if_unchanged(@path, contents)
   @seen.bytes = contents
 }
 
+// Replaces what the file holds now. A plain `io.save` wouldn't take turns with another editor's
+// save, which could then erase this one.
 pub fn PlanFile.overwrite(edit self, plan: Plan) {
-  contents = plan_json.encode(plan).into_bytes()
-  io.save(@path, contents)
-  @seen.bytes = contents
+  claim before Snapshot.replace_if_unchanged(_, _, contents) {
+    plan_json.is_file_of(contents, plan)
+  }
+
+  claim if succeeds { Snapshot.replace_if_unchanged returned _ }
+
+  // The technician agreed to this one attempt, so if it fails, the next save asks again.
+  claim if fails { @seen.bytes == old @seen.bytes }
+
+  var current = PlanFile { path: copy @path, seen: file_changes.snapshot(@path) }
+  current.save(plan)
+  @seen = current.seen
 }

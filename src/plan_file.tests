@@ -1,3 +1,4 @@
+import io
 import system { FakeDisk }
 import tasks
 import ./rack { Rack }
@@ -41,4 +42,24 @@ test "of several editors that save at the same time, one succeeds and the others
 
   expect winners.count(has_won => has_won) == 1
   expect winners.find(true) == names.find(saved_rack_name())
+}
+
+test "a plain save doesn't erase a replacement that another editor makes at the same time" {
+  var (original, _) = open("plan.json")
+  original.save(plan_of("old"))
+
+  names: List<Text> = ["replacer", "saver"]
+  is_saved = simulate(only: [], () => tasks.map(names, name => {
+    var file = copy original
+    {
+      if name == "replacer" { file.overwrite(plan_of(name)) } else { file.save(plan_of(name)) }
+      true
+    } catch io.Error { reason: :changed | :busy, .. } {
+      false
+    }
+  }))
+
+  // Only the replacer was asked, so if both saved, it has to have come last.
+  expect is_saved.has(true)
+  expect saved_rack_name() == if is_saved[0] { "replacer" } else { "saver" }
 }

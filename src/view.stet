@@ -11,6 +11,15 @@ const units_per_page = 10
 
 // This runs again after every key, so it changes the editor only inside a handler.
 pub fn show(edit editor: Editor, edit file: PlanFile) {
+  // Someone else's changes are replaced only by the button that says so.
+  claim before PlanFile.overwrite(_, _) { last ui.button(name: "overwrite") returned true }
+
+  // The plan counts as saved only once it has been written.
+  claim before Editor.mark_saved(saved) {
+    (last PlanFile.save(_, plan) returned _ and identical(plan, saved.plan))
+      or (last PlanFile.overwrite(_, plan) returned _ and identical(plan, saved.plan))
+  }
+
   ui.intercept_keys(event => {
     // A notice lasts until the next key, which then does what it usually does.
     editor.dismiss_notice()
