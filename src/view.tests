@@ -1,9 +1,12 @@
 // A Session runs the view with no terminal.
+import random
 import system { FakeDisk }
+import extra/tui { Frame }
 import ./catalog { Catalog }
+import ./model { Key, Model, ModelRack }
 import ./plan { Plan }
 import ./plan_json
-import ./rack { Device, Rack }
+import ./rack { Device, Placement, Rack }
 import ./samples { at, panel, server, small_rack, switch }
 
 const up = "\x1b[A"
@@ -30,22 +33,27 @@ with Fs, Disk, FileInfo, FileControl = FakeDisk.new()
 // An editor, and the screen that it's on.
 type Bench { editor: Editor, file: PlanFile, session: ui.Session }
 
-fn Bench.new(take plan: Plan, size: (Int, Int) = (80, 14)) -> Bench {
-  chassis = Device { model: "Blade Chassis", height: 10, depth: 500, side: :front }
-  catalog = Catalog.new([server, panel, switch, chassis])
+const chassis = Device { model: "Blade Chassis", height: 10, depth: 500, side: :front }
+
+fn Bench.new(
+  take plan: Plan,
+  size: (Int, Int) = (80, 14),
+  devices: [Device] = [server, panel, switch, chassis],
+) -> Bench {
+  catalog = Catalog.new(copy devices)
   (file, _) = plan_file.open("plan.json")
   Bench { editor: Editor.new(catalog, plan), file, session: ui.Session.new(size) }
 }
 
-// Returns the text on the screen after these keys.
-fn Bench.press(edit self, keys: Str) -> Text {
+fn Bench.frame_after(edit self, keys: Str) -> Frame {
   @session.send_keys(keys)
-  frame = @session.render((edit provider) => with ui.View = edit provider {
+  @session.render((edit provider) => with ui.View = edit provider {
     show(edit @editor, edit @file)
   })
-
-  frame.text()
 }
+
+// Returns the text on the screen after these keys.
+fn Bench.press(edit self, keys: Str) -> Text { @frame_after(keys).text() }
 
 // A1 has a server in U1-U2, and a panel and a switch in U3. B1 is tall, shallow and empty.
 fn two_racks() -> Plan {
@@ -337,4 +345,120 @@ test "whatever keys are pressed, the cursor is in the rack and no change passes 
     expect editor.shown is none or editor.unit <= editor.rack().units
     expect editor.has_unsaved_changes or Fs.files["plan.json"] == plan_json.encode(editor.plan)
   }
+}
+
+// The rest of this file presses drawn keys in both the editor and the model in model.tests.
+
+const power_strip = Device { model: "Power Strip", height: 3, depth: 200, side: :rear }
+const drawn_devices = [server, panel, switch, chassis, power_strip]
+
+// Most of these are exactly the depth of one device or of a pair.
+const drawn_depths = [200, 299, 400, 800, 999, 1000]
+
+const single_keys: List<Key> = [
+  :up,
+  :down,
+  :page_up,
+  :page_down,
+  :home,
+  :end,
+  :left,
+  :right,
+  :tab,
+  :shift_tab,
+  :enter,
+  :escape,
+  :delete,
+  :space,
+  :remove_rack,
+  :save,
+]
+
+// Single keys alone would seldom fill a rack or finish a move, so some choices are a few in a row.
+fn keys_for(choice: u8, detail: u8, step: Int) -> List<Key> {
+  device = drawn_devices[detail % drawn_devices.size]
+  key = single_keys[detail % single_keys.size]
+  match choice % 10 {
+    0 => [:find(device), :enter, :enter]
+    1 => [:find(device), :enter, :up, :enter]
+    2 => [:find(device), :enter, :down]
+    3 => [:enter, key, :enter]
+    4 => [:enter, :tab, :enter, :escape]
+    5 => [:escape, key]
+    6 if detail % 3 == 0 => [
+      :add_rack(Rack {
+        name: "R{step}",
+        units: detail / 3 % 12 + 1,
+        depth: drawn_depths[choice / 10 % drawn_depths.size],
+      }),
+    ]
+    else => [key]
+  }
+}
+
+fn typed(key: Key) -> Text {
+  match key {
+    :up => up
+    :down => down
+    :page_up => page_up
+    :page_down => page_down
+    :home => home
+    :end => end
+    :left => left
+    :right => right
+    :tab => "\t"
+    :shift_tab => shift_tab
+    :enter => "\r"
+    :escape => escape
+    :delete => delete
+    :space => " "
+    :remove_rack => remove_rack
+    :save => save_key
+    :find(device) => device.model
+    :add_rack(rack) =>
+      "{new_rack}{rack.name}\t{clear_field}{rack.units}\t{clear_field}{rack.depth}\r"
+  }
+}
+
+fn racks_of(plan: Plan) -> List<ModelRack> {
+  plan.order.map(id => ModelRack {
+    rack: plan.racks.at(id),
+    placements: plan.homes.members_of(id).map(placed => plan.placed.at(placed)),
+  })
+}
+
+fn in_order(take racks: List<ModelRack>) -> List<ModelRack> {
+  for edit rack in racks {
+    rack.placements.sort_by(item => (item.bottom, Int(item.device.side)))
+  }
+
+  racks
+}
+
+fn expect_agreement(choices: [(u8, u8)]) {
+  var bench = Bench.new(two_racks(), (120, 14), drawn_devices)
+  _ = bench.press(save_key)
+  racks = racks_of(two_racks())
+  var model = Model { catalog: copy drawn_devices[..], racks, saved: racks }
+  for step, (choice, detail) in choices {
+    for key in keys_for(choice, detail, step) {
+      if not model.press(key) { continue }
+      frame = bench.frame_after(typed(key))
+      expect in_order(racks_of(bench.editor.plan)) == in_order(model.racks)
+      expect in_order(racks_of(plan_file.open("plan.json").1)) == in_order(model.saved)
+      expect bench.editor.has_unsaved_changes == model.is_unsaved
+      expect model.statuses().has(frame.text().lines()[10].trim())
+    }
+  }
+}
+
+test "after each key, the plan, its file and the status line agree with a plain model" (
+  choices: List<(u8, u8)>,
+) {
+  expect_agreement(choices.first_items(30))
+}
+
+test "they still agree in a long session, in which racks fill up" {
+  var rng = random.new(each(0..4))
+  expect_agreement(List.filled_by(200, _ => (u8(rng.below(256)), u8(rng.below(256)))))
 }

@@ -1,0 +1,258 @@
+// A plain model of the editor, written from README.md and NOTES.md. It tries every unit in turn,
+// and calls none of the program's functions, so that a slip in one of those isn't in both.
+import ./rack { Device, Placement, Rack, Side }
+
+pub type Key =
+  | up
+  | down
+  | page_up
+  | page_down
+  | home
+  | end
+  | left
+  | right
+  | tab
+  | shift_tab
+  | enter
+  | escape
+  | delete
+  | space
+  | remove_rack
+  | save
+  | find(Device)    // Types the whole name.
+  | add_rack(Rack)  // Fills in the whole form.
+
+pub data ModelRack { rack: Rack, placements: List<Placement> = [] }
+
+// `origin` is the position of the rack that a device was picked up from, and its place there.
+pub type ModelMode =
+  | browsing
+  | searching(matches: List<Device>, selected: Int)
+  | placing(device: Device, origin: (Int, Placement)?)
+
+pub data Model {
+  catalog: List<Device>,
+  racks: List<ModelRack>,
+  saved: List<ModelRack>,
+  mode: ModelMode = :browsing,
+  shown: Int = 0,
+  unit: Int = 1,
+  side: Side = :front,
+  is_unsaved: Bool = false,
+  notice: Text? = none,
+}
+
+pub fn is_in(placement: Placement, unit: Int) -> Bool {
+  placement.bottom <= unit < placement.bottom + placement.device.height
+}
+
+fn span(placement: Placement) -> Text {
+  top = placement.bottom + placement.device.height - 1
+  if top == placement.bottom { "U{top}" } else { "U{placement.bottom}-U{top}" }
+}
+
+pub fn Model.rack(self) -> Rack { @racks[@shown].rack }
+
+// Returns the devices in the rack that's shown, apart from one that's in hand.
+pub fn Model.mounted(self) -> List<Placement> {
+  lifted = if @mode is :placing(_, origin) { origin } else { none }
+  @racks[@shown].placements.filter(placement => lifted != (@shown, placement))
+}
+
+fn Model.under_cursor(self) -> Placement? {
+  @mounted().filter(other => other.device.side == @side and is_in(other, @unit)).first()
+}
+
+fn Model.blockers(self, placement: Placement) -> List<Placement> {
+  device = placement.device
+  var blockers = List<Placement>()
+  for unit in placement.bottom..placement.bottom + device.height {
+    for other in @mounted().filter(other => is_in(other, unit)) {
+      if other.device.side == device.side or other.device.depth + device.depth > @rack().depth {
+        blockers.push_unique(other)
+      }
+    }
+  }
+
+  blockers
+}
+
+pub fn Model.fits(self, placement: Placement) -> Bool {
+  placement.bottom + placement.device.height - 1 <= @rack().units
+    and placement.device.depth <= @rack().depth
+    and @blockers(placement).is_empty()
+}
+
+pub fn Model.lowest_fit(self, device: Device) -> Int? {
+  for bottom in 1..=@rack().units {
+    if @fits(Placement { device, bottom }) { return bottom }
+  }
+
+  none
+}
+
+pub fn Model.preview(self) -> Placement? {
+  match @mode {
+    :browsing => none
+    :searching(matches, selected) => Placement {
+      device: matches[selected],
+      bottom: try @lowest_fit(matches[selected]),
+    }
+    :placing(device, _) => Placement { device, bottom: @unit }
+  }
+}
+
+// Returns false, and does nothing, for a key that would edit the search or that needs a rack.
+pub fn Model.press(edit self, key: Key) -> Bool {
+  is_modeled = match @mode {
+    :browsing => not @racks.is_empty() or key is :add_rack(_) | :save
+    :searching(_, _) => key is :up | :down | :tab | :shift_tab | :enter | :escape | :save
+    :placing(_, _) => key is not :find(_) | :add_rack(_)
+  }
+
+  if not is_modeled { return false }
+  @notice = none
+  match (key, copy @mode) {
+    (:save, _) => (@saved, @is_unsaved, @notice) = (@racks, false, "Saved.")
+    (:escape, _) => @mode = :browsing
+    (:tab, _) => @show((@shown + 1) % @racks.size)
+    (:shift_tab, _) => @show((@shown + @racks.size - 1) % @racks.size)
+
+    (:up, :searching(matches, at)) => @mode = :searching(matches, max(at - 1, 0))
+    (:down, :searching(matches, at)) => @mode = :searching(matches, min(at + 1, matches.size - 1))
+    (:enter, :searching(matches, at)) => {
+      @mode = :placing(matches[at], none)
+      @side = matches[at].side
+      @snap()
+    }
+
+    (:up, _) => @go_to(@unit + 1)
+    (:down, _) => @go_to(@unit - 1)
+    (:page_up, _) => @go_to(@unit + 10)
+    (:page_down, _) => @go_to(@unit - 10)
+    (:home, _) => @go_to(@rack().units)
+    (:end, _) => @go_to(1)
+
+    (:space, :placing(_, _)) => @snap()
+    (:enter, :placing(device, origin)) => @put_down(Placement { device, bottom: @unit }, origin)
+    (_, :placing(_, _)) => {}
+
+    (:left, _) => @side = :front
+    (:right, _) => @side = :rear
+    (:space, _) => @mode = :searching(@catalog, 0)
+    (:find(device), _) => @mode = :searching([device], 0)
+    (:enter, _) => if @under_cursor() is some(placement) {
+      @mode = :placing(placement.device, (@shown, placement))
+      @unit = placement.bottom
+    }
+    (:delete, _) => if @under_cursor() is some(placement) {
+      @racks[@shown].placements.retain(other => other != placement)
+      @notice = "Removed {placement.device.model} from {span(placement)}."
+      @is_unsaved = true
+    }
+    (:add_rack(rack), _) => {
+      @racks.push(ModelRack { rack })
+      (@shown, @unit, @is_unsaved) = (@racks.size - 1, 1, true)
+    }
+    (:remove_rack, _) => @remove_rack()
+  }
+
+  true
+}
+
+fn Model.go_to(edit self, unit: Int) {
+  height = if @mode is :placing(device, _) { device.height } else { 1 }
+  @unit = max(min(unit, @rack().units - height + 1), 1)
+}
+
+fn Model.snap(edit self) {
+  lowest = if @mode is :placing(device, _) { @lowest_fit(device) } else { none }
+  @go_to(lowest else @unit)
+}
+
+fn Model.show(edit self, position: Int) {
+  if position == @shown { return }
+  @shown = position
+  @snap()
+}
+
+fn Model.put_down(edit self, placement: Placement, origin: (Int, Placement)?) {
+  if not @fits(placement) { return }
+  if origin is some((position, before)) {
+    @racks[position].placements.retain(other => other != before)
+  }
+
+  @racks[@shown].placements.push(placement)
+  @mode = :browsing
+  @is_unsaved = true
+}
+
+fn Model.remove_rack(edit self) {
+  if not @mounted().is_empty() {
+    @notice = "Only an empty rack can be removed."
+    return
+  }
+
+  _ = @racks.remove(@shown)
+  @is_unsaved = true
+  if @racks.is_empty() { return }
+  @shown = min(@shown, @racks.size - 1)
+  @go_to(@unit)
+}
+
+// Returns all that the status line may say. If several devices are in the way, it may name any.
+pub fn Model.statuses(self) -> List<Text> {
+  if @notice is some(notice) { return [notice] }
+  if @racks.is_empty() { return [""] }
+  match @mode {
+    :browsing => [@cursor_status()]
+    :searching(matches, at) => match @preview() {
+      some(placement) => ["{matches[at].model} would snap to {span(placement)}."]
+      none => [@no_room(matches[at])]
+    }
+    :placing(device, _) => @placing_statuses(Placement { device, bottom: @unit })
+  }
+}
+
+fn Model.cursor_status(self) -> Text {
+  free = @rack().depth
+    - @mounted().filter(other => is_in(other, @unit)).sum(other => Int(other.device.depth))
+  placement = @under_cursor() else return "U{@unit} {@side.name}: empty, with {free} mm free."
+  Device { model, height, depth, side } = placement.device
+  "{span(placement)}: {model} ({height}U, {depth} mm, {side.name}). U{@unit} has {free} mm free."
+}
+
+fn Model.placing_statuses(self, placement: Placement) -> List<Text> {
+  device = placement.device
+  lowest = @lowest_fit(device) else return [@no_room(device)]
+  if lowest == @unit {
+    return ["{device.model} fits at {span(placement)}, its lowest fit."]
+  }
+
+  if @fits(placement) {
+    return ["{device.model} fits at {span(placement)}. The lowest fit is U{lowest}."]
+  }
+
+  @blockers(placement).map(other => {
+    name = "{other.device.model} in {span(other)}"
+    reason = if other.device.side == device.side {
+      "{name} is on the same rails"
+    } else {
+      "it needs {device.depth} mm, and {name} leaves {@rack().depth - other.device.depth} mm"
+    }
+
+    "Can't go at {span(placement)}: {reason}. The lowest fit is U{lowest}."
+  })
+}
+
+fn Model.no_room(self, device: Device) -> Text {
+  rack = @rack()
+  start = "No room in {rack.name} for {device.model}"
+  if device.depth > rack.depth {
+    "{start}: it's {device.depth} mm deep, and the rack is {rack.depth} mm."
+  } else if device.height > rack.units {
+    "{start}: it's {device.height}U, and the rack is {rack.units}U."
+  } else {
+    "{start}: no run of {device.height}U has {device.depth} mm free behind the {device.side.name} rails."
+  }
+}
