@@ -42,7 +42,7 @@ pub data Model {
   notice: Text? = none,
 }
 
-pub fn is_in(placement: Placement, unit: Int) -> Bool {
+fn is_in(placement: Placement, unit: Int) -> Bool {
   placement.bottom <= unit < placement.bottom + placement.device.height
 }
 
@@ -54,7 +54,7 @@ fn span(placement: Placement) -> Text {
 pub fn Model.rack(self) -> Rack { @racks[@shown].rack }
 
 // Returns the devices in the rack that's shown, apart from one that's in hand.
-pub fn Model.mounted(self) -> List<Placement> {
+fn Model.mounted(self) -> List<Placement> {
   lifted = if @mode is :placing(_, origin) { origin } else { none }
   @racks[@shown].placements.filter(placement => lifted != (@shown, placement))
 }
@@ -77,7 +77,7 @@ fn Model.blockers(self, placement: Placement) -> List<Placement> {
   blockers
 }
 
-pub fn Model.fits(self, placement: Placement) -> Bool {
+fn Model.fits(self, placement: Placement) -> Bool {
   placement.bottom + placement.device.height - 1 <= @rack().units
     and placement.device.depth <= @rack().depth
     and @blockers(placement).is_empty()
@@ -255,4 +255,56 @@ fn Model.no_room(self, device: Device) -> Text {
   } else {
     "{start}: no run of {device.height}U has {device.depth} mm free behind the {device.side.name} rails."
   }
+}
+
+pub fn Model.title(self) -> Text {
+  Rack { name, units, depth } = @rack()
+  mark = if @is_unsaved { "[unsaved] " } else { "" }
+  "{mark}{name}: {units}U, {depth} mm deep (rack {@shown + 1} of {@racks.size})"
+}
+
+pub data DrawnUnit {
+  unit: Int,
+  front: Text = "",
+  side_view: Text = "",
+  rear: Text = "",
+  highlighted: List<Side> = [],
+}
+
+// Returns what the unit's row should show, if its side view has this many columns.
+pub fn Model.drawn_unit(self, unit: Int, columns: Size) -> DrawnUnit {
+  var drawn = DrawnUnit { unit }, layers = List<(Placement, Text)>()
+  for placement in @mounted().filter(placement => is_in(placement, unit)) {
+    layers.push((placement, if placement.device.side is :front { "█" } else { "▓" }))
+  }
+
+  if @mode is :browsing and unit == @unit { drawn.highlighted = [@side] }
+  if @preview() is some(placement) and is_in(placement, unit) {
+    layers.push((placement, if @fits(placement) { "▒" } else { "x" }))
+    drawn.highlighted = [placement.device.side]
+  }
+
+  var cells = List<Text>.filled(columns, "·")
+  for (Placement { device, bottom }, texture) in layers {
+    top = bottom + device.height - 1
+    bracket = if top == bottom {
+      "╶"
+    } else if unit == top {
+      "┌"
+    } else if unit == bottom {
+      "└"
+    } else {
+      "│"
+    }
+
+    name = "{bracket} {device.model}"
+    if device.side is :front { drawn.front = name } else { drawn.rear = name }
+    for cell in 0..columns {
+      if cell == 0 or (cell + 1) * @rack().depth <= device.depth * columns {
+        cells[if device.side is :front { cell } else { columns - 1 - cell }] = texture
+      }
+    }
+  }
+
+  DrawnUnit { ..drawn, side_view: cells.join("") }
 }

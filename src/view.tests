@@ -3,10 +3,10 @@ import random
 import system { FakeDisk }
 import extra/tui { Frame }
 import ./catalog { Catalog }
-import ./model { Key, Model, ModelRack }
+import ./model { DrawnUnit, Key, Model, ModelRack }
 import ./plan { Plan }
 import ./plan_json
-import ./rack { Device, Placement, Rack }
+import ./rack { Device, Placement, Rack, Side }
 import ./samples { at, panel, server, small_rack, switch }
 
 const up = "\x1b[A"
@@ -435,6 +435,59 @@ fn in_order(take racks: List<ModelRack>) -> List<ModelRack> {
   racks
 }
 
+// Returns the unit that's drawn on this row of the screen.
+fn drawn_unit(frame: Frame, row: Int) -> DrawnUnit {
+  var chars = List<Char>(), is_reversed = List<Bool>()
+  for run in frame.runs()[row] {
+    for char in run.text.chars {
+      chars.push(char)
+      is_reversed.push(run.style.reverse)
+    }
+  }
+
+  // A name starts with a bracket, which may look like a rail or the panel's edge.
+  headings = frame.text().lines()[1]
+  front = (headings.cut_text("Front").0).char_count() - 2
+  rear = (headings.cut_text("Rear").0).char_count() - 2
+  width = chars[front + 1..].find('│') else panic("the row has no front rail")
+  rail = front + 1 + width
+  DrawnUnit {
+    unit: text_of(chars[1..front]).trim().trim_prefix("U").to_int()
+      else panic("the row has no unit"),
+    front: text_of(chars[front..rail]).trim(),
+    side_view: text_of(chars[rail + 1..rear - 1]),
+    rear: text_of(chars[rear..=rear + width]).trim(),
+    highlighted: Side.all.filter(side => is_reversed[if side is :front { front } else { rear }]),
+  }
+}
+
+fn text_of(chars: [Char]) -> Text { chars.map(char => "{char}").join("") }
+
+// The screen has room for seven units.
+fn expect_drawing(frame: Frame, model: Model) {
+  screen = frame.text()
+  if model.racks.is_empty() {
+    expect screen.contains("This plan has no racks.")
+    return
+  }
+
+  expect screen.starts_with("╭ {model.title()} ─")
+  var drawn = List<DrawnUnit>()
+  for row in 0..min(model.rack().units, 7) { drawn.push(drawn_unit(frame, row + 2)) }
+  top = drawn[0].unit
+  bottom = top - drawn.size + 1
+  expect 1 <= bottom <= (model.preview()?.bottom else model.unit) <= top <= model.rack().units
+  for row, unit in drawn {
+    expect unit == model.drawn_unit(top - row, unit.side_view.char_count())
+  }
+
+  if model.mode is :searching(matches, at) {
+    device = matches[at]
+    remark = "{device.height}U, {device.depth} mm, {device.side.name}, no room"
+    expect screen.contains(remark) == (model.lowest_fit(device) is none)
+  }
+}
+
 fn expect_agreement(choices: [(u8, u8)]) {
   var bench = Bench.new(two_racks(), (120, 14), drawn_devices)
   _ = bench.press(save_key)
@@ -448,11 +501,12 @@ fn expect_agreement(choices: [(u8, u8)]) {
       expect in_order(racks_of(plan_file.open("plan.json").1)) == in_order(model.saved)
       expect bench.editor.has_unsaved_changes == model.is_unsaved
       expect model.statuses().has(frame.text().lines()[10].trim())
+      expect_drawing(frame, model)
     }
   }
 }
 
-test "after each key, the plan, its file and the status line agree with a plain model" (
+test "after each key, the plan, its file and the screen agree with a plain model" (
   choices: List<(u8, u8)>,
 ) {
   expect_agreement(choices.first_items(30))
