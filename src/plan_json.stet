@@ -169,28 +169,50 @@ pub fn encode(plan: Plan) -> Text {
 }
 
 // Each device is placed as the editor would place it, so a file can't get around the rules.
+fn restore_rack(edit plan: Plan, saved: SavedRack) {
+  claim if succeeds {
+    plan.order.last() is some(home)
+      and plan.order == old plan.order + [home]
+      and saved.is_opened_as(plan, home)
+      and keeps_racks_of(plan, old plan)
+  }
+
+  rack = Rack { name: saved.name, units: saved.units, depth: saved.depth_mm }
+  home = plan.add_rack(rack) catch NameTaken {} { fail Inconsistency.repeated_name(saved.name) }
+  for at, entry in saved.devices {
+    invariant plan.racks.get(home)
+      == Rack { name: saved.name, units: saved.units, depth: saved.depth_mm }
+    invariant plan.order == old plan.order + [home]
+    invariant keeps_racks_of(plan, old plan) and not (old plan).racks.has(home)
+    invariant has_devices_of(saved.devices[..at], plan, home)
+
+    device = Device {
+      model: entry.model,
+      height: entry.height_u,
+      depth: entry.depth_mm,
+      side: entry.mount,
+    }
+
+    _ = plan.place(home, Placement { device, bottom: entry.bottom_unit }) catch _ {
+      fail Inconsistency.no_room(saved.name, entry.model, entry.bottom_unit)
+    }
+  }
+
+  // Otherwise a change that was made only to the elevation would be lost at the next save.
+  if saved.elevation is some(rows) and rows != elevation(plan, home) {
+    fail Inconsistency.stale_elevation(saved.name)
+  }
+}
+
 pub fn decode(source: [u8]) -> Plan {
+  claim if succeeds { is_opened_from(result, source) }
+
+  racks = json.decode_saved<SavedPlan>(source).racks
   var plan = Plan.new()
-  for saved in json.decode_saved<SavedPlan>(source).racks {
-    rack = Rack { name: saved.name, units: saved.units, depth: saved.depth_mm }
-    home = plan.add_rack(rack) catch NameTaken {} { fail Inconsistency.repeated_name(saved.name) }
-    for entry in saved.devices {
-      device = Device {
-        model: entry.model,
-        height: entry.height_u,
-        depth: entry.depth_mm,
-        side: entry.mount,
-      }
+  for at, saved in racks {
+    invariant has_racks_of(racks[..at], plan)
 
-      _ = plan.place(home, Placement { device, bottom: entry.bottom_unit }) catch _ {
-        fail Inconsistency.no_room(saved.name, entry.model, entry.bottom_unit)
-      }
-    }
-
-    // Otherwise a change that was made only to the elevation would be lost at the next save.
-    if saved.elevation is some(rows) and rows != elevation(plan, home) {
-      fail Inconsistency.stale_elevation(saved.name)
-    }
+    restore_rack(edit plan, saved)
   }
 
   plan

@@ -59,6 +59,12 @@ test "a file may leave out the elevation, but not repeat a rack's name" {
   expect decode("\{\"racks\":[{rack},{rack}]}") fails Inconsistency.repeated_name("A1")
 }
 
+test "a refusal names the rack at fault" {
+  expect "{Inconsistency.repeated_name("A1")}" == "two racks are named A1"
+  expect "{Inconsistency.stale_elevation("A1")}"
+    == "the elevation of rack A1 doesn't match its devices"
+}
+
 test "a number out of range, or a field that a save would erase, is refused" {
   expect decode(sample.replace(`"units": 6`, `"units": 0`)) fails json.Error { .. }
   expect decode(sample.replace(`"units": 6`, `"units": 6, "row": 3`)) fails json.Error { .. }

@@ -41,6 +41,49 @@ spec fn lists_devices_of(entries: [SavedDevice], plan: Plan, home: RackId) -> Bo
     }
 }
 
+// True if the plan has the racks that these bytes list, in order, and nothing else.
+pub spec fn is_opened_from(plan: Plan, source: [u8]) -> Bool {
+  any saved: SavedPlan {
+    json.means_as_saved(json.unmarked(source), saved) and has_racks_of(saved.racks, plan)
+  }
+}
+
+spec fn has_racks_of(racks: [SavedRack], plan: Plan) -> Bool {
+  racks.size == plan.order.size
+    and every i in 0..racks.size { racks[i].is_opened_as(plan, plan.order[i]) }
+}
+
+spec fn SavedRack.is_opened_as(self, plan: Plan, home: RackId) -> Bool {
+  plan.racks.get(home) == Rack { name: @name, units: @units, depth: @depth_mm }
+    and has_devices_of(@devices, plan, home)
+}
+
+// True if each entry is a device in the rack, and each device in the rack has an entry.
+spec fn has_devices_of(entries: [SavedDevice], plan: Plan, home: RackId) -> Bool {
+  (every entry in entries {
+    any id: PlacedId {
+      plan.homes.owner_of(id) == home and entry.describes(plan.placed.at(id))
+    }
+  })
+    and every id: PlacedId {
+      if plan.homes.owner_of(id) == home {
+        any entry in entries { entry.describes(plan.placed.at(id)) }
+      }
+    }
+}
+
+// True if the racks that were there before, and their devices, are as they were.
+spec fn keeps_racks_of(plan: Plan, before: Plan) -> Bool {
+  every home: RackId {
+    if before.racks.has(home) {
+      plan.racks.get(home) == before.racks.get(home) and every id: PlacedId {
+        (plan.homes.owner_of(id) == home) == (before.homes.owner_of(id) == home)
+          and if before.homes.owner_of(id) == home { plan.placed.get(id) == before.placed.get(id) }
+      }
+    }
+  }
+}
+
 spec fn Row.lowest(self) -> Int { @empty_down_to else @unit }
 
 // True if this is the model that's on these rails in this unit, or none if they're empty.
