@@ -86,6 +86,8 @@ pub spec fn Editor.points_at(self, id: PlacedId) -> Bool {
 }
 
 pub fn Editor.new(take catalog: Catalog, take plan: Plan) -> Editor {
+  claim identical(result.plan, plan)
+
   shown = plan.order.first()
   mode: Mode = if shown is none { :adding_rack(RackForm {}) } else { :browsing }
   Editor { catalog: Frozen.of(catalog), mode, plan, shown }
@@ -112,6 +114,13 @@ pub fn Editor.under_cursor(self) -> PlacedId? {
 pub fn Editor.step(edit self, units: Int) {
   claim identical(self, Editor { ..old self, unit: @unit })
   claim @unit == min(max(old @unit + units, 1), highest_unit(@rack(), @mode))
+
+  // An override can reach every position where the held device fits.
+  claim every bottom: Units {
+    if @mode is :placing(held) and @fits_at(held.device, bottom) and bottom == old @unit + units {
+      @unit == bottom
+    }
+  }
 
   @unit += units.clamp(1 - @unit, highest_unit(@rack(), @mode) - @unit)
 }
