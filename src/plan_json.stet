@@ -81,6 +81,9 @@ fn elevation(plan: Plan, home: RackId) -> List<Row> {
   var rows = List<Row>(), unit: Int = plan.racks.at(home).units
   while unit >= 1 {
     invariant unit >= 0 and runs_down(rows, plan.racks.at(home).units, unit + 1)
+
+    // A run of empty units is true because a device in it would have its top there, or cover
+    // `unit`.
     invariant every row in rows { row.is_true_of(plan, home) }
     decreases unit
 
