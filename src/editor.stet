@@ -33,6 +33,8 @@ pub type Editor {
   pub readonly notice: Notice? = none,
   pub readonly plan: Plan,
   pub readonly has_unsaved_changes: Bool = false,
+  // The plan as it was opened or last saved.
+  last_saved: ProofOnly<Plan>,
   // The rack on the screen, which is none only if the plan has no racks.
   pub readonly shown: RackId?,
   // The cursor is on one side of one unit of that rack.
@@ -57,7 +59,7 @@ pub type Editor {
   }
 
   // No change passes for saved.
-  claim every method { @has_unsaved_changes or identical(@plan, old @plan) }
+  claim @has_unsaved_changes or identical(@plan, @last_saved)
 
 // True if the device fits in the rack that's shown, with its bottom in this unit.
 pub spec fn Editor.fits_at(self, device: Device, bottom: Units) -> Bool {
@@ -90,7 +92,7 @@ pub fn Editor.new(take catalog: Catalog, take plan: Plan) -> Editor {
 
   shown = plan.order.first()
   mode: Mode = if shown is none { :adding_rack(RackForm {}) } else { :browsing }
-  Editor { catalog: Frozen.of(catalog), mode, plan, shown }
+  Editor { catalog: Frozen.of(catalog), mode, last_saved: proof_only(plan), plan, shown }
 }
 
 pub fn Editor.home(self) -> RackId {
@@ -341,6 +343,7 @@ pub fn Editor.put_down(edit self) {
 
 pub fn Editor.mark_saved(edit self) {
   @has_unsaved_changes = false
+  @last_saved = proof_only(@plan)
   @notice = :saved
 }
 
