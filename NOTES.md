@@ -24,9 +24,10 @@
   from starting.
 - A placed device keeps the size that it was placed with, even if the catalog changes later.
 - A device that's picked up stays at its position until it's moved or snapped. One that's carried to
-  another rack snaps there.
+  another rack snaps there. With only one rack, Tab does nothing.
 - A new rack's form starts with the size of the rack that's shown, or else with 42 units and 1,000 mm.
 - A plan isn't opened if its devices don't fit, if its elevation doesn't match them, or if it has a
   field that the editor doesn't know.
+- If a replacement of someone else's changes fails, the next save asks again.
 - The plan is saved only when the technician asks. With unsaved changes, Ctrl-Q and Ctrl-C ask first,
   and a second Ctrl-C discards them. A signal or a closed terminal discards them too.
