@@ -277,6 +277,13 @@ test "someone else's save is replaced only if the technician says so" {
   expect mine.press("swi\r\r{save_key}").contains("Saved.") and saved_device_count() == 3
 }
 
+test "keys that were meant for the next rack don't replace someone else's save" {
+  var bench = Bench.new(two_racks())
+  Fs.files["plan.json"] = copy "theirs".bytes
+  _ = bench.press("{delete}{save_key}\tswi\r\r")
+  expect Fs.files["plan.json"] == "theirs"
+}
+
 test "a replacement that fails says so, and leaves the other file" {
   var bench = Bench.new(two_racks())
   Fs.files["plan.json"] = copy "theirs".bytes
