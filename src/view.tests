@@ -354,6 +354,21 @@ test "whatever keys are pressed, the cursor is in the rack and no change passes 
   }
 }
 
+// Nobody expects the question that a save may ask, so the keys after it may be meant for the
+// editor.
+test "no run of the editor's own keys replaces someone else's save" (choices: List<u8>) {
+  keys = single_keys.map(key => typed(key))
+    + [backspace, clear_field, new_rack, quit_key, "r", "y", "swi", "\x1b[200~yes\r\x1b[201~"]
+  var bench = Bench.new(two_racks())
+  Fs.files["plan.json"] = copy "theirs".bytes
+  _ = bench.press("{delete}{each(save_key, "{quit_key}\r")}")
+  for choice in choices.first_items(40) {
+    if bench.session.has_quit() { break }
+    _ = bench.press(keys[choice % keys.size])
+    expect Fs.files["plan.json"] == "theirs"
+  }
+}
+
 // The rest of this file presses drawn keys in both the editor and the model in model.tests.
 
 const power_strip = Device { model: "Power Strip", height: 3, depth: 200, side: :rear }
