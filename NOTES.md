@@ -15,7 +15,8 @@
 4. Removing a device frees exactly the units and depth that it held.
 5. A placement or a move that's refused changes nothing, and a move never loses or copies a device.
 6. The saved file shows what's on the front and the rear of each unit, and opens as the same plan.
-7. A save never leaves half a file, and never replaces someone else's changes without asking.
+7. A save never leaves half a file, and never replaces someone else's changes without asking. No
+   key that's used for editing can agree to that, since it may have been typed ahead.
 
 ## Other rules
 - Heights are whole units, and depths are whole millimeters. Both are at least 1.

@@ -11,8 +11,10 @@ const units_per_page = 10
 
 // This runs again after every key, so it changes the editor only inside a handler.
 pub fn show(edit editor: Editor, edit file: PlanFile) {
-  // Someone else's changes are replaced only by the button that says so.
-  claim before PlanFile.overwrite(_, _) { last ui.button(name: "overwrite") returned true }
+  // Someone else's changes are replaced only at Ctrl-R.
+  claim before PlanFile.overwrite(_, _) {
+    last ui.is_pressed(key: :char('r'), mods: :ctrl) returned true
+  }
 
   // The plan counts as saved only once it has been written.
   claim before Editor.mark_saved(saved) {
@@ -209,14 +211,15 @@ fn overwrite(edit editor: Editor, edit file: PlanFile) {
   editor.mark_saved()
 }
 
+// This opens unexpectedly, so the next keys may be meant for the editor. It has no buttons, which
+// those would press, and Ctrl-R means nothing anywhere else.
 fn confirming_overwrite(edit editor: Editor, edit file: PlanFile) {
   overview(editor)
   ui.dialog("overwrite", "Not saved", () => ui.column(gap: 1, () => {
     ui.text("The file has changed since it was opened or last saved here.")
-    ui.row(gap: 1, () => {
-      if ui.button("cancel", "Cancel") or ui.is_pressed(:escape) { editor.cancel() }
-      if ui.button("overwrite", "Replace it with this plan") { overwrite(edit editor, edit file) }
-    })
+    ui.text("^R replace it with this plan  Esc cancel")
+    if ui.is_pressed(:char('r'), mods: :ctrl) { overwrite(edit editor, edit file) }
+    if ui.is_pressed(:escape) { editor.cancel() }
   }))
 }
 

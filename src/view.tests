@@ -24,6 +24,7 @@ const clear_field = "\x15"
 const new_rack = "\x0e"
 const remove_rack = "\x18"
 const save_key = "\x13"
+const replace_key = "\x12"
 const quit_key = "\x11"
 const ctrl_c = "\x03"
 const shift_tab = "\x1b[Z"
@@ -272,8 +273,11 @@ test "someone else's save is replaced only if the technician says so" {
   var mine = Bench.new(two_racks()), theirs = Bench.new(two_racks())
   expect theirs.press("swi\r\r{save_key}").contains("Saved.")
   expect mine.press("{delete}{save_key}").contains("The file has changed")
-  expect mine.press("\r").contains("[unsaved]") and saved_device_count() == 4
-  expect mine.press("{save_key}\t\r").contains("Saved.") and saved_device_count() == 2
+  expect mine.press("\r").contains("The file has changed")
+  screen = mine.press(escape)
+  expect screen.contains("[unsaved]") and not screen.contains("The file has changed")
+  expect mine.press(replace_key).contains("[unsaved]") and saved_device_count() == 4
+  expect mine.press("{save_key}{replace_key}").contains("Saved.") and saved_device_count() == 2
   expect mine.press("swi\r\r{save_key}").contains("Saved.") and saved_device_count() == 3
 }
 
@@ -289,7 +293,7 @@ test "a replacement that fails says so, and leaves the other file" {
   Fs.files["plan.json"] = copy "theirs".bytes
   _ = bench.press("{delete}{save_key}")
   Fs.free_bytes = 0
-  screen = bench.press("\t\r")
+  screen = bench.press(replace_key)
   expect screen.contains("Not saved: ") and screen.contains("[unsaved]")
   expect Fs.files["plan.json"] == "theirs"
 }
