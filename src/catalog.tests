@@ -43,3 +43,8 @@ test "the best match comes first, and an empty search lists the whole catalog" {
   expect models_found("p") == ["Patch Panel", "Deep Server"]
   expect models_found("") == ["Deep Server", "Patch Panel", "Short Switch"]
 }
+
+test "a model's whole name finds it first, though an earlier one has the same letters" {
+  catalog = Catalog.from_csv("{header}Server 2U Gen 1,2,700,front\nServer 2U Gen 2,2,900,front\n")
+  expect catalog.search(each("Server 2U Gen 2", "server 2u gen 2 ")) == [1, 0]
+}
