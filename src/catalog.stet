@@ -2,7 +2,7 @@
 import csv
 import unicode
 import extra/fuzzy
-import ./rack { Device, Millimeters, Name, Side, Units }
+import ./rack { Device, Millimeters, Name, Side, Units, is_same_name }
 
 pub type Catalog { pub readonly devices: List<Device>, models: List<Text> }
   where models.size == devices.size
@@ -41,6 +41,13 @@ pub fn Catalog.from_csv(text: Str) -> Catalog {
 
 // Returns the positions in `devices` of all that match, with the best first.
 pub fn Catalog.search(self, typed: Str) -> List<Size> {
+  // Typing a model's whole name and pressing Enter never picks another model.
+  claim every at in 0..@devices.size {
+    if is_same_name(@devices[at].model, typed) {
+      result.first() is some(best) and is_same_name(@devices[best].model, typed)
+    }
+  }
+
   // A capital letter would make the search match by case, and "DELL" should find "Dell".
   fuzzy.query(unicode.lower_simple(typed)).best_match_indexes(@models, @models.size)
 }

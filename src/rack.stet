@@ -1,12 +1,17 @@
 // Racks, devices, and the geometry that says whether a device fits.
 must not panic
 
+import unicode
+
 // A height in rack units, or the number of a unit. The bottom unit is 1.
 pub type Units = Int where it >= 1, "must be at least 1"
 
 pub type Millimeters = Int where it >= 1, "must be at least 1"
 
 pub type Name = Text where not it.is_blank(), "can't be blank"
+
+// True if the names differ only in case, in the spaces around them, or in how an accent is typed.
+pub spec fn is_same_name(a: Str, b: Str) -> Bool { unicode.name_key(a) == unicode.name_key(b) }
 
 // The rails that a device mounts on.
 pub type Side = front | rear
