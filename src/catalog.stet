@@ -4,8 +4,9 @@ import unicode
 import extra/fuzzy
 import ./rack { Device, Millimeters, Name, Side, Units, is_same_name }
 
-pub type Catalog { pub readonly devices: List<Device>, models: List<Text> }
-  where models.size == devices.size
+pub type Catalog { pub readonly devices: List<Device>, models: List<Text>, keys: List<Text> }
+  where models.size == devices.size and keys.size == devices.size
+  claim every at in 0..@devices.size { @keys[at] == unicode.name_key(@devices[at].model) }
 
 data Row is csv.Csv { model: Name, height_u: Units, depth_mm: Millimeters, mount: Side }
 
@@ -18,7 +19,8 @@ RepeatedModel is Shown {
 
 pub fn Catalog.new(take devices: List<Device>) -> Catalog {
   models: List<Text> = devices.map(device => device.model)
-  Catalog { devices, models }
+  keys = devices.map(device => unicode.name_key(device.model))
+  Catalog { devices, models, keys }
 }
 
 pub fn Catalog.from_csv(text: Str) -> Catalog {
@@ -49,5 +51,13 @@ pub fn Catalog.search(self, typed: Str) -> List<Size> {
   }
 
   // A capital letter would make the search match by case, and "DELL" should find "Dell".
-  fuzzy.query(unicode.lower_simple(typed)).best_match_indexes(@models, @models.size)
+  var matches = fuzzy.query(unicode.lower_simple(typed)).best_match_indexes(@models, @models.size)
+
+  // Each word is scored by itself, so "2U Gen 2" would match "2U Gen 1" just as well.
+  if @keys.find(unicode.name_key(typed)) is some(named) {
+    matches.retain(at => at != named)
+    matches.insert(0, named)
+  }
+
+  matches
 }
