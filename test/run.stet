@@ -2,6 +2,7 @@
 //
 // Keep this to starting, a key or two and quitting. Test whole screens with a ui.Session.
 import exec
+import file_details
 import io
 import net
 import settings
@@ -14,6 +15,10 @@ fn wait_for(terminal: net.Conn, edit screen: tui.Pane, text: Str) {
     output = tasks.limit_waits(10s, () => terminal.next()) catch _ { none }
     _ = screen.push(output else panic("it didn't show {text}, but {screen.frame(0).text()}"))
   }
+}
+
+fn mode_of(path: Path) -> Int {
+  (file_details.metadata(path, true) else panic("a file is missing")).mode
 }
 
 fn main() {
@@ -44,4 +49,7 @@ fn main() {
   if not io.read_text("plan.json").contains(`{"unit":2,"front":"Deep Server"}`) {
     panic("it didn't save the server")
   }
+
+  // Colleagues can read a new plan, as they can any other new file.
+  if mode_of("plan.json") != mode_of("catalog.csv") { panic("the plan doesn't follow the umask") }
 }
