@@ -29,6 +29,7 @@
 - A new rack's form starts with the size of the rack that's shown, or else with 42 units and 1,000 mm.
 - A plan isn't opened if its devices don't fit, if its elevation doesn't match them, or if it has a
   field that the editor doesn't know.
+- A new plan's permissions follow the umask, and a save keeps those of a plan that exists.
 - If a replacement of someone else's changes fails, the next save asks again.
 - The plan is saved only when the technician asks. With unsaved changes, Ctrl-Q and Ctrl-C ask first,
   and a second Ctrl-C discards them. A signal or a closed terminal discards them too.

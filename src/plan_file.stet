@@ -3,6 +3,9 @@ import file_changes { Snapshot }
 import ./plan { Plan }
 import ./plan_json
 
+// A new plan gets this less the umask. Without it, one that the limits name would be private.
+const shared_mode = 0o666
+
 // `seen` is what the file held when this run last read or wrote it.
 pub type PlanFile { path: Path, seen: Snapshot }
 
@@ -22,7 +25,7 @@ pub fn PlanFile.save(edit self, plan: Plan) {
   claim if succeeds { Snapshot.replace_if_unchanged returned _ }
 
   contents = plan_json.encode(plan).into_bytes()
-  @seen.replace_if_unchanged(@path, contents)
+  @seen.replace_if_unchanged(@path, contents, mode: shared_mode)
   @seen.bytes = contents
 }
 
