@@ -87,6 +87,14 @@ test "the status line describes what's under the cursor" {
     .contains("U3: Short Switch (1U, 300 mm, rear). U3 has 600 mm free.")
 }
 
+test "a name with tabs or line breaks doesn't hide the depth or the status" {
+  model: Text = each("Dell\tR640\t1U", "Dell\nR640\n1U")
+  var bench = Bench.new(two_racks(), (50, 14), [Device { ..panel, model }])
+  screen = bench.press("dell\r")
+  expect screen.contains("│U4 ╶ Dell R640 1U  │▒··········│                │")
+  expect screen.contains("Dell R640 1U fits at U4, its lowest fit.")
+}
+
 test "the keys all fit on a screen of 80 columns" {
   var bench = Bench.new(two_racks())
   screen = bench.press("")
