@@ -95,6 +95,23 @@ test "a name with tabs or line breaks doesn't hide the depth or the status" {
   expect screen.contains("Dell R640 1U fits at U4, its lowest fit.")
 }
 
+test "whatever is in a name, it stays in its column and leaves room for the status" (
+  choices: List<(u8, Char)>,
+) {
+  awkward = ['\t', '\n', '\r', '\u{1b}', '\u{85}', '\u{2028}', '\u{202e}', '\u{301}', '交', 'W']
+  chars = choices.first_items(20).map(((choice, other)) => awkward.get(choice % 12) else other)
+  device = Device { ..panel, model: "X{text_of(chars)}" }
+  var bench = Bench.new(two_racks(), (50, 14), [device])
+
+  in_hand = bench.press(" \r").lines()
+  expect in_hand[4].ends_with("│▒··········│                │")
+  expect "{in_hand[10].trim()} {in_hand[11].trim()}".contains("fits at U4, its lowest fit.")
+
+  placed = bench.press("\r").lines()
+  expect placed[4].ends_with("│█··········│                │")
+  expect "{placed[10].trim()} {placed[11].trim()}".contains("U4 has 900 mm free.")
+}
+
 test "the keys all fit on a screen of 80 columns" {
   var bench = Bench.new(two_racks())
   screen = bench.press("")
