@@ -21,6 +21,7 @@
 ## Other rules
 - Heights are whole units, and depths are whole millimeters. Both are at least 1.
 - Names can't be blank. No two racks, and no two catalog models, have names that differ only in case.
+- A tab or a line break in a name is shown as a space, and saved as it is.
 - The search ignores case. The catalog's other columns are ignored, and one bad row stops the editor
   from starting.
 - A placed device keeps the size that it was placed with, even if the catalog changes later.

@@ -4,6 +4,7 @@ import unicode
 import extra/tui { Color, Frame, Style }
 import ./editor { Editor }
 import ./rack { Millimeters, Placement, Rack, Side, Units }
+import ./wording
 
 const muted = Style { dim: true }
 
@@ -19,7 +20,7 @@ table texture_of(side: Side) -> Str {
 }
 
 // The widths of a row's parts.
-data Layout { number: Int, name: Int, side_view: Int }
+data Layout { number: Int, name: Size, side_view: Int }
 
 fn Layout.new(columns: Int, rack: Rack) -> Layout {
   number = "U{rack.units}".size + 1
@@ -35,6 +36,12 @@ fn Layout.name_start(self, side: Side) -> Int {
     :front => @number
     :rear => @side_view_start() + @side_view + 1
   }
+}
+
+// Cuts or pads a name to its column, by the widths that a frame draws with.
+fn Layout.fit_name(self, name: Str) -> Text {
+  shown = tui.truncate(wording.on_one_line(name), @name)
+  shown + " ".repeat(@name - tui.display_width(shown))
 }
 
 pub fn draw(edit frame: Frame, editor: Editor) {
@@ -93,7 +100,7 @@ fn draw_unit(edit frame: Frame, layout: Layout, row: Int, editor: Editor, unit: 
     }
 
     style = Style { color: color_of(side), reverse: has_cursor and side == editor.side }
-    frame.put(layout.name_start(side), row, unicode.fit(name, layout.name), style)
+    frame.put(layout.name_start(side), row, layout.fit_name(name), style)
   }
 }
 
@@ -107,7 +114,7 @@ fn draw_preview(
   is_blocked: Bool,
 ) {
   color: Color = if is_blocked { :red } else { :green }
-  name = unicode.fit(name_in(placement, unit), layout.name)
+  name = layout.fit_name(name_in(placement, unit))
   frame.put(layout.name_start(placement.device.side), row, name, Style { color, reverse: true })
   texture = if is_blocked { "x" } else { "▒" }
   draw_depth(edit frame, layout, row, rack.depth, placement, texture, color)

@@ -5,9 +5,10 @@ import ./editor { Editor, Held, Search }
 import ./elevation
 import ./plan_file { PlanFile }
 import ./rack_form { RackForm }
-import ./wording
+import ./wording { on_one_line }
 
 const units_per_page = 10
+const notice_style = Style { color: :yellow, bold: true }
 
 // This runs again after every key, so it changes the editor only inside a handler.
 pub fn show(edit editor: Editor, edit file: PlanFile) {
@@ -61,7 +62,7 @@ fn rack_panel(editor: Editor) {
   rack = editor.rack()
   title = "{rack.name}: {rack.units}U, {rack.depth} mm deep (rack {editor.position() + 1} of {editor.plan.order.size})"
   mark = if editor.has_unsaved_changes { "[unsaved] " } else { "" }
-  ui.panel("{mark}{title}", width: :fill, height: :fill, () => {
+  ui.panel(on_one_line("{mark}{title}"), width: :fill, height: :fill, () => {
     ui.canvas((edit frame) => elevation.draw(edit frame, editor))
   })
 }
@@ -69,8 +70,8 @@ fn rack_panel(editor: Editor) {
 // The footer's height is fixed, so that the rack doesn't jump about as its words change.
 fn footer(editor: Editor, status: Str, style: Style, keys: Str) {
   ui.column(height: :fixed(2), () => match editor.notice {
-    some(notice) => ui.text(wording.notice_status(notice), Style { color: :yellow, bold: true })
-    none => ui.text(status, style)
+    some(notice) => ui.text(on_one_line(wording.notice_status(notice)), notice_style)
+    none => ui.text(on_one_line(status), style)
   })
 
   ui.column(height: :fixed(2), () => ui.text(keys, ui.theme().muted))
@@ -139,7 +140,7 @@ fn catalog_picker(edit editor: Editor, search: Search) {
   selected = ui.list("matches", search.matches.size, search.selected, takes_focus: false, row => {
     device = editor.catalog.devices[search.matches[row]]
     remark = if editor.lowest_fit(device) is none { ", no room" } else { "" }
-    ui.label(device.model)
+    ui.label(on_one_line(device.model))
     ui.label(" {wording.dimensions(device)}{remark}", ui.theme().muted)
   })
 

@@ -2,6 +2,16 @@
 import ./editor { Editor, Held, Notice }
 import ./rack { Device, Placement, Rack, Side }
 
+// A name from a file may have tabs or line breaks, which would push other text out of its place.
+pub fn on_one_line(text: Str) -> Text {
+  var line = ""
+  for char in text.chars {
+    line.push_char(if char.is_space() { ' ' } else { char })
+  }
+
+  line
+}
+
 pub fn dimensions(device: Device) -> Text {
   "{device.height}U, {device.depth} mm, {device.side.name}"
 }
