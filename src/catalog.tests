@@ -17,6 +17,11 @@ test "a catalog is read by its columns' names, and other columns are ignored" {
   expect Catalog.from_csv(text).devices == [switch]
 }
 
+test "other columns are ignored even if two have one heading" {
+  text = "model,height_u,depth_mm,mount,weight,unit,power,unit\nShort Switch,1,300,rear,5,kg,90,W\n"
+  expect Catalog.from_csv(text).devices == [switch]
+}
+
 test "a bad row is refused, with its line and column" {
   (row, column) = each(
     (" ,1,100,front", "model"),
