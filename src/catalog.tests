@@ -22,6 +22,40 @@ test "other columns are ignored even if two have one heading" {
   expect Catalog.from_csv(text).devices == [switch]
 }
 
+test "whatever other columns there are, and wherever, the devices are the same" (
+  extras: List<(u8, u8, Text)>,
+) {
+  var headings: List<Text> = ["model", "height_u", "depth_mm", "mount"]
+  var cells: List<Text> = ["Short Switch", "1", "300", "rear"]
+  others: List<Text> = ["", "unit", " unit", "Notes", "two\nlines"]
+  for (place, heading, cell) in extras {
+    at = place % (headings.size + 1)
+    headings.insert(at, others[heading % others.size])
+    cells.insert(at, cell)
+  }
+
+  var writer = csv.Writer.for_programs(',')
+  writer.write_row(headings)
+  writer.write_row(cells)
+  expect Catalog.from_csv(writer.take_text()).devices == [switch]
+}
+
+test "a column that the editor reads can't be there twice" {
+  again = each("depth_mm", " depth_mm")
+  expect Catalog.from_csv("model,height_u,depth_mm,mount,{again}\nFan,1,100,front,900\n") fails _
+}
+
+test "a spreadsheet's byte-order mark, line endings and blank lines are read" {
+  ending = each("", "\r\n", "\r\n\r\n")
+  text = "\u{feff}model,height_u,depth_mm,mount\r\n\r\n\"Short Switch\",1,300,rear{ending}"
+  expect Catalog.from_csv(text).devices == [switch]
+}
+
+test "a row that isn't CSV is refused, with its line" {
+  row = each("Fan,1,100", "Fan,1,100,front,5", "19\" Fan,1,100,front", "\"Fan,1,100,front")
+  expect complaint("{header}\"Two\nlines\",1,100,front\n{row}\n").contains("line 4")
+}
+
 test "a bad row is refused, with its line and column" {
   (row, column) = each(
     (" ,1,100,front", "model"),
