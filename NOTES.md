@@ -23,7 +23,7 @@
 - Names can't be blank. No two racks, and no two catalog models, have names that differ only in case.
 - A tab or a line break in a name is shown as a space, and saved as it is.
 - The search ignores case. The catalog's other columns are ignored, and one bad row stops the editor
-  from starting.
+  from starting. So does a column that's needed and is there twice. A catalog may have no devices.
 - A placed device keeps the size that it was placed with, even if the catalog changes later.
 - A device that's picked up stays at its position until it's moved or snapped. One that's carried to
   another rack snaps there. With only one rack, Tab does nothing.

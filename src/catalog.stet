@@ -17,6 +17,12 @@ RepeatedModel is Shown {
   fn text(self) -> LogLine { "line {@line}: {@model} is already in the catalog" }
 }
 
+pub data RepeatedColumn { column: Text }
+
+RepeatedColumn is Shown {
+  fn text(self) -> LogLine { "two columns are named {@column}" }
+}
+
 pub fn Catalog.new(take devices: List<Device>) -> Catalog {
   models: List<Text> = devices.map(device => device.model)
   keys = devices.map(device => unicode.name_key(device.model))
@@ -24,11 +30,10 @@ pub fn Catalog.new(take devices: List<Device>) -> Catalog {
 }
 
 pub fn Catalog.from_csv(text: Str) -> Catalog {
-  var reader = csv.named_reader(text, ','), devices = List<Device>(), seen = Set<Text>()
-  while reader.next() {
-    row = reader.decode<Row>(csv.RecordOptions { trim_cells: true })
+  var devices = List<Device>(), seen = Set<Text>()
+  for (line, row) in numbered_rows(text) {
     key = unicode.name_key(row.model)
-    if seen.has(key) { fail RepeatedModel { model: row.model, line: reader.line } }
+    if seen.has(key) { fail RepeatedModel { model: row.model, line } }
     seen.add(key)
     devices.push(Device {
       model: row.model,
@@ -39,6 +44,27 @@ pub fn Catalog.from_csv(text: Str) -> Catalog {
   }
 
   Catalog.new(devices)
+}
+
+// Returns each row with the line that it starts on. Only the columns that aren't read may have the
+// same heading, which `csv.named_reader` wouldn't allow.
+fn numbered_rows(text: Str) -> List<(Int, Row)> {
+  options = csv.Options { header_rules: csv.HeaderRules { duplicate_names: :first } }
+  var reader = csv.named_line_reader_with(options), rows = List<(Int, Row)>()
+  for line in text.split_inclusive('\n') {
+    match reader.add_line(line) {
+      :row => rows.push((reader.line, reader.decode<Row>(csv.RecordOptions { trim_cells: true })))
+      :need_input => {}
+      :invalid(kind) => fail csv.ParseError { line: reader.error_line(), kind }
+    }
+  }
+
+  if reader.end() is :invalid(kind) { fail csv.ParseError { line: reader.error_line(), kind } }
+  for column in csv.column_names<Row>() {
+    if reader.names.count(name => name.trim() == column) > 1 { fail RepeatedColumn { column } }
+  }
+
+  rows
 }
 
 // Returns the positions in `devices` of all that match, with the best first.

@@ -42,7 +42,8 @@ test "whatever other columns there are, and wherever, the devices are the same" 
 
 test "a column that the editor reads can't be there twice" {
   again = each("depth_mm", " depth_mm")
-  expect Catalog.from_csv("model,height_u,depth_mm,mount,{again}\nFan,1,100,front,900\n") fails _
+  expect complaint("model,height_u,depth_mm,mount,{again}\nFan,1,100,front,900\n")
+    .contains("depth_mm")
 }
 
 test "a spreadsheet's byte-order mark, line endings and blank lines are read" {
