@@ -98,6 +98,13 @@ test "two racks can't have one name" {
   expect plan.add_rack(Rack { ..small_rack, name: "a1" }) fails NameTaken {}
 }
 
+test "a rack's name is taken however its case, its accents and the spaces around it are typed" {
+  (first, second) = each(("Straße 1", "STRASSE 1"), ("Café", "CAFE\u{301}"), ("A1 ", "A1"))
+  var plan = Plan.new()
+  _ = plan.add_rack(Rack { ..small_rack, name: first })
+  expect plan.add_rack(Rack { ..small_rack, name: second }) fails NameTaken {}
+}
+
 test "only an empty rack can be removed, and the others keep their order" {
   var (plan, home) = empty_rack()
   others = ["B1", "C1"].map(name => plan.add_rack(Rack { ..small_rack, name }))
