@@ -4,7 +4,7 @@ must not panic
 
 import idmap { Groups, Id, IdMap }
 import unicode
-import ./rack { Device, Placement, Rack, Side, Units, collision_is_physical }
+import ./rack { Device, Placement, Rack, Side, Units, collision_is_physical, is_same_name }
 
 pub type RackId = Id<Rack>
 pub type PlacedId = Id<Placement>
@@ -25,7 +25,7 @@ pub type Plan {
   // No two racks have one name.
   claim every a: RackId, b: RackId {
     if a != b and @racks.has(a) and @racks.has(b) {
-      not unicode.equals_no_case(@racks.at(a).name, @racks.at(b).name)
+      not is_same_name(@racks.at(a).name, @racks.at(b).name)
     }
   }
 
@@ -52,9 +52,7 @@ pub data RackNotEmpty {}
 pub fn Plan.new() -> Plan { Plan {} }
 
 pub spec fn Plan.has_rack_named(self, name: Str) -> Bool {
-  any id: RackId {
-    @racks.has(id) and unicode.equals_no_case(@racks.at(id).name, name)
-  }
+  any id: RackId { @racks.has(id) and is_same_name(@racks.at(id).name, name) }
 }
 
 pub spec fn Plan.is_empty_rack(self, home: RackId) -> Bool {
