@@ -20,7 +20,8 @@
 
 ## Other rules
 - Heights are whole units, and depths are whole millimeters. Both are at least 1.
-- Names can't be blank. No two racks, and no two catalog models, have names that differ only in case.
+- Names can't be blank. No two racks, and no two catalog models, have names that differ only in case,
+  in the spaces around them, or in how an accent is typed.
 - A tab or a line break in a name is shown as a space, and saved as it is.
 - The search ignores case. The catalog's other columns are ignored, and one bad row stops the editor
   from starting. So does a column that's needed and is there twice. A catalog may have no devices.

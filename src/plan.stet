@@ -64,7 +64,8 @@ pub fn Plan.add_rack(edit self, take rack: Rack) -> RackId {
   claim if fails { identical(self, old self) }
   claim if succeeds { @has_added_rack(old self, result, rack) }
 
-  if @order.any(id => unicode.equals_no_case(@racks.at(id).name, rack.name)) { fail NameTaken {} }
+  key = unicode.name_key(rack.name)
+  if @order.any(id => unicode.name_key(@racks.at(id).name) == key) { fail NameTaken {} }
   id = @racks.add(rack)
   @order.push(id)
   id
