@@ -11,9 +11,21 @@ pub type PlanFile { path: Path, seen: Snapshot }
 
 // A file that's missing is a plan with no racks.
 pub fn open(path: Path) -> (PlanFile, Plan) {
+  // The plan comes from the same bytes that the next save will expect to find.
+  claim if succeeds {
+    match result.0.seen.bytes {
+      some(source) => plan_json.is_opened_from(result.1, source)
+      none => result.1.order.is_empty()
+    }
+  }
+
   seen = file_changes.snapshot(path)
   plan = if seen.bytes is some(source) { plan_json.decode(source) } else { Plan.new() }
   (PlanFile { path, seen }, plan)
+}
+
+spec fn PlanFile.has_last_seen(self, plan: Plan) -> Bool {
+  @seen.bytes is some(contents) and plan_json.is_file_of(contents, plan)
 }
 
 // Fails with `changed` if something else has written the file since this run saw it.
@@ -23,6 +35,10 @@ pub fn PlanFile.save(edit self, plan: Plan) {
   }
 
   claim if succeeds { Snapshot.replace_if_unchanged returned _ }
+
+  // A save that's refused doesn't count as having seen the other changes, so the next one asks too.
+  claim if fails { @seen.bytes == old @seen.bytes }
+  claim if succeeds { @has_last_seen(plan) }
 
   contents = plan_json.encode(plan).into_bytes()
   @seen.replace_if_unchanged(@path, contents, mode: shared_mode)
@@ -40,6 +56,7 @@ pub fn PlanFile.overwrite(edit self, plan: Plan) {
 
   // The technician agreed to this one attempt, so if it fails, the next save asks again.
   claim if fails { @seen.bytes == old @seen.bytes }
+  claim if succeeds { @has_last_seen(plan) }
 
   var current = PlanFile { path: copy @path, seen: file_changes.snapshot(@path) }
   current.save(plan)
