@@ -6,6 +6,18 @@
   editor refuses that. Only a front device and a rear device can share a unit.
 - **May a device be deeper than its rack?** The spec speaks only of pairs. The editor takes the
   usable depth as a limit for a single device too, and says that there's no room for a deeper one.
+- **Should unsaved work survive a dropped connection?** A closed terminal or a signal discards it,
+  and so does Ctrl-C while the editor is asking whether to quit. The editor could write a recovery
+  file beside the plan, but would need leave to create files in that folder.
+- **Should the editor refuse to start on a plan that it can't write?** With a mistyped or read-only
+  folder, the technician finds out at the first save, and can't save under another name. The work
+  is kept only if they mend the folder from another shell. Refusing would also stop people who
+  only want to look.
+- **Should whole words rank first in a search?** Only a model's whole name does. Otherwise each word
+  is matched by its letters, so `switch b` lists "Brocade Switch A" above "Brocade Switch B".
+- **How tall can a rack or a device be?** The spec gives no limit, so there's none. A save takes
+  about 400 bytes of memory for each occupied unit, so a device of 10 million units needs 4 GB, and
+  a much taller one would end the editor. A limit such as 100 units would rule that out.
 
 ## Rules that must always hold
 1. Two devices share a unit only if one is on the front rails, the other is on the rear rails, and
@@ -28,6 +40,7 @@
 - A placed device keeps the size that it was placed with, even if the catalog changes later.
 - A device that's picked up stays at its position until it's moved or snapped. One that's carried to
   another rack snaps there. With only one rack, Tab does nothing.
+- Being asked whether to quit or to replace the file cancels a search, a device in hand or a form.
 - A new rack's form starts with the size of the rack that's shown, or else with 42 units and 1,000 mm.
 - A plan isn't opened if its devices don't fit, if its elevation doesn't match them, or if it has a
   field that the editor doesn't know.
