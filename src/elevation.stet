@@ -22,7 +22,7 @@ table texture_of(side: Side) -> Str {
 // The widths of a row's parts.
 data Layout { number: Int, name: Size, side_view: Int }
 
-fn Layout.new(columns: Int, rack: Rack) -> Layout {
+fn Layout.new(columns: Size, rack: Rack) -> Layout {
   number = "U{rack.units}".size + 1
   room = max(columns - number - 2, 3)  // The rails take two columns.
   name = room * 3 / 8
