@@ -65,3 +65,12 @@ test "a plan that breaks the rules is reported with the device at fault" {
   expect main() == 1
   expect Log.lines.any(line => line.contains(`"Server" doesn't fit at U2 of rack A1`))
 }
+
+test "a plan in a folder that doesn't exist is refused at the start" {
+  run_as_written()
+  Env.arguments = ["catalog.csv", "nosuch/plan.json"]
+  Stdin.after(1s, "\x03")
+  expect main() == 1 and not Fs.is_folder("nosuch")
+  expect Log.lines
+    == [`rack-slots: can't create the plan: "nosuch/plan.json": no such file or folder`]
+}
