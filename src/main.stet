@@ -21,6 +21,9 @@ claim never uses files except [
 
 claim never uses file_changes.Snapshot.replace_if_unchanged except [PlanFile.save]
 
+// Starting the editor replaces nothing.
+claim never uses PlanFile.save except [run_on_screen]
+
 // Plans rack elevations.
 data Options {
   catalog: cli.File,  // a CSV file with the columns model, height_u, depth_mm and mount

@@ -1,4 +1,6 @@
 // These tests run the real main on a fake terminal. Time is simulated, so waiting takes no time.
+import file_details
+import io
 import sockets { FakeSignals }
 import system { FakeDisk, FakeEnv, FakeLog, FakeStdin, FakeStdout }
 import unix { FakeTerminal }
@@ -73,4 +75,62 @@ test "a plan in a folder that doesn't exist is refused at the start" {
   expect main() == 1 and not Fs.is_folder("nosuch")
   expect Log.lines
     == [`rack-slots: can't create the plan: "nosuch/plan.json": no such file or folder`]
+}
+
+// Where a plan that doesn't exist yet may be asked for.
+type Place =
+  | usable_folder
+  | link_to_usable_folder
+  | missing_folder
+  | link_to_missing_folder
+  | read_only_folder
+  | file_for_folder
+  | full_disk
+
+fn prepare(place: Place) {
+  Env.arguments = ["catalog.csv", "plans/new.json"]
+  if place is not :missing_folder | :file_for_folder { io.make_folders("plans") }
+  match place {
+    :usable_folder | :missing_folder => {}
+    :link_to_usable_folder => file_details.make_symlink("../target.json", "plans/new.json")
+    :link_to_missing_folder => file_details.make_symlink("nosuch/target.json", "plans/new.json")
+    :read_only_folder => file_details.chmod("plans", 0o555)
+    :file_for_folder => io.save("plans", "notes")
+    :full_disk => Fs.free_bytes = 0
+  }
+}
+
+test "wherever a new plan is, either the work can be saved or the editor doesn't start" {
+  run_as_written()
+  place = each(Place.all)
+  prepare(place)
+  (files, folders) = (copy Fs.files, copy Fs.folders)
+
+  // This adds a rack and saves it. The second Ctrl-C would discard what wasn't saved.
+  Stdin.after(1s, "A1\r\x13\x03\x03")
+  exit_code = main()
+  if place is :usable_folder | :link_to_usable_folder {
+    expect plan_file.open("plans/new.json").1.racks.values.map(rack => rack.name) == ["A1"]
+  } else {
+    expect exit_code == 1 and not Terminal.has_set_mode
+    expect Log.lines is [line] and line.contains(`can't create the plan: "plans/`)
+    expect Fs.files == files and Fs.folders == folders
+  }
+}
+
+test "a plan that exists isn't written at the start, and opens even if it's read-only" {
+  run_as_written()
+  contents = `{"racks":[{"name":"A1","units":6,"depth_mm":1000,"devices":[]}]}`
+  io.make_folders("plans")
+  io.save("plans/old.json", contents)
+  if each(false, true) {
+    file_details.chmod("plans/old.json", 0o444)
+    file_details.chmod("plans", 0o555)
+  }
+
+  Env.arguments = ["catalog.csv", "plans/old.json"]
+  changes = Fs.changes_tried
+  Stdin.after(1s, "\x11")
+  expect main() == 0 and Stdout.out.contains("A1:")
+  expect Fs.changes_tried == changes and Fs.files["plans/old.json"] == contents
 }
