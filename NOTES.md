@@ -9,10 +9,6 @@
 - **Should unsaved work survive a dropped connection?** A closed terminal or a signal discards it,
   and so does Ctrl-C while the editor is asking whether to quit. The editor could write a recovery
   file beside the plan, but would need leave to create files in that folder.
-- **Should the editor refuse to start on a plan that it can't write?** With a mistyped or read-only
-  folder, the technician finds out at the first save, and can't save under another name. The work
-  is kept only if they mend the folder from another shell. Refusing would also stop people who
-  only want to look.
 - **Should whole words rank first in a search?** Only a model's whole name does. Otherwise each word
   is matched by its letters, so `switch b` lists "Brocade Switch A" above "Brocade Switch B".
 - **How tall can a rack or a device be?** The spec gives no limit, so there's none. A save takes
@@ -29,6 +25,8 @@
 6. The saved file shows what's on the front and the rear of each unit, and opens as the same plan.
 7. A save never leaves half a file, and never replaces someone else's changes without asking. No
    key that's used for editing can agree to that, since it may have been typed ahead.
+8. Starting the editor never changes or replaces a plan that exists, even one that someone else has
+   only just created.
 
 ## Other rules
 - Heights are whole units, and depths are whole millimeters. Both are at least 1.
@@ -44,7 +42,10 @@
 - A new rack's form starts with the size of the rack that's shown, or else with 42 units and 1,000 mm.
 - A plan isn't opened if its devices don't fit, if its elevation doesn't match them, or if it has a
   field that the editor doesn't know.
+- A plan is created only once the catalog has been read, and no folder is ever made. If its path is a
+  link, it's created where that leads. If someone else creates it first, theirs is opened.
+- A plan that's read-only still opens.
 - A new plan's permissions follow the umask, and a save keeps those of a plan that exists.
 - If a replacement of someone else's changes fails, the next save asks again.
-- The plan is saved only when the technician asks. With unsaved changes, Ctrl-Q and Ctrl-C ask first,
+- Changes are saved only when the technician asks. With unsaved changes, Ctrl-Q and Ctrl-C ask first,
   and a second Ctrl-C discards them. A signal or a closed terminal discards them too.

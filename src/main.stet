@@ -3,6 +3,7 @@
 // Edits the rack elevations in PLAN on a full screen.
 import cli
 import file_changes
+import file_details
 import io
 import screen_io { ScreenIo }
 import terminal
@@ -15,13 +16,16 @@ import ./view
 // Every write is a save, which replaces the whole file or none of it.
 claim never uses files except [
   io.read_text,
+  io.stat,
+  io.save_new,
+  file_details.resolve_link,
   file_changes.snapshot,
   file_changes.Snapshot.replace_if_unchanged,
 ]
 
 claim never uses file_changes.Snapshot.replace_if_unchanged except [PlanFile.save]
 
-// Starting the editor replaces nothing.
+// Starting the editor replaces nothing, since `io.save_new` only takes a name that's free.
 claim never uses PlanFile.save except [run_on_screen]
 
 // Plans rack elevations.
@@ -55,6 +59,11 @@ fn main() -> u8 {
   options = cli.read<Options>("rack-slots") catch e { return cli.report(e) }
   catalog = Catalog.from_csv(io.read_text(options.catalog.path())) catch e {
     return io.report(1, "rack-slots: can't read the catalog: {e}")
+  }
+
+  // Work on a plan that can't be created could never be saved.
+  plan_file.create_if_missing(options.plan.path()) catch e {
+    return io.report(1, "rack-slots: can't create the plan: {e}")
   }
 
   (file, plan) = plan_file.open(options.plan.path()) catch e {

@@ -4,6 +4,7 @@ import io
 import sockets { FakeSignals }
 import system { FakeDisk, FakeEnv, FakeLog, FakeStdin, FakeStdout }
 import unix { FakeTerminal }
+import ./rack { Rack }
 
 const catalog_csv = "model,height_u,depth_mm,mount\nDeep Server,2,800,front\n"
 
@@ -58,6 +59,7 @@ test "a mistake in the catalog is reported with its line" {
   Fs.files["catalog.csv"] = concat([catalog_csv, "Fan,0,100,rear\n"])
   expect main() == 1
   expect Log.lines.any(line => line.contains("can't read the catalog") and line.contains("line 3"))
+  expect not Fs.files.has("plan.json")
 }
 
 test "a plan that breaks the rules is reported with the device at fault" {
@@ -75,6 +77,20 @@ test "a plan in a folder that doesn't exist is refused at the start" {
   expect main() == 1 and not Fs.is_folder("nosuch")
   expect Log.lines
     == [`rack-slots: can't create the plan: "nosuch/plan.json": no such file or folder`]
+}
+
+test "a new plan is saved at the start, and then saves like any other" {
+  run_as_written()
+  Stdin.after(1s, "\x1b")
+  Stdin.after(2s, "\x11")
+  expect main() == 0 and Fs.files["plan.json"] == "\{\n  \"racks\": []\n}\n"
+
+  // This is the first start again, or else the second.
+  if each(true, false) { io.remove("plan.json") }
+  Stdin.after(3s, "A1\r\x13")
+  Stdin.after(4s, "\x11")
+  expect main() == 0 and Stdout.out.contains("Saved.") and not Stdout.out.contains("changed")
+  expect plan_file.open("plan.json").1.racks.values == [Rack { name: "A1", units: 42, depth: 1000 }]
 }
 
 // Where a plan that doesn't exist yet may be asked for.

@@ -1,5 +1,7 @@
 // The file that a plan is kept in.
 import file_changes { Snapshot }
+import file_details
+import io
 import ./plan { Plan }
 import ./plan_json
 
@@ -8,6 +10,22 @@ const shared_mode = 0o666
 
 // `seen` is what the file held when this run last read or wrote it.
 pub type PlanFile { path: Path, seen: Snapshot }
+
+// Saves a plan with no racks, unless there's a file already.
+pub fn create_if_missing(path: Path) {
+  claim before io.save_new(_, contents) {
+    any plan: Plan {
+      plan.order.is_empty() and plan_json.is_file_of(contents, plan)
+    }
+  }
+
+  if io.stat(path) is not none { return }
+
+  // `PlanFile.save` looks and then renames, so it could replace a file that another program has
+  // just created. `save_new` can't, but it won't follow a link to a plan that doesn't exist yet.
+  contents = plan_json.encode(Plan.new())
+  io.save_new(file_details.resolve_link(path), contents) catch io.Error { reason: :exists, .. } {}
+}
 
 // A file that's missing is a plan with no racks.
 pub fn open(path: Path) -> (PlanFile, Plan) {

@@ -31,6 +31,36 @@ test "after a power cut, the file is the old plan or the new one, and the new on
   expect saved_rack_name() == "new" or (not is_saved and saved_rack_name() == "old")
 }
 
+test "after a power cut at the start, there's a whole plan or none" {
+  Disk.power_loss_after = each(0..12)
+  is_created = {
+    create_if_missing("plan.json")
+    true
+  } catch _ {
+    false
+  }
+
+  Disk.restart(each(0..10))
+
+  expect open("plan.json").1.order.is_empty()
+  expect Fs.files.has("plan.json") or not is_created
+}
+
+test "editors that start on a new plan at the same time all start, and none erases a save" {
+  names: List<Text> = ["A", "B", "C"]
+  winners = simulate(only: [], () => tasks.map(names, name => {
+    create_if_missing("plan.json")
+    var (file, plan) = open("plan.json")
+    _ = plan.add_rack(Rack { ..small_rack, name })
+    file.save(plan) catch io.Error { reason: :changed, .. } { return false }
+    true
+  }))
+
+  racks = open("plan.json").1.racks.values
+  expect winners.has(true)
+  for at, name in names { expect racks.any(rack => rack.name == name) == winners[at] }
+}
+
 test "of several editors that save at the same time, one succeeds and the others are told" {
   (original, _) = open("plan.json")
   names: List<Text> = ["A", "B", "C"]
