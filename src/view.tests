@@ -7,7 +7,7 @@ import ./model { DrawnUnit, Key, Model, ModelRack }
 import ./plan { Plan }
 import ./plan_json
 import ./rack { Device, Placement, Rack, Side }
-import ./samples { at, panel, server, small_rack, switch }
+import ./samples { at, panel, server, similar_devices, small_rack, switch }
 
 const up = "\x1b[A"
 const down = "\x1b[B"
@@ -158,6 +158,25 @@ test "the arrows choose among the matches, and more typing goes back to the best
   var bench = Bench.new(two_racks())
   expect bench.press(" {down}{down}").contains("Short Switch would snap")
   expect bench.press("p").contains("Patch Panel would snap")
+}
+
+fn bench_with_empty_rack() -> Bench {
+  var plan = Plan.new()
+  _ = plan.add_rack(Rack { name: "A1", units: 42, depth: 1000 })
+  Bench.new(plan, (120, 14), similar_devices)
+}
+
+test "a model that has the typed words is listed above one that only has their letters" {
+  (keys, first, second, units) = each(
+    ("gen 2", "Server 2U Gen 2", "Server 2U Gen 1", "U1-U2"),
+    ("B SWITCH", "Brocade Switch B", "Brocade Switch A", "U1"),
+    ("switch b", "Brocade Switch B", "Brocade Switch A", "U1"),
+    ("2u gen", "Server 2U Gen 1", "Server 2U Gen 2", "U1-U2"),
+  )
+  var bench = bench_with_empty_rack()
+  lines = bench.press(keys).lines()
+  expect lines[3].contains(first) and lines[5].contains(second)
+  expect lines[10].trim() == "{first} would snap to {units}."
 }
 
 test "Esc leaves the search with the cursor where it was" {
