@@ -67,12 +67,28 @@ fn numbered_rows(text: Str) -> List<(Int, Row)> {
   rows
 }
 
+// True if each typed word is a whole word of the model's name, in any order and any case.
+spec fn has_typed_words(model: Str, typed: Str) -> Bool {
+  every word in unicode.words(unicode.name_key(typed)) {
+    unicode.words(unicode.name_key(model)).has(word)
+  }
+}
+
 // Returns the positions in `devices` of all that match, with the best first.
 pub fn Catalog.search(self, typed: Str) -> List<Size> {
   // Typing a model's whole name and pressing Enter never picks another model.
   claim every at in 0..@devices.size {
     if is_same_name(@devices[at].model, typed) {
       result.first() is some(best) and is_same_name(@devices[best].model, typed)
+    }
+  }
+
+  // A model that has the typed words is never listed below one that only has their letters.
+  claim every lower in 0..result.size {
+    every upper in 0..lower {
+      if has_typed_words(@devices[result[lower]].model, typed) {
+        has_typed_words(@devices[result[upper]].model, typed)
+      }
     }
   }
 

@@ -1,3 +1,4 @@
+import random
 import ./samples { panel, server, switch }
 
 const header = "model,height_u,depth_mm,mount\n"
@@ -87,4 +88,47 @@ test "the best match comes first, and an empty search lists the whole catalog" {
 test "a model's whole name finds it first, though an earlier one has the same letters" {
   catalog = Catalog.from_csv("{header}Server 2U Gen 1,2,700,front\nServer 2U Gen 2,2,900,front\n")
   expect catalog.search(each("Server 2U Gen 2", "server 2u gen 2 ")) == [1, 0]
+}
+
+// Many of these have another inside them. Punctuation is part of a word.
+const vocabulary: List<Text> = ["2", "2u", "g2", "b", "2-b", "b/2", "b_2", "b.", "é", "ée"]
+
+// Returns a text with these words, each in either case.
+fn written(words: [Text], separators: [Text], edit rng: random.Rng) -> Text {
+  var text = ""
+  for at, word in words {
+    if at > 0 { text.add(separators[rng.below(separators.size)]) }
+    text.add(if rng.below(2) == 0 { word } else { unicode.upper(word) })
+  }
+
+  text
+}
+
+fn drawn_words(count: Size, edit rng: random.Rng) -> List<Text> {
+  List.filled_by(count, _ => vocabulary[rng.below(vocabulary.size)])
+}
+
+test "the whole name comes first, then whole words, then the rest, each in the fuzzy order" {
+  var rng = random.new(each(0..300))
+  separators: List<Text> = [" ", "  ", "\t", "\n", "\r\n", "\u{a0}", "\u{2028}"]
+  words_of = List.filled_by(40, at => drawn_words(at % 4 + 1, edit rng))
+  models = words_of.map(words => written(words, separators, edit rng))
+  typed_words = drawn_words(rng.below(4), edit rng)
+  typed = written(typed_words, [" ", "  "], edit rng)
+
+  matches = fuzzy.query(unicode.lower(typed)).best_match_indexes(models, models.size)
+  named = models.find_where(model => unicode.lower(model) == unicode.lower(typed))
+  var first = List<Size>(), whole = List<Size>(), others = List<Size>()
+  for at in matches {
+    if at == named {
+      first.push(at)
+    } else if typed_words.all(word => words_of[at].has(word)) {
+      whole.push(at)
+    } else {
+      others.push(at)
+    }
+  }
+
+  catalog = Catalog.new(models.map(model => Device { ..panel, model }))
+  expect catalog.search(typed) == first + whole + others
 }
