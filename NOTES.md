@@ -9,8 +9,6 @@
 - **Should unsaved work survive a dropped connection?** A closed terminal or a signal discards it,
   and so does Ctrl-C while the editor is asking whether to quit. The editor could write a recovery
   file beside the plan, but would need leave to create files in that folder.
-- **Should whole words rank first in a search?** Only a model's whole name does. Otherwise each word
-  is matched by its letters, so `switch b` lists "Brocade Switch A" above "Brocade Switch B".
 - **How tall can a rack or a device be?** The spec gives no limit, so there's none. A save takes
   about 400 bytes of memory for each occupied unit, so a device of 10 million units needs 4 GB, and
   a much taller one would end the editor. A limit such as 100 units would rule that out.
@@ -33,8 +31,13 @@
 - Names can't be blank. No two racks, and no two catalog models, have names that differ only in case,
   in the spaces around them, or in how an accent is typed.
 - A tab or a line break in a name is shown as a space, and saved as it is.
-- The search ignores case. The catalog's other columns are ignored, and one bad row stops the editor
-  from starting. So does a column that's needed and is there twice. A catalog may have no devices.
+- The search ignores case. The model whose whole name was typed comes first. Next come the matches
+  that have every typed word as a whole word, in any order, and then the others. Each group is in
+  order of how well its letters match.
+- Only spaces, tabs and line breaks separate a name's words, so `24` isn't a word of "24-port". A
+  no-break space does, as it's shown as a space. An accent counts in a whole word, as in a name.
+- The catalog's other columns are ignored, and one bad row stops the editor from starting. So does a
+  column that's needed and is there twice. A catalog may have no devices.
 - A placed device keeps the size that it was placed with, even if the catalog changes later.
 - A device that's picked up stays at its position until it's moved or snapped. One that's carried to
   another rack snaps there. With only one rack, Tab does nothing.

@@ -68,9 +68,9 @@ fn numbered_rows(text: Str) -> List<(Int, Row)> {
 }
 
 // True if each typed word is a whole word of the model's name, in any order and any case.
-spec fn has_typed_words(model: Str, typed: Str) -> Bool {
-  every word in unicode.words(unicode.name_key(typed)) {
-    unicode.words(unicode.name_key(model)).has(word)
+spec fn Catalog.has_typed_words(self, at: Int, typed: Str) -> Bool {
+  @devices.get(at) is some(device) and every word in unicode.words(unicode.name_key(typed)) {
+    unicode.words(unicode.name_key(device.model)).has(word)
   }
 }
 
@@ -86,20 +86,27 @@ pub fn Catalog.search(self, typed: Str) -> List<Size> {
   // A model that has the typed words is never listed below one that only has their letters.
   claim every lower in 0..result.size {
     every upper in 0..lower {
-      if has_typed_words(@devices[result[lower]].model, typed) {
-        has_typed_words(@devices[result[upper]].model, typed)
-      }
+      if @has_typed_words(result[lower], typed) { @has_typed_words(result[upper], typed) }
     }
   }
 
   // A capital letter would make the search match by case, and "DELL" should find "Dell".
-  var matches = fuzzy.query(unicode.lower_simple(typed)).best_match_indexes(@models, @models.size)
+  found = fuzzy.query(unicode.lower_simple(typed)).best_match_indexes(@models, @models.size)
 
-  // Each word is scored by itself, so "2U Gen 2" would match "2U Gen 1" just as well.
-  if @keys.find(unicode.name_key(typed)) is some(named) {
-    matches.retain(at => at != named)
-    matches.insert(0, named)
+  // Each word is scored by its letters, so "Gen 2" would match "2U Gen 1" as well as "2U Gen 2".
+  key = unicode.name_key(typed)
+  typed_words = unicode.words(key)
+  named = @keys.find(key)
+  var preferred = List<Size>(), others = List<Size>()
+  if named is some(at) { preferred.push(at) }
+  for at in found {
+    invariant every earlier in preferred { @has_typed_words(earlier, typed) }
+    invariant every earlier in others { not @has_typed_words(earlier, typed) }
+
+    if at == named { continue }
+    words = unicode.words(@keys[at])
+    if typed_words.all(word => words.has(word)) { preferred.push(at) } else { others.push(at) }
   }
 
-  matches
+  preferred + others
 }
