@@ -277,6 +277,12 @@ test "a new rack starts out like the one that's shown, and needs a name of its o
   expect bench.press("0\r").contains("b10: 6U, 1000 mm deep (rack 3 of 3)")
 }
 
+test "a size that's typed replaces the one that's offered, unless that's being edited" {
+  var bench = bench_with_empty_rack()
+  expect bench.press("{new_rack}A2\t48\t1200\r").contains("A2: 48U, 1200 mm deep")
+  expect bench.press("{new_rack}A3\t{backspace}5\t\r").contains("A3: 45U, 1200 mm deep")
+}
+
 test "only an empty rack can be removed, and a plan can end up with none" {
   var bench = Bench.new(two_racks())
   expect bench.press(remove_rack).contains("Only an empty rack can be removed.")
