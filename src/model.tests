@@ -308,3 +308,24 @@ pub fn Model.drawn_unit(self, unit: Int, columns: Size) -> DrawnUnit {
 
   DrawnUnit { ..drawn, side_view: cells.join("") }
 }
+
+// What a key does to a field of the new rack's form.
+pub type FieldKey = insert(Text) | backspace | delete | left | right | home | end | nothing
+
+// The text on each side of the cursor.
+pub data ModelField { before: Text, after: Text = "", is_offered: Bool }
+
+pub fn ModelField.press(edit self, key: FieldKey) {
+  match key {
+    :nothing => return
+    :insert(text) => @before = if @is_offered { text } else { @before + text }
+    :backspace => _ = @before.pop()
+    :delete => @after = @after.last_bytes(max(@after.size - 1, 0))
+    :left => if @before.pop() is some(char) { @after = "{char}{@after}" }
+    :right => if not @after.is_empty() { (@before, @after) = (@before + @after[..1], @after[1..]) }
+    :home => (@before, @after) = ("", @before + @after)
+    :end => (@before, @after) = (@before + @after, "")
+  }
+
+  @is_offered = false
+}

@@ -3,7 +3,7 @@ import random
 import system { FakeDisk }
 import extra/tui { Frame }
 import ./catalog { Catalog }
-import ./model { DrawnUnit, Key, Model, ModelRack }
+import ./model { DrawnUnit, FieldKey, Key, Model, ModelField, ModelRack }
 import ./plan { Plan }
 import ./plan_json
 import ./rack { Device, Placement, Rack, Side }
@@ -424,6 +424,70 @@ test "no run of the editor's own keys replaces someone else's save" (choices: Li
 }
 
 // The rest of this file presses drawn keys in both the editor and the model in model.tests.
+
+const field_keys: List<(Text, FieldKey)> = [
+  ("4", :insert("4")),
+  ("2", :insert("2")),
+  ("U", :insert("U")),
+  ("\x1b[200~42\x1b[201~", :insert("42")),
+  ("\x1b[200~90\r\x1b[201~", :insert("90")),
+  ("\x1b[200~\x1b[201~", :nothing),
+  ("\x1b[200~\r\x1b[201~", :nothing),
+  (page_up, :nothing),
+  (backspace, :backspace),
+  (delete, :delete),
+  (left, :left),
+  (right, :right),
+  (home, :home),
+  (end, :end),
+
+  // Ctrl with H, B, F, A and E are other ways to type those.
+  ("\x08", :backspace),
+  ("\x02", :left),
+  ("\x06", :right),
+  ("\x01", :home),
+  ("\x05", :end),
+]
+
+// Returns what the form shows beside this title.
+fn shown_in_field(screen: Str, title: Str) -> Text {
+  line = screen.lines().first_where(line => line.contains(title)) else panic("a field is missing")
+  (_, some(rest)) = line.cut_text(title) else panic("the line has the title")
+  rest.cut_text("│").0.trim()
+}
+
+test "after each key, the form's fields agree with a plain model" (choices: List<u8>) {
+  var bench = if each(true, false) { bench_with_empty_rack() } else { Bench.new(Plan.new()) }
+  _ = bench.press(new_rack)
+  var focus = 0
+  var fields = [
+    ModelField { before: "", is_offered: false },
+    ModelField { before: "42", is_offered: true },
+    ModelField { before: "1000", is_offered: true },
+  ]
+
+  // The fields are wide enough for this many keys.
+  for choice in choices.first_items(12) {
+    var keys = ""
+    match choice % 8 {
+      0 | 1 => (keys, focus) = ("\t", (focus + 1) % 3)
+      2 => (keys, focus) = (shift_tab, (focus + 2) % 3)
+
+      // With no name, the form stays up.
+      3 if "{fields[0].before}{fields[0].after}".is_empty() => keys = "\r"
+      else => {
+        (sent, key) = field_keys[choice / 8 % field_keys.size]
+        keys = sent
+        fields[focus].press(key)
+      }
+    }
+
+    screen = bench.press(keys)
+    for at, title in ["Name", "Units", "Usable depth (mm)"] {
+      expect shown_in_field(screen, title) == fields[at].before + fields[at].after
+    }
+  }
+}
 
 const power_strip = Device { model: "Power Strip", height: 3, depth: 200, side: :rear }
 const drawn_devices = [server, panel, switch, chassis, power_strip]
