@@ -43,6 +43,8 @@
   another rack snaps there. With only one rack, Tab does nothing.
 - Being asked whether to quit or to replace the file cancels a search, a device in hand or a form.
 - A new rack's form starts with the size of the rack that's shown, or else with 42 units and 1,000 mm.
+  The first text that's typed or pasted in either field replaces that value. After Backspace, Delete,
+  Left, Right, Home or End there, or a readline key that moves or deletes, typing edits it instead.
 - A plan isn't opened if its devices don't fit, if its elevation doesn't match them, or if it has a
   field that the editor doesn't know.
 - A plan is created only once the catalog has been read, and no folder is ever made. If its path is a

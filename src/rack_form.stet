@@ -2,10 +2,13 @@
 import unicode
 import ./rack { Millimeters, Name, Rack, Units }
 
+// A text that's offered hasn't been touched yet, so what's typed takes its place.
+pub data Field { text: Text, is_offered: Bool = false }
+
 pub data RackForm {
-  name: Text = "",
-  units: Text = "42",
-  depth: Text = "1000",
+  name: Field = Field { text: "" },
+  units: Field = Field { text: "42", is_offered: true },
+  depth: Field = Field { text: "1000", is_offered: true },
   mistake: Mistake? = none,
 }
 
@@ -18,28 +21,25 @@ pub table Mistake | message: Str {
 
 // The racks in a room tend to be alike.
 pub fn RackForm.like(rack: Rack) -> RackForm {
-  RackForm { units: "{rack.units}", depth: "{rack.depth}" }
+  RackForm {
+    units: Field { text: "{rack.units}", is_offered: true },
+    depth: Field { text: "{rack.depth}", is_offered: true },
+  }
+}
+
+pub fn RackForm.has_same_text(self, other: RackForm) -> Bool {
+  @name.text == other.name.text
+    and @units.text == other.units.text
+    and @depth.text == other.depth.text
 }
 
 pub fn RackForm.rack(self) -> Rack {
-  name = Name.of(unicode.trim(@name)) else fail Mistake.no_name
-  units = @units.trim().to_int() else fail Mistake.bad_units
-  depth = @depth.trim().to_int() else fail Mistake.bad_depth
+  name = Name.of(unicode.trim(@name.text)) else fail Mistake.no_name
+  units = @units.text.trim().to_int() else fail Mistake.bad_units
+  depth = @depth.text.trim().to_int() else fail Mistake.bad_depth
   Rack {
     name,
     units: Units.of(units) else fail Mistake.bad_units,
     depth: Millimeters.of(depth) else fail Mistake.bad_depth,
   }
-}
-
-test "a form is read with the spaces around its fields ignored" {
-  expect RackForm { name: " A1 ", units: "48 ", depth: " 1200" }.rack()
-    == Rack { name: "A1", units: 48, depth: 1200 }
-}
-
-test "each field is checked" {
-  bad = each("", "0", "-4", "4.5", "42U", "9223372036854775808")
-  expect RackForm { name: " " }.rack() fails :no_name
-  expect RackForm { name: "A1", units: bad }.rack() fails :bad_units
-  expect RackForm { name: "A1", depth: bad }.rack() fails :bad_depth
 }

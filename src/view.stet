@@ -4,10 +4,11 @@ import extra/tui { Event, Style }
 import ./editor { Editor, Held, Search }
 import ./elevation
 import ./plan_file { PlanFile }
-import ./rack_form { RackForm }
+import ./rack_form { Field, RackForm }
 import ./wording { on_one_line }
 
 const units_per_page = 10
+const line_breaks = ascii_set("\r\n")
 const notice_style = Style { color: :yellow, bold: true }
 
 // This runs again after every key, so it changes the editor only inside a handler.
@@ -177,21 +178,41 @@ fn adding_rack(edit editor: Editor, form: RackForm) {
     ui.text(form.mistake?.message else "", ui.theme().error)
     ui.text("Enter add  Tab next field  Esc cancel", ui.theme().muted)
 
-    if draft != form { editor.fill_rack_form(RackForm { ..draft, mistake: none }) }
+    if not draft.has_same_text(form) { draft.mistake = none }
+    if draft != form { editor.fill_rack_form(draft) }
     if is_submitted { editor.add_rack(draft) }
     if ui.is_pressed(:escape) { editor.cancel() }
   })
 }
 
 // Returns true at Enter.
-fn field(title: Str, edit value: Text) -> Bool {
+fn field(title: Str, edit value: Field) -> Bool {
+  ui.intercept_keys(event => {
+    if value.is_offered and ui.has_focus(title) { settle_offer(edit value, event) }
+    false
+  })
+
   var is_submitted = false
   ui.row(() => {
     ui.label(title, Style { bold: ui.has_focus(title) }, width: :fixed(19))
-    is_submitted = ui.text_input(title, edit value)
+    is_submitted = ui.text_input(title, edit value.text)
   })
 
   is_submitted
+}
+
+// Clears an offered value for text that's about to reach its input, or keeps it to be edited.
+fn settle_offer(edit value: Field, event: Event) {
+  match event {
+    :key(:char(_), :plain) => value = Field { text: "" }
+    :paste(text) if not text.trim_chars(line_breaks).is_empty() => value = Field { text: "" }
+    :key(:backspace | :delete | :left | :right | :home | :end, _) => value.is_offered = false
+
+    // The input also takes readline's keys for moving and deleting.
+    :key(:char('a' | 'b' | 'e' | 'f' | 'h' | 'k' | 'u' | 'w'), :ctrl) => value.is_offered = false
+    :key(:char('b' | 'd' | 'f'), :alt) => value.is_offered = false
+    else => {}
+  }
 }
 
 fn save(edit editor: Editor, edit file: PlanFile) {

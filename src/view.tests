@@ -283,6 +283,18 @@ test "a size that's typed replaces the one that's offered, unless that's being e
   expect bench.press("{new_rack}A3\t{backspace}5\t\r").contains("A3: 45U, 1200 mm deep")
 }
 
+test "each new form offers its sizes afresh, even if it's typed ahead" {
+  var bench = bench_with_empty_rack()
+  expect bench.press("{new_rack}A2\t{home}\t{left}\r{new_rack}A3\t48\t1200\r")
+    .contains("A3: 48U, 1200 mm deep")
+}
+
+test "a mistake stays on the form until something is typed" {
+  var bench = bench_with_empty_rack()
+  expect bench.press("{new_rack}\r\t{left}").contains("Give the rack a name.")
+  expect not bench.press("\t9").contains("Give the rack a name.")
+}
+
 test "only an empty rack can be removed, and a plan can end up with none" {
   var bench = Bench.new(two_racks())
   expect bench.press(remove_rack).contains("Only an empty rack can be removed.")
