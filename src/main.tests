@@ -70,6 +70,19 @@ test "a plan that breaks the rules is reported with the device at fault" {
   expect Log.lines.any(line => line.contains(`"Server" doesn't fit at U2 of rack A1`))
 }
 
+test "a plan with a rack of more than 100 units is reported and left alone" {
+  run_as_written()
+  contents = `{"racks":[{"name":"A2","units":4248,"depth_mm":1000,"devices":[]}]}`
+  io.save("plan.json", contents)
+  Stdin.after(1s, "\x11")
+  expect main() == 1 and Fs.files["plan.json"] == contents
+  expect Log.lines
+    == ["rack-slots: can't open the plan: rack A2 has 4248 units, and the limit is 100"]
+
+  io.save("plan.json", contents.replace("4248", "100"))
+  expect main() == 0 and Stdout.out.contains("100U")
+}
+
 test "a plan in a folder that doesn't exist is refused at the start" {
   run_as_written()
   Env.arguments = ["catalog.csv", "nosuch/plan.json"]

@@ -295,6 +295,18 @@ test "a mistake stays on the form until something is typed" {
   expect not bench.press("\t9").contains("Give the rack a name.")
 }
 
+test "a rack has at most 100 units, and a taller device is listed but has no room" {
+  var bench = bench_with_empty_rack()
+  screen = bench.press("{new_rack}B1\t101\r")
+  expect screen.contains("New rack")
+    and screen.contains("Units must be a whole number from 1 to 100.")
+  expect bench.press("{backspace}0\r").contains("B1: 100U, 1000 mm deep")
+
+  lines = bench.press("tower").lines()
+  expect lines[3].contains("Tower")
+  expect lines[10].trim() == "No room in B1 for Tower: it's 101U, and the rack is 100U."
+}
+
 test "only an empty rack can be removed, and a plan can end up with none" {
   var bench = Bench.new(two_racks())
   expect bench.press(remove_rack).contains("Only an empty rack can be removed.")
