@@ -70,10 +70,21 @@ test "a number out of range, or a field that a save would erase, is refused" {
   expect decode(sample.replace(`"units": 6`, `"units": 6, "row": 3`)) fails json.Error { .. }
 }
 
+test "a rack opens exactly if it has at most 100 units, whatever its depth" {
+  units = each(1, 99, 100, 101, 4248, Int.max_value())
+  rack = "\{\"name\":\"A2\",\"units\":{units},\"depth_mm\":{Int.max_value()},\"devices\":[]}"
+  source = "\{\"racks\":[{rack}]}"
+  if units <= 100 {
+    expect decode(source).racks.values[0].units == units
+  } else {
+    expect decode(source) fails Inconsistency(_)
+  }
+}
+
 test "the tallest rack can be saved" {
   var plan = Plan.new()
-  home = plan.add_rack(Rack { ..small_rack, units: Int.max_value() })
-  _ = plan.place(home, at(Int.max_value(), panel))
+  home = plan.add_rack(Rack { ..small_rack, units: 100 })
+  _ = plan.place(home, at(100, panel))
   expect contents(decode(encode(plan))) == contents(plan)
 }
 

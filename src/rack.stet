@@ -6,6 +6,11 @@ import unicode
 // A height in rack units, or the number of a unit. The bottom unit is 1.
 pub type Units = Int where it >= 1, "must be at least 1"
 
+pub const max_rack_units = 100
+
+// A device in the catalog may be taller than this, and then has room nowhere.
+pub type RackHeight = Int where 1 <= it <= max_rack_units
+
 pub type Millimeters = Int where it >= 1, "must be at least 1"
 
 pub type Name = Text where not it.is_blank(), "can't be blank"
@@ -16,7 +21,7 @@ pub spec fn is_same_name(a: Str, b: Str) -> Bool { unicode.name_key(a) == unicod
 // The rails that a device mounts on.
 pub type Side = front | rear
 
-pub data Rack { name: Name, units: Units, depth: Millimeters }
+pub data Rack { name: Name, units: RackHeight, depth: Millimeters }
 
 pub data Device { model: Name, height: Units, depth: Millimeters, side: Side }
 

@@ -16,3 +16,13 @@ test "each field is checked" {
   expect filled_in("A1", units: bad).rack() fails :bad_units
   expect filled_in("A1", depth: bad).rack() fails :bad_depth
 }
+
+test "a form takes exactly 1 to 100 units, and any depth" {
+  units = each(-1..=102)
+  form = filled_in("A1", "{units}", "{Int.max_value()}")
+  if 1 <= units <= 100 {
+    expect form.rack() == Rack { name: "A1", units, depth: Int.max_value() }
+  } else {
+    expect form.rack() fails :bad_units
+  }
+}

@@ -1,5 +1,5 @@
 #!/usr/bin/env python3
-"""Edits a whole data hall with the built program: 1,000 full racks, a rack of 2,000 units, and a
+"""Edits a whole data hall with the built program: 1,000 full racks of the greatest height, and a
 catalog of 50,000 models."""
 import fcntl, json, os, pty, select, struct, subprocess, termios, time
 
@@ -18,7 +18,7 @@ with open("catalog.csv", "w") as catalog:
     catalog.write("model,height_u,depth_mm,mount\n")
     catalog.writelines(f"Model {number},1,500,rear\n" for number in range(50_000))
 with open("plan.json", "w") as plan:
-    json.dump({"racks": [rack("Tower", 2000)] + [rack(f"R{n}", 42) for n in range(1000)]}, plan)
+    json.dump({"racks": [rack("Tower", 100)] + [rack(f"R{n}", 100) for n in range(1000)]}, plan)
 
 terminal, device_end = pty.openpty()
 fcntl.ioctl(terminal, termios.TIOCSWINSZ, struct.pack("HHHH", 24, 80, 0, 0))
@@ -51,5 +51,5 @@ finally:
 with open("plan.json") as plan:
     racks = json.load(plan)["racks"]
 assert len(racks) == 1001
-assert racks[0]["elevation"][0] == {"unit": 2000, "rear": "Model 49999"}
+assert racks[0]["elevation"][0] == {"unit": 100, "rear": "Model 49999"}
 assert racks[1000]["elevation"][-1] == {"unit": 1, "front": "Box front", "rear": "Box rear"}
