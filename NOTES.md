@@ -9,9 +9,6 @@
 - **Should unsaved work survive a dropped connection?** A closed terminal or a signal discards it,
   and so does Ctrl-C while the editor is asking whether to quit. The editor could write a recovery
   file beside the plan, but would need leave to create files in that folder.
-- **How tall can a rack or a device be?** The spec gives no limit, so there's none. A save takes
-  about 400 bytes of memory for each occupied unit, so a device of 10 million units needs 4 GB, and
-  a much taller one would end the editor. A limit such as 100 units would rule that out.
 
 ## Rules that must always hold
 1. Two devices share a unit only if one is on the front rails, the other is on the rear rails, and
@@ -25,9 +22,11 @@
    key that's used for editing can agree to that, since it may have been typed ahead.
 8. Starting the editor never changes or replaces a plan that exists, even one that someone else has
    only just created.
+9. No rack has more than 100 units, whether it came from the form or from a file.
 
 ## Other rules
-- Heights are whole units, and depths are whole millimeters. Both are at least 1.
+- Heights are whole units, and depths are whole millimeters. Both are at least 1. Depths have no
+  limit. Nor has a catalog device's height, so one that's taller than any rack is listed with no room.
 - Names can't be blank. No two racks, and no two catalog models, have names that differ only in case,
   in the spaces around them, or in how an accent is typed.
 - A tab or a line break in a name is shown as a space, and saved as it is.

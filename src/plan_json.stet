@@ -4,7 +4,9 @@ part plan_json_rules
 
 import json { Json }
 import ./plan { NameTaken, PlacedId, Plan, RackId }
-import ./rack { Device, Millimeters, Name, Placement, Rack, Side, Units }
+import ./rack {
+  Device, Millimeters, Name, Placement, Rack, RackHeight, Side, Units, max_rack_units,
+}
 
 data SavedPlan { racks: List<SavedRack> }
 SavedPlan is Json { is_saved = true }
@@ -12,7 +14,7 @@ SavedPlan is Json { is_saved = true }
 // Someone who edits the devices by hand can leave the elevation out.
 data SavedRack {
   name: Name,
-  units: Units,
+  units: Units,  // The limit is checked as it's opened, so that a refusal can name the rack.
   depth_mm: Millimeters,
   elevation: List<Row>? = none,
   devices: List<SavedDevice>,
@@ -37,6 +39,7 @@ SavedDevice is Json
 // A file that's well formed, but that the editor wouldn't have saved.
 pub type Inconsistency =
   | repeated_name(rack: Text)
+  | too_tall(rack: Text, units: Units)
   | no_room(rack: Text, model: Text, bottom: Units)
   | stale_elevation(rack: Text)
 
@@ -44,6 +47,7 @@ Inconsistency is Shown {
   fn text(self) -> LogLine {
     match self {
       :repeated_name(rack) => "two racks are named {rack}"
+      :too_tall(rack, units) => "rack {rack} has {units} units, and the limit is {max_rack_units}"
       :no_room(rack, model, bottom) => "{model} doesn't fit at U{bottom} of rack {rack}"
       :stale_elevation(rack) => "the elevation of rack {rack} doesn't match its devices"
     }
@@ -180,11 +184,11 @@ fn restore_rack(edit plan: Plan, saved: SavedRack) {
       and keeps_racks_of(plan, old plan)
   }
 
-  rack = Rack { name: saved.name, units: saved.units, depth: saved.depth_mm }
+  units = RackHeight.of(saved.units) else fail Inconsistency.too_tall(saved.name, saved.units)
+  rack = Rack { name: saved.name, units, depth: saved.depth_mm }
   home = plan.add_rack(rack) catch NameTaken {} { fail Inconsistency.repeated_name(saved.name) }
   for at, entry in saved.devices {
-    invariant plan.racks.get(home)
-      == Rack { name: saved.name, units: saved.units, depth: saved.depth_mm }
+    invariant plan.racks.get(home) == Rack { name: saved.name, units, depth: saved.depth_mm }
     invariant plan.order == old plan.order + [home]
     invariant keeps_racks_of(plan, old plan) and not (old plan).racks.has(home)
     invariant has_devices_of(saved.devices[..at], plan, home)

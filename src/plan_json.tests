@@ -77,7 +77,7 @@ test "a rack opens exactly if it has at most 100 units, whatever its depth" {
   if units <= 100 {
     expect decode(source).racks.values[0].units == units
   } else {
-    expect decode(source) fails Inconsistency(_)
+    expect decode(source) fails Inconsistency.too_tall("A2", units)
   }
 }
 

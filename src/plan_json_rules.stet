@@ -54,7 +54,10 @@ spec fn has_racks_of(racks: [SavedRack], plan: Plan) -> Bool {
 }
 
 spec fn SavedRack.is_opened_as(self, plan: Plan, home: RackId) -> Bool {
-  plan.racks.get(home) == Rack { name: @name, units: @units, depth: @depth_mm }
+  plan.racks.get(home) is some(rack)
+    and @name == rack.name
+    and @units == rack.units
+    and @depth_mm == rack.depth
     and has_devices_of(@devices, plan, home)
 }
 

@@ -1,6 +1,6 @@
 // What's typed to describe a new rack.
 import unicode
-import ./rack { Millimeters, Name, Rack, Units }
+import ./rack { Millimeters, Name, Rack, RackHeight }
 
 // A text that's offered hasn't been touched yet, so what's typed takes its place.
 pub data Field { text: Text, is_offered: Bool = false }
@@ -15,7 +15,7 @@ pub data RackForm {
 pub table Mistake | message: Str {
   no_name         | "Give the rack a name."
   name_taken      | "Another rack has that name."
-  bad_units       | "Units must be a whole number above 0."
+  bad_units       | "Units must be a whole number from 1 to 100."
   bad_depth       | "Depth must be a whole number of millimeters above 0."
 }
 
@@ -39,7 +39,7 @@ pub fn RackForm.rack(self) -> Rack {
   depth = @depth.text.trim().to_int() else fail Mistake.bad_depth
   Rack {
     name,
-    units: Units.of(units) else fail Mistake.bad_units,
+    units: RackHeight.of(units) else fail Mistake.bad_units,
     depth: Millimeters.of(depth) else fail Mistake.bad_depth,
   }
 }
