@@ -23,6 +23,7 @@
 8. Starting the editor never changes or replaces a plan that exists, even one that someone else has
    only just created.
 9. No rack has more than 100 units, whether it came from the form or from a file.
+10. A plan that opens has exactly one device for each entry in its file.
 
 ## Other rules
 - Heights are whole units, and depths are whole millimeters. Both are at least 1. Depths have no

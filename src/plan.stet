@@ -197,6 +197,12 @@ pub fn Plan.place(edit self, home: RackId, take placement: Placement) -> PlacedI
       and @differs_only_in(old self, result)
   }
 
+  claim if succeeds {
+    every rack: RackId {
+      @homes.members_of(rack).size == (old @homes).members_of(rack).size + Int(rack == home)
+    }
+  }
+
   if @obstacle(home, placement) is some(obstacle) { fail obstacle }
   id = @placed.add(placement)
   @homes.put(home, id)

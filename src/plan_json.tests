@@ -47,6 +47,17 @@ test "a file whose devices collide or stick out is refused" {
   ) fails Inconsistency.no_room("A1", "Deep Server", bottom)
 }
 
+test "a device's line that's copied by hand is refused until its unit is changed" {
+  entry = `{"bottom_unit":1,"model":"Patch Panel","height_u":1,"depth_mm":100,"mount":"front"}`
+  start = "\{\"racks\":[\{\"name\":\"A1\",\"units\":6,\"depth_mm\":1000,\"devices\":[{entry}"
+  refusal = Inconsistency.no_room("A1", "Patch Panel", 1)
+  expect decode("{start},{entry}]}]}") fails Inconsistency.no_room("A1", "Patch Panel", 1)
+  expect "{refusal}" == `"Patch Panel" doesn't fit at U1 of rack A1`
+
+  moved = entry.replace(`"bottom_unit":1`, `"bottom_unit":2`)
+  expect contents(decode("{start},{moved}]}]}")) == [(small_rack, [at(1, panel), at(2, panel)])]
+}
+
 test "a file that was changed only in its elevation is refused" {
   expect decode(sample.replace(`,"rear":"Short Switch"`, "")) fails Inconsistency.stale_elevation(
     "A1"

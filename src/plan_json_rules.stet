@@ -61,13 +61,15 @@ spec fn SavedRack.is_opened_as(self, plan: Plan, home: RackId) -> Bool {
     and has_devices_of(@devices, plan, home)
 }
 
-// True if each entry is a device in the rack, and each device in the rack has an entry.
+// True if each entry is a device in the rack, and each device in the rack has an entry. Without the
+// count, two entries that are alike could pass for one device.
 spec fn has_devices_of(entries: [SavedDevice], plan: Plan, home: RackId) -> Bool {
-  (every entry in entries {
-    any id: PlacedId {
-      plan.homes.owner_of(id) == home and entry.describes(plan.placed.at(id))
-    }
-  })
+  plan.homes.members_of(home).size == entries.size
+    and (every entry in entries {
+      any id: PlacedId {
+        plan.homes.owner_of(id) == home and entry.describes(plan.placed.at(id))
+      }
+    })
     and every id: PlacedId {
       if plan.homes.owner_of(id) == home {
         any entry in entries { entry.describes(plan.placed.at(id)) }
@@ -79,10 +81,14 @@ spec fn has_devices_of(entries: [SavedDevice], plan: Plan, home: RackId) -> Bool
 spec fn keeps_racks_of(plan: Plan, before: Plan) -> Bool {
   every home: RackId {
     if before.racks.has(home) {
-      plan.racks.get(home) == before.racks.get(home) and every id: PlacedId {
-        (plan.homes.owner_of(id) == home) == (before.homes.owner_of(id) == home)
-          and if before.homes.owner_of(id) == home { plan.placed.get(id) == before.placed.get(id) }
-      }
+      plan.racks.get(home) == before.racks.get(home)
+        and plan.homes.members_of(home).size == before.homes.members_of(home).size
+        and every id: PlacedId {
+          (plan.homes.owner_of(id) == home) == (before.homes.owner_of(id) == home)
+            and if before.homes.owner_of(id) == home {
+              plan.placed.get(id) == before.placed.get(id)
+            }
+        }
     }
   }
 }
