@@ -1,19 +1,13 @@
 # Notes
 
 ## Open questions about the spec
-- **May two devices on the same rails share a unit?** Read by itself, the rule about depths would
-  let two shallow front panels share one. They'd need the same holes and the same space, so the
-  editor refuses that. Only a front device and a rear device can share a unit.
-- **May a device be deeper than its rack?** The spec speaks only of pairs. The editor takes the
-  usable depth as a limit for a single device too, and says that there's no room for a deeper one.
-- **Should unsaved work survive a dropped connection?** A closed terminal or a signal discards it,
-  and so does Ctrl-C while the editor is asking whether to quit. The editor could write a recovery
-  file beside the plan, but would need leave to create files in that folder.
+None.
 
 ## Rules that must always hold
 1. Two devices share a unit only if one is on the front rails, the other is on the rear rails, and
-   their depths add up to no more than the rack's.
-2. No device reaches above the top unit, below the bottom one, or past the rack's depth.
+   their depths add up to no more than the rack's. Two on the same rails never do, however shallow.
+2. No device reaches above the top unit, below the bottom one, or past the rack's depth. One that's
+   deeper than its rack is refused, even alone in a unit.
 3. The cursor snaps to the lowest position where the device fits. If there's none, the editor says so.
 4. Removing a device frees exactly the units and depth that it held.
 5. A placement or a move that's refused changes nothing, and a move never loses or copies a device.
@@ -53,4 +47,5 @@
 - A new plan's permissions follow the umask, and a save keeps those of a plan that exists.
 - If a replacement of someone else's changes fails, the next save asks again.
 - Changes are saved only when the technician asks. With unsaved changes, Ctrl-Q and Ctrl-C ask first,
-  and a second Ctrl-C discards them. A signal or a closed terminal discards them too.
+  and a second Ctrl-C discards them. A signal or a closed terminal discards them too. There's no
+  recovery file.
