@@ -1,7 +1,9 @@
 # Notes
 
 ## Open questions about the spec
-None.
+- Should Ctrl-S save while a form is up? The ticket on labels says that saving works in its three
+  dialogs as in a new rack's form, and there Ctrl-S does nothing. So it does nothing in all four, and
+  the only way to save from one is Ctrl-Q's "Save and quit".
 
 ## Rules that must always hold
 1. Two devices share a unit only if one is on the front rails, the other is on the rear rails, and
@@ -18,6 +20,10 @@ None.
    only just created.
 9. No rack has more than 100 units, whether it came from the form or from a file.
 10. A plan that opens has exactly one device for each entry in its file.
+11. No two devices in a plan have the same label, ignoring case, whether it was typed, counted up or
+    read from a file.
+12. A series is placed whole or not at all, and changes no other device.
+13. A label stays with its device through every move, save and reopening.
 
 ## Other rules
 - Heights are whole units, and depths are whole millimeters. Both are at least 1. Depths have no
@@ -35,12 +41,26 @@ None.
 - A placed device keeps the size that it was placed with, even if the catalog changes later.
 - A device that's picked up stays at its position until it's moved or snapped. One that's carried to
   another rack snaps there. With only one rack, Tab does nothing.
-- Being asked whether to quit or to replace the file cancels a search, a device in hand or a form.
+- Being asked whether to quit or to replace the file cancels a search, a device in hand, a form or
+  the list of labels. With a series' form, the device in hand goes too.
 - A new rack's form starts with the size of the rack that's shown, or else with 42 units and 1,000 mm.
   The first text that's typed or pasted in either field replaces that value. After Backspace, Delete,
   Left, Right, Home or End there, or a readline key that moves or deletes, typing edits it instead.
-- A plan isn't opened if its devices don't fit, if its elevation doesn't match them, or if it has a
-  field that the editor doesn't know.
+- A label that's typed loses the spaces around it, even no-break ones. One in a file has to be exact,
+  so an empty one, or one with a space, is bad.
+- A label's field starts with the label, and typing adds to it. Enter on a label that hasn't changed
+  doesn't mark the plan unsaved.
+- A series' count is offered as a new rack's size is. Ctrl-T does nothing where the device doesn't fit.
+- A series is refused for the first of these: its count, a label with no number to count up, the
+  earliest label that's bad or taken, and too little room. A label that counts up past 40 characters
+  is bad. Every label is checked, even that of a device which wouldn't fit.
+- A refusal stays in its form until the text changes.
+- Labels are listed with a whole match first, then in the order that Tab shows the racks, then from
+  the lowest bottom unit up, front before rear. More typing goes back to the first. Ctrl-F works even
+  in a plan with no racks.
+- A plan isn't opened if its devices don't fit, if a label is bad or repeated, if its elevation doesn't
+  match its devices and their labels, or if it has a field that the editor doesn't know. The racks are
+  read in order, each one's devices before its elevation, and the message gives the first fault.
 - A plan is created only once the catalog has been read, and no folder is ever made. If its path is a
   link, it's created where that leads. If someone else creates it first, theirs is opened.
 - A plan that's read-only still opens.
