@@ -285,7 +285,7 @@ pub fn Model.drawn_unit(self, unit: Int, columns: Size) -> DrawnUnit {
   }
 
   var cells = List<Text>.filled(columns, "·")
-  for (Placement { device, bottom }, texture) in layers {
+  for (Placement { device, bottom, label: _ }, texture) in layers {
     top = bottom + device.height - 1
     bracket = if top == bottom {
       "╶"

@@ -4,7 +4,8 @@ must not panic
 
 import idmap { Groups, Id, IdMap }
 import unicode
-import ./rack { Device, Placement, Rack, Side, Units, collision_is_physical, is_same_name }
+import ./label { Label, is_same_label }
+import ./rack { Device, Name, Placement, Rack, Side, Units, collision_is_physical, is_same_name }
 
 pub type RackId = Id<Rack>
 pub type PlacedId = Id<Placement>
@@ -15,6 +16,8 @@ pub type Plan {
   pub readonly order: List<RackId> = [],
   pub readonly placed: IdMap<Placement> = IdMap.new(),
   pub readonly homes: Groups<Rack, Placement> = Groups.new(),
+  // The labeled devices, by their labels in lowercase.
+  holders: Map<Text, PlacedId> = Map(),
 }
   claim @homes.joins(@racks, @placed)
 
@@ -43,11 +46,30 @@ pub type Plan {
     }
   }
 
+  // No two devices have one label.
+  claim every a: PlacedId, b: PlacedId {
+    if a != b and @placed.get(a)?.label is some(first) and @placed.get(b)?.label is some(second) {
+      not is_same_label(first, second)
+    }
+  }
+
+  // `holders` has every label, and no other.
+  claim every id: PlacedId {
+    if @placed.get(id)?.label is some(label) { @holders.get(label.lower_ascii()) == id }
+  }
+
+  claim every key, id in @holders {
+    @placed.get(id)?.label is some(label) and label.lower_ascii() == key
+  }
+
 // Why a device can't go somewhere.
 pub type Obstacle = too_deep | above_top | device(PlacedId)
 
 pub data NameTaken {}
 pub data RackNotEmpty {}
+
+// The device that already has a label, and its rack.
+pub data LabelTaken { holder: Placement, rack: Name }
 
 pub fn Plan.new() -> Plan { Plan {} }
 
@@ -185,11 +207,71 @@ pub fn Plan.lowest_fit(self, home: RackId, device: Device, moving: PlacedId? = n
   }
 }
 
+// True if the device is in the plan, and has this label in any case.
+pub spec fn Plan.is_labeled(self, id: PlacedId, text: Str) -> Bool {
+  @placed.get(id)?.label is some(label) and is_same_label(label, text)
+}
+
+// Returns the device that has this label, in any case.
+pub fn Plan.holder_of(self, text: Str) -> PlacedId? {
+  claim every id: PlacedId { (result == id) == @is_labeled(id, text) }
+
+  @holders.get(text.lower_ascii())
+}
+
+// Here and below, `owner` is a device whose own label counts as free, since it's being relabeled.
+pub spec fn Plan.is_free(self, label: Label?, owner: PlacedId?) -> Bool {
+  if label is some(text) {
+    every id: PlacedId { id == owner or not @is_labeled(id, text) }
+  } else {
+    true
+  }
+}
+
+pub fn Plan.check_free(self, label: Label?, owner: PlacedId? = none) {
+  claim succeeds == @is_free(label, owner)
+  claim if fails taken {
+    label is some(text) and any id: PlacedId {
+      id != owner
+        and @is_labeled(id, text)
+        and taken.holder == @placed.at(id)
+        and @homes.owner_of(id) is some(home)
+        and taken.rack == @racks.at(home).name
+    }
+  }
+
+  text = label else return
+  if @holder_of(text) is some(id) and id != owner {
+    fail LabelTaken { holder: @placed.at(id), rack: @racks.at(@home_of(id)).name }
+  }
+}
+
+pub fn Plan.home_of(self, id: PlacedId) -> RackId {
+  require @placed.has(id)
+  claim @homes.owner_of(id) == result
+
+  @homes.owner_of(id) else panic("every device is in a rack")
+}
+
+// Gives the device this label in place of any that it had, or with none removes that.
+pub fn Plan.set_label(edit self, id: PlacedId, take label: Label?) {
+  require @placed.has(id)
+  claim succeeds == (old self).is_free(label, id)
+  claim if fails { identical(self, old self) }
+  claim if succeeds { @has_relabeled(old self, id, label) }
+
+  @check_free(label, id)
+  if @placed.at(id).label is some(previous) { _ = @holders.swap_remove(previous.lower_ascii()) }
+  if label is some(text) { @holders[text.lower_ascii()] = id }
+  @placed.at(id).label = label
+}
+
 pub fn Plan.place(edit self, home: RackId, take placement: Placement) -> PlacedId {
   require @racks.has(home)
-  claim succeeds == (old self).fits(home, placement, none)
+  claim succeeds
+    == ((old self).fits(home, placement, none) and (old self).is_free(placement.label, none))
   claim if fails { identical(self, old self) }
-  claim if fails obstacle { (old self).is_stopped_by(obstacle, home, placement, none) }
+  claim if fails Obstacle(obstacle) { (old self).is_stopped_by(obstacle, home, placement, none) }
   claim if succeeds {
     not (old @placed).has(result)
       and @homes.owner_of(result) == home
@@ -203,8 +285,10 @@ pub fn Plan.place(edit self, home: RackId, take placement: Placement) -> PlacedI
     }
   }
 
+  @check_free(placement.label)
   if @obstacle(home, placement) is some(obstacle) { fail obstacle }
   id = @placed.add(placement)
+  if @placed.at(id).label is some(label) { @holders[label.lower_ascii()] = id }
   @homes.put(home, id)
   id
 }
@@ -238,6 +322,7 @@ pub fn Plan.remove(edit self, id: PlacedId) {
       == ((old self).is_taken(home, unit, offset) and not (old self).fills(id, home, unit, offset))
   }
 
+  if @placed.get(id)?.label is some(label) { _ = @holders.swap_remove(label.lower_ascii()) }
   _ = @homes.remove_member(id)
   _ = @placed.remove(id)
 }
@@ -256,6 +341,14 @@ pub spec fn Plan.has_removed_rack(self, before: Plan, home: RackId) -> Bool {
   not @racks.has(home)
     and @order == before.order.filter(id => id != home)
     and @differs_only_in_rack(before, home)
+}
+
+// True if the only change is to this device's label.
+pub spec fn Plan.has_relabeled(self, before: Plan, id: PlacedId, label: Label?) -> Bool {
+  before.placed.get(id) is some(placement)
+    and @placed.get(id) == Placement { ..placement, label }
+    and identical(@homes, before.homes)
+    and @differs_only_in(before, id)
 }
 
 // True if the devices, and the names and sizes of all the racks but this one, are as they were.

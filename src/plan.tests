@@ -115,6 +115,42 @@ test "only an empty rack can be removed, and the others keep their order" {
   expect plan.order == others
 }
 
+test "a label is taken in any case and in every rack, and a refusal changes nothing" {
+  var (plan, home) = empty_rack()
+  other = plan.add_rack(Rack { ..small_rack, name: "A2" })
+  _ = plan.place(home, at(2, server, "Web09"))
+  id = plan.place(other, at(1, panel, "pp1"))
+  holder = at(2, server, "Web09")
+  expect plan.set_label(id, "WEB09") fails LabelTaken { holder, rack: "A1" }
+  expect plan.place(other, at(2, panel, "web09")) fails LabelTaken { holder, rack: "A1" }
+  expect plan.placed.values == [holder, at(1, panel, "pp1")]
+  expect plan.holder_of("PP1") == id
+}
+
+test "a device may keep its own label, or change its case" {
+  var (plan, home) = empty_rack()
+  id = plan.place(home, at(1, panel, "pp1"))
+  label: Label = each("pp1", "PP1")
+  plan.set_label(id, label)
+  expect plan.placed.values == [at(1, panel, label)] and plan.holder_of("pp1") == id
+}
+
+test "a label follows its device, and is free once either is removed or it's replaced" {
+  var (plan, home) = empty_rack()
+  other = plan.add_rack(Rack { ..small_rack, name: "A2" })
+  id = plan.place(home, at(1, panel, "PP1"))
+  plan.move(id, other, 5)
+  expect plan.check_free("pp1") fails LabelTaken { holder: at(5, panel, "PP1"), rack: "A2" }
+
+  match each(0..3) {
+    0 => plan.remove(id)
+    1 => plan.set_label(id, none)
+    else => plan.set_label(id, "pp2")
+  }
+
+  expect plan.place(home, at(1, switch, "pp1")) succeeds
+}
+
 // The model is a grid with a cell for each millimeter of each unit of two tiny racks. A cell holds
 // the device that fills it.
 type Small = Int where 1 <= it <= 5

@@ -110,7 +110,7 @@ fn saved_devices(plan: Plan, home: RackId) -> List<SavedDevice> {
   claim lists_devices_of(result, plan, home)
 
   var devices = plan.homes.members_of(home).map(id => {
-    Placement { device, bottom } = plan.placed.at(id)
+    Placement { device, bottom, label: _ } = plan.placed.at(id)
     SavedDevice {
       bottom_unit: bottom,
       model: device.model,

@@ -118,7 +118,7 @@ test "any plan reads back, and its file lists every unit truly" (
 
   for index, (_, placements) in contents(plan) {
     var expected = List.filled_by(12, row => Row { unit: 12 - row }), listed = List<Row>()
-    for Placement { device, bottom } in placements {
+    for Placement { device, bottom, label: _ } in placements {
       for unit in bottom..bottom + device.height {
         edit row = expected[12 - unit]
         if device.side is :front { row.front = device.model } else { row.rear = device.model }

@@ -2,6 +2,7 @@
 must not panic
 
 import unicode
+import ./label { Label }
 
 // A height in rack units, or the number of a unit. The bottom unit is 1.
 pub type Units = Int where it >= 1, "must be at least 1"
@@ -25,8 +26,8 @@ pub data Rack { name: Name, units: RackHeight, depth: Millimeters }
 
 pub data Device { model: Name, height: Units, depth: Millimeters, side: Side }
 
-// A device, and the lowest unit that it takes.
-pub data Placement { device: Device, bottom: Units }
+// A device, the lowest unit that it takes, and its label if it has one.
+pub data Placement { device: Device, bottom: Units, label: Label? = none }
 
 pub fn Placement.covers(self, unit: Units) -> Bool {
   claim result == (@bottom <= unit < @bottom + @device.height)

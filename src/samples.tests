@@ -1,4 +1,5 @@
 // A rack and some devices that many tests use.
+import ./label { Label }
 import ./rack { Device, Placement, Rack, Units }
 
 pub const small_rack = Rack { name: "A1", units: 6, depth: 1000 }
@@ -16,4 +17,6 @@ pub const similar_devices = [
   Device { model: "Tower", height: 101, depth: 500, side: :front },
 ]
 
-pub fn at(bottom: Units, device: Device) -> Placement { Placement { device, bottom } }
+pub fn at(bottom: Units, device: Device, label: Label? = none) -> Placement {
+  Placement { device, bottom, label }
+}
