@@ -70,6 +70,16 @@ test "a plan that breaks the rules is reported with the device at fault" {
   expect Log.lines.any(line => line.contains(`"Server" doesn't fit at U2 of rack A1`))
 }
 
+test "a plan with a bad label is reported with that label, and left alone" {
+  device =
+    `{"bottom_unit":1,"model":"Server","height_u":2,"depth_mm":800,"mount":"front","label":"db 1"}`
+  contents =
+    "\{\"racks\":[\{\"name\":\"A1\",\"units\":2,\"depth_mm\":1000,\"devices\":[{device}]}]}"
+  io.save("plan.json", contents)
+  expect main() == 1 and Fs.files["plan.json"] == contents
+  expect Log.lines is [line] and line.contains(`the label "db 1" in rack A1 isn't 1 to 40 letters`)
+}
+
 test "a plan with a rack of more than 100 units is reported and left alone" {
   run_as_written()
   contents = `{"racks":[{"name":"A2","units":4248,"depth_mm":1000,"devices":[]}]}`

@@ -68,8 +68,8 @@ pub type Obstacle = too_deep | above_top | device(PlacedId)
 pub data NameTaken {}
 pub data RackNotEmpty {}
 
-// The device that already has a label, and its rack.
-pub data LabelTaken { holder: Placement, rack: Name }
+// The label that was asked for, the device that already has it, and that device's rack.
+pub data LabelTaken { label: Label, holder: Placement, rack: Name }
 
 pub fn Plan.new() -> Plan { Plan {} }
 
@@ -231,9 +231,9 @@ pub spec fn Plan.is_free(self, label: Label?, owner: PlacedId?) -> Bool {
 pub fn Plan.check_free(self, label: Label?, owner: PlacedId? = none) {
   claim succeeds == @is_free(label, owner)
   claim if fails taken {
-    label is some(text) and any id: PlacedId {
+    label == taken.label and any id: PlacedId {
       id != owner
-        and @is_labeled(id, text)
+        and @is_labeled(id, taken.label)
         and taken.holder == @placed.at(id)
         and @homes.owner_of(id) is some(home)
         and taken.rack == @racks.at(home).name
@@ -242,7 +242,7 @@ pub fn Plan.check_free(self, label: Label?, owner: PlacedId? = none) {
 
   text = label else return
   if @holder_of(text) is some(id) and id != owner {
-    fail LabelTaken { holder: @placed.at(id), rack: @racks.at(@home_of(id)).name }
+    fail LabelTaken { label: text, holder: @placed.at(id), rack: @racks.at(@home_of(id)).name }
   }
 }
 

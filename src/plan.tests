@@ -121,8 +121,13 @@ test "a label is taken in any case and in every rack, and a refusal changes noth
   _ = plan.place(home, at(2, server, "Web09"))
   id = plan.place(other, at(1, panel, "pp1"))
   holder = at(2, server, "Web09")
-  expect plan.set_label(id, "WEB09") fails LabelTaken { holder, rack: "A1" }
-  expect plan.place(other, at(2, panel, "web09")) fails LabelTaken { holder, rack: "A1" }
+  expect plan.set_label(id, "WEB09") fails LabelTaken { label: "WEB09", holder, rack: "A1" }
+  expect plan.place(other, at(2, panel, "web09")) fails LabelTaken {
+    label: "web09",
+    holder,
+    rack: "A1",
+  }
+
   expect plan.placed.values == [holder, at(1, panel, "pp1")]
   expect plan.holder_of("PP1") == id
 }
@@ -140,7 +145,11 @@ test "a label follows its device, and is free once either is removed or it's rep
   other = plan.add_rack(Rack { ..small_rack, name: "A2" })
   id = plan.place(home, at(1, panel, "PP1"))
   plan.move(id, other, 5)
-  expect plan.check_free("pp1") fails LabelTaken { holder: at(5, panel, "PP1"), rack: "A2" }
+  expect plan.check_free("pp1") fails LabelTaken {
+    label: "pp1",
+    holder: at(5, panel, "PP1"),
+    rack: "A2",
+  }
 
   match each(0..3) {
     0 => plan.remove(id)

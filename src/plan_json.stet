@@ -3,7 +3,8 @@
 part plan_json_rules
 
 import json { Json }
-import ./plan { NameTaken, PlacedId, Plan, RackId }
+import ./label { Label }
+import ./plan { LabelTaken, NameTaken, Obstacle, PlacedId, Plan, RackId }
 import ./rack {
   Device, Millimeters, Name, Placement, Rack, RackHeight, Side, Units, max_rack_units,
 }
@@ -23,7 +24,15 @@ data SavedRack {
 SavedRack is Json
 
 // An occupied unit, or a run of empty ones that starts at `unit`.
-data Row { unit: Units, front: Text? = none, rear: Text? = none, empty_down_to: Units? = none }
+data Row {
+  unit: Units,
+  front: Text? = none,
+  rear: Text? = none,
+  empty_down_to: Units? = none,
+  front_label: Text? = none,
+  rear_label: Text? = none,
+}
+
 Row is Json
 
 data SavedDevice {
@@ -32,6 +41,7 @@ data SavedDevice {
   height_u: Units,
   depth_mm: Millimeters,
   mount: Side,
+  label: Text? = none,  // This is checked as it's opened, so that a refusal can give it.
 }
 
 SavedDevice is Json
@@ -41,6 +51,8 @@ pub type Inconsistency =
   | repeated_name(rack: Text)
   | too_tall(rack: Text, units: Units)
   | no_room(rack: Text, model: Text, bottom: Units)
+  | bad_label(rack: Text, label: Text)
+  | repeated_label(rack: Text, label: Text, first_rack: Text)
   | stale_elevation(rack: Text)
 
 Inconsistency is Shown {
@@ -49,15 +61,21 @@ Inconsistency is Shown {
       :repeated_name(rack) => "two racks are named {rack}"
       :too_tall(rack, units) => "rack {rack} has {units} units, and the limit is {max_rack_units}"
       :no_room(rack, model, bottom) => "{model} doesn't fit at U{bottom} of rack {rack}"
+      :bad_label(rack, label) => "the label {label} in rack {rack} isn't 1 to 40 letters, digits, dots, dashes and underscores"
+      :repeated_label(rack, label, first_rack) =>
+        "the label {label} in rack {rack} is already used in rack {first_rack}"
       :stale_elevation(rack) => "the elevation of rack {rack} doesn't match its devices"
     }
   }
 }
 
-fn model_at(plan: Plan, home: RackId, unit: Units, side: Side) -> Text? {
-  claim is_model_at(result, plan, home, unit, side)
+// Returns the model and the label of what's on these rails in this unit.
+fn names_at(plan: Plan, home: RackId, unit: Units, side: Side) -> (Text?, Text?) {
+  claim are_names_at(result.0, result.1, plan, home, unit, side)
 
-  plan.placed.at(try plan.occupant(home, unit, side)).device.model
+  id = plan.occupant(home, unit, side) else return (none, none)
+  placement = plan.placed.at(id)
+  (placement.device.model, placement.label)
 }
 
 // Returns the lowest unit of the run of empty ones that this unit is in.
@@ -91,15 +109,15 @@ fn elevation(plan: Plan, home: RackId) -> List<Row> {
     invariant every row in rows { row.is_true_of(plan, home) }
     decreases unit
 
-    front = model_at(plan, home, unit, :front)
-    rear = model_at(plan, home, unit, :rear)
+    (front, front_label) = names_at(plan, home, unit, :front)
+    (rear, rear_label) = names_at(plan, home, unit, :rear)
     empty_down_to: Units? = if front is none and rear is none {
       bottom_of_gap(plan, home, unit)
     } else {
       none
     }
 
-    rows.push(Row { unit, front, rear, empty_down_to })
+    rows.push(Row { unit, front, rear, empty_down_to, front_label, rear_label })
     unit = (empty_down_to else unit) - 1
   }
 
@@ -110,13 +128,14 @@ fn saved_devices(plan: Plan, home: RackId) -> List<SavedDevice> {
   claim lists_devices_of(result, plan, home)
 
   var devices = plan.homes.members_of(home).map(id => {
-    Placement { device, bottom, label: _ } = plan.placed.at(id)
+    Placement { device, bottom, label } = plan.placed.at(id)
     SavedDevice {
       bottom_unit: bottom,
       model: device.model,
       height_u: device.height,
       depth_mm: device.depth,
       mount: device.side,
+      label,
     }
   })
 
@@ -175,6 +194,21 @@ pub fn encode(plan: Plan) -> Text {
   text
 }
 
+fn read_entry(entry: SavedDevice, rack: Str) -> Placement {
+  claim if succeeds { entry.describes(result) }
+
+  device = Device {
+    model: entry.model,
+    height: entry.height_u,
+    depth: entry.depth_mm,
+    side: entry.mount,
+  }
+
+  text = entry.label else return Placement { device, bottom: entry.bottom_unit }
+  label = Label.of(text) else fail Inconsistency.bad_label(rack, text)
+  Placement { device, bottom: entry.bottom_unit, label }
+}
+
 // Each device is placed as the editor would place it, so a file can't get around the rules.
 fn restore_rack(edit plan: Plan, saved: SavedRack) {
   claim if succeeds {
@@ -193,15 +227,12 @@ fn restore_rack(edit plan: Plan, saved: SavedRack) {
     invariant keeps_racks_of(plan, old plan) and not (old plan).racks.has(home)
     invariant has_devices_of(saved.devices[..at], plan, home)
 
-    device = Device {
-      model: entry.model,
-      height: entry.height_u,
-      depth: entry.depth_mm,
-      side: entry.mount,
-    }
-
-    _ = plan.place(home, Placement { device, bottom: entry.bottom_unit }) catch _ {
-      fail Inconsistency.no_room(saved.name, entry.model, entry.bottom_unit)
+    placement = read_entry(entry, saved.name)
+    _ = plan.place(home, placement) catch e {
+      match e {
+        Obstacle(_) => fail Inconsistency.no_room(saved.name, entry.model, entry.bottom_unit)
+        LabelTaken(taken) => fail Inconsistency.repeated_label(saved.name, taken.label, taken.rack)
+      }
     }
   }
 

@@ -99,8 +99,57 @@ test "the tallest rack can be saved" {
   expect contents(decode(encode(plan))) == contents(plan)
 }
 
+// This is the sample, with a label on each device.
+fn labeled_sample() -> Text {
+  sample
+    .replace(
+      `"rear":"Short Switch"`,
+      `"rear":"Short Switch","front_label":"pp1","rear_label":"Sw.1"`,
+    )
+    .replace(`"front":"Deep Server"`, `"front":"Deep Server","front_label":"db-1"`)
+    .replace(`100,"mount":"front"`, `100,"mount":"front","label":"pp1"`)
+    .replace(`300,"mount":"rear"`, `300,"mount":"rear","label":"Sw.1"`)
+    .replace(`800,"mount":"front"`, `800,"mount":"front","label":"db-1"`)
+}
+
+test "a label comes last in its device's entry, and in each of its rows" {
+  var plan = Plan.new()
+  home = plan.add_rack(small_rack)
+  for placement in [at(1, server, "db-1"), at(3, switch, "Sw.1"), at(3, panel, "pp1")] {
+    _ = plan.place(home, placement)
+  }
+
+  expect encode(plan) == labeled_sample()
+  expect contents(decode(labeled_sample())) == contents(plan)
+}
+
+test "a file with a bad label is refused, and the message gives it" {
+  label: Text = each("", "db 1", " db-1", "dé1", "x".repeat(41))
+  expect decode(labeled_sample().replace("db-1", label)) fails Inconsistency.bad_label("A1", label)
+
+  refusal = Inconsistency.bad_label("A1", label)
+  expect "{refusal}".contains(label)
+}
+
+test "a file with a repeated label is refused for that, even if the device doesn't fit either" {
+  source = labeled_sample()
+    .replace("db-1", "PP1")
+    .replace(`"bottom_unit":1`, each(`"bottom_unit":1`, `"bottom_unit":2`))
+  expect decode(source) fails Inconsistency.repeated_label("A1", "PP1", "A1")
+}
+
+test "a file whose elevation doesn't match its labels is refused" {
+  (from, to) = each(
+    (`,"rear_label":"Sw.1"`, ""),
+    (`,"label":"pp1"`, ""),
+    (`"front_label":"pp1"`, `"front_label":"PP1"`),
+    (`"empty_down_to":4`, `"empty_down_to":4,"rear_label":"x"`),
+  )
+  expect decode(labeled_sample().replace(from, to)) fails Inconsistency.stale_elevation("A1")
+}
+
 type Small = Int where 1 <= it <= 9
-type Attempt { model: Name, height: Small, depth: Small, side: Side, bottom: Small }
+type Attempt { model: Name, height: Small, depth: Small, side: Side, bottom: Small, number: u8? }
 
 test "any plan reads back, and its file lists every unit truly" (
   racks: List<(Name, List<Attempt>)>,
@@ -108,8 +157,11 @@ test "any plan reads back, and its file lists every unit truly" (
   var plan = Plan.new()
   for (name, attempts) in racks {
     home = plan.add_rack(Rack { name, units: 12, depth: 10 }) catch _ { continue }
-    for Attempt { model, height, depth, side, bottom } in attempts {
-      _ = plan.place(home, at(bottom, Device { model, height, depth, side })) catch _ { continue }
+    for Attempt { model, height, depth, side, bottom, number } in attempts {
+      label = if number is some(n) { Label.of("Web{n}") } else { none }
+      _ = plan.place(home, at(bottom, Device { model, height, depth, side }, label)) catch _ {
+        continue
+      }
     }
   }
 
@@ -118,16 +170,19 @@ test "any plan reads back, and its file lists every unit truly" (
 
   for index, (_, placements) in contents(plan) {
     var expected = List.filled_by(12, row => Row { unit: 12 - row }), listed = List<Row>()
-    for Placement { device, bottom, label: _ } in placements {
+    for Placement { device, bottom, label } in placements {
       for unit in bottom..bottom + device.height {
         edit row = expected[12 - unit]
-        if device.side is :front { row.front = device.model } else { row.rear = device.model }
+        match device.side {
+          :front => (row.front, row.front_label) = (device.model, label)
+          :rear => (row.rear, row.rear_label) = (device.model, label)
+        }
       }
     }
 
     for row in json.decode<SavedPlan>(text).racks[index].elevation else [] {
       for unit in reverse (row.empty_down_to else row.unit)..=row.unit {
-        listed.push(Row { unit, front: row.front, rear: row.rear })
+        listed.push(Row { ..row, unit, empty_down_to: none })
       }
     }
 

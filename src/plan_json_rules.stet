@@ -27,6 +27,7 @@ spec fn SavedDevice.describes(self, placement: Placement) -> Bool {
     and @height_u == placement.device.height
     and @depth_mm == placement.device.depth
     and @mount == placement.device.side
+    and @label == placement.label
 }
 
 // True if there's an entry for each of the rack's devices, and no more.
@@ -95,20 +96,31 @@ spec fn keeps_racks_of(plan: Plan, before: Plan) -> Bool {
 
 spec fn Row.lowest(self) -> Int { @empty_down_to else @unit }
 
-// True if this is the model that's on these rails in this unit, or none if they're empty.
-spec fn is_model_at(model: Text?, plan: Plan, home: RackId, unit: Int, side: Side) -> Bool {
+// True if these are the model and the label that are on these rails in this unit. Both are none if
+// the rails are empty.
+spec fn are_names_at(
+  model: Text?,
+  label: Text?,
+  plan: Plan,
+  home: RackId,
+  unit: Int,
+  side: Side,
+) -> Bool {
   match model {
     some(name) => any id: PlacedId {
-      plan.is_mounted(id, home, unit, side) and plan.placed.at(id).device.model == name
+      plan.is_mounted(id, home, unit, side)
+        and plan.placed.at(id).device.model == name
+        and plan.placed.at(id).label == label
     }
-    none => every id: PlacedId { not plan.is_mounted(id, home, unit, side) }
+    none => label is none and every id: PlacedId { not plan.is_mounted(id, home, unit, side) }
   }
 }
 
 // True if the row has the right front and rear for each of its units.
 spec fn Row.is_true_of(self, plan: Plan, home: RackId) -> Bool {
   @lowest() <= @unit and every unit in @lowest()..=@unit {
-    is_model_at(@front, plan, home, unit, :front) and is_model_at(@rear, plan, home, unit, :rear)
+    are_names_at(@front, @front_label, plan, home, unit, :front)
+      and are_names_at(@rear, @rear_label, plan, home, unit, :rear)
   }
 }
 
@@ -137,9 +149,11 @@ pub proof fn every_unit_is_shown_once(rows: [Row], plan: Plan, home: RackId, uni
       every id: PlacedId {
         (if plan.is_mounted(id, home, unit, :front) {
           row.front == plan.placed.at(id).device.model
+            and row.front_label == plan.placed.at(id).label
         })
           and (if plan.is_mounted(id, home, unit, :rear) {
             row.rear == plan.placed.at(id).device.model
+              and row.rear_label == plan.placed.at(id).label
           })
       }
     }
