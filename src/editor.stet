@@ -2,14 +2,17 @@
 must only panic explicitly
 
 import ./catalog { Catalog }
+import ./label { Label }
+import ./label_form { LabelForm, read_label }
 import ./plan { NameTaken, Obstacle, PlacedId, Plan, RackId, RackNotEmpty }
 import ./rack { Device, Placement, Rack, Side, Units }
-import ./rack_form { RackForm }
+import ./rack_form { Field, RackForm }
 
 pub type Mode =
   | browsing
   | searching(Search)
   | placing(Held)
+  | labeling(PlacedId, LabelForm)
   | adding_rack(RackForm)
   | confirming_overwrite
   | confirming_quit
@@ -20,8 +23,13 @@ pub data Search { typed: Text, matches: List<Size>, selected: Size = 0 }
 // The device that follows the cursor. The cursor's unit is the device's lowest.
 pub data Held {
   device: Device,
+  label: Label? = none,
   // A device that's being moved stays in the plan until it's put down, so it can't be lost.
   moving: PlacedId? = none,
+}
+
+pub fn Held.at(self, bottom: Units) -> Placement {
+  Placement { device: @device, bottom, label: @label }
 }
 
 // News of what the last key did.
@@ -53,10 +61,16 @@ pub type Editor {
       and (@unit == 1 or @unit + held.device.height - 1 <= @plan.racks.at(home).units)
   }
 
-  // A device that's being moved is still in the plan, and is the one that's shown in hand.
-  claim if @mode is :placing(held) and held.moving is some(id) {
-    @plan.placed.has(id) and @plan.placed.at(id).device == held.device
+  // A device that's being moved is still in the plan, and is the one that's shown in hand. One from
+  // the catalog has no label.
+  claim if @mode is :placing(held) {
+    match held.moving {
+      some(id) => @plan.placed.get(id) is some(placement) and placement == held.at(placement.bottom)
+      none => held.label is none
+    }
   }
+
+  claim if @mode is :labeling(id, _) { @plan.placed.has(id) }
 
   // No change passes for saved.
   claim @has_unsaved_changes or identical(@plan, @last_saved)
@@ -240,15 +254,15 @@ pub fn Editor.pick(edit self) {
 pub fn Editor.pick_up(edit self) {
   claim identical(@plan, old @plan) and @shown == old @shown
   claim match (old self).under_cursor() {
-    some(id) => @mode == :placing(Held { device: @plan.placed.at(id).device, moving: id })
-      and @unit == @plan.placed.at(id).bottom
+    some(id) =>
+      @mode is :placing(held) and held.moving == id and held.at(@unit) == @plan.placed.at(id)
     none => identical(self, old self)
   }
 
   id = @under_cursor() else return
   placement = @plan.placed.at(id)
   @unit = placement.bottom
-  @mode = :placing(Held { device: placement.device, moving: id })
+  @mode = :placing(Held { device: placement.device, label: placement.label, moving: id })
 }
 
 pub fn Editor.remove(edit self) {
@@ -265,6 +279,51 @@ pub fn Editor.remove(edit self) {
   @notice = :removed(@plan.placed.at(id))
   @plan.remove(id)
   @has_unsaved_changes = true
+}
+
+// Opens the field for the label of the device under the cursor.
+pub fn Editor.open_label_form(edit self) {
+  claim identical(self, Editor { ..old self, mode: @mode })
+  claim match (old self).under_cursor() {
+    some(id) => @mode is :labeling(target, _) and target == id
+    none => @mode == old @mode
+  }
+
+  id = @under_cursor() else return
+  @mode = :labeling(id, LabelForm { label: Field { text: @plan.placed.at(id).label else "" } })
+}
+
+pub fn Editor.fill_label_form(edit self, take form: LabelForm) {
+  if @mode is :labeling(id, _) { @mode = :labeling(id, form) }
+}
+
+pub fn Editor.set_label(edit self) {
+  claim @shown == old @shown and @unit == old @unit and @side == old @side
+  claim if old @mode is :labeling(id, form) {
+    if read_label(form.label.text) returns label and (old @plan).is_free(label, id) {
+      @plan.has_relabeled(old @plan, id, label) and @mode is :browsing
+    } else {
+      identical(@plan, old @plan)
+        and @mode is :labeling(same, again)
+        and same == id
+        and again.refusal is not none
+    }
+  }
+
+  :labeling(id, form) = @mode else return
+  label = read_label(form.label.text) catch refusal {
+    return @fill_label_form(LabelForm { ..form, refusal })
+  }
+
+  if label != @plan.placed.at(id).label {
+    @plan.set_label(id, label) catch taken {
+      return @fill_label_form(LabelForm { ..form, refusal: :label_taken(taken) })
+    }
+
+    @has_unsaved_changes = true
+  }
+
+  @mode = :browsing
 }
 
 pub fn Editor.dismiss_notice(edit self) { @notice = none }
@@ -298,7 +357,7 @@ pub fn Editor.snap(edit self) {
 // Returns where the held device is, or where the selected match would snap to.
 pub fn Editor.preview(self) -> Placement? {
   claim if @mode is :placing(held) {
-    result == Placement { device: held.device, bottom: @unit }
+    result == held.at(@unit)
   } else if @selected_device() is some(device) and @has_room_for(device) {
     result is some(placement)
       and placement.device == device
@@ -307,7 +366,7 @@ pub fn Editor.preview(self) -> Placement? {
     result is none
   }
 
-  if @mode is :placing(held) { return Placement { device: held.device, bottom: @unit } }
+  if @mode is :placing(held) { return held.at(@unit) }
   device = try @selected_device()
   Placement { device, bottom: try @lowest_fit(device) }
 }
@@ -322,7 +381,7 @@ pub fn Editor.put_down(edit self) {
   claim if old @mode is :placing(held) and (old self).fits_at(held.device, @unit) {
     @mode is :browsing
       and @under_cursor() is some(id)
-      and @plan.placed.at(id) == Placement { device: held.device, bottom: @unit }
+      and @plan.placed.at(id) == held.at(@unit)
       and @plan.differs_only_in(old @plan, id)
       // A move is of the same device, so it's neither lost nor copied.
       and if held.moving is none { not (old @plan).placed.has(id) } else { id == held.moving }
@@ -334,7 +393,7 @@ pub fn Editor.put_down(edit self) {
   if held.moving is some(id) {
     @plan.move(id, @home(), @unit) catch _ { return }
   } else {
-    _ = @plan.place(@home(), Placement { device: held.device, bottom: @unit }) catch _ { return }
+    _ = @plan.place(@home(), held.at(@unit)) catch _ { return }
   }
 
   @has_unsaved_changes = true

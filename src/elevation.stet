@@ -132,7 +132,7 @@ fn name_in(placement: Placement, unit: Units) -> Text {
     (false, false) => "│"
   }
 
-  "{bracket} {placement.device.model}"
+  "{bracket} {wording.name_of(placement)}"
 }
 
 fn draw_depth(

@@ -1,5 +1,6 @@
 // A plain model of the editor, written from README.md and NOTES.md. It tries every unit in turn,
 // and calls none of the program's functions, so that a slip in one of those isn't in both.
+import ./label { Label }
 import ./rack { Device, Placement, Rack, Side }
 
 pub type Key =
@@ -21,6 +22,7 @@ pub type Key =
   | save
   | find(Device)    // Types the whole name.
   | add_rack(Rack)  // Fills in the whole form.
+  | label(Text)     // Replaces the text of a label's field, and presses Enter.
 
 pub data ModelRack { rack: Rack, placements: List<Placement> = [] }
 
@@ -40,6 +42,8 @@ pub data Model {
   side: Side = :front,
   is_unsaved: Bool = false,
   notice: Text? = none,
+  // What a form that's still up says.
+  refusal: Text? = none,
 }
 
 fn is_in(placement: Placement, unit: Int) -> Bool {
@@ -49,6 +53,11 @@ fn is_in(placement: Placement, unit: Int) -> Bool {
 fn span(placement: Placement) -> Text {
   top = placement.bottom + placement.device.height - 1
   if top == placement.bottom { "U{top}" } else { "U{placement.bottom}-U{top}" }
+}
+
+fn named(placement: Placement) -> Text {
+  prefix = if placement.label is some(label) { "[{label}] " } else { "" }
+  prefix + placement.device.model
 }
 
 pub fn Model.rack(self) -> Rack { @racks[@shown].rack }
@@ -98,16 +107,22 @@ pub fn Model.preview(self) -> Placement? {
       device: matches[selected],
       bottom: try @lowest_fit(matches[selected]),
     }
-    :placing(device, _) => Placement { device, bottom: @unit }
+    :placing(device, origin) => Placement { device, bottom: @unit, label: origin?.1.label }
   }
 }
 
 // Returns false, and does nothing, for a key that would edit the search or that needs a rack.
 pub fn Model.press(edit self, key: Key) -> Bool {
+  if @refusal is not none {
+    if key is :escape { @refusal = none }
+    return key is :escape
+  }
+
   is_modeled = match @mode {
+    :browsing if key is :label(_) => not @racks.is_empty() and @under_cursor() is not none
     :browsing => not @racks.is_empty() or key is :add_rack(_) | :save
     :searching(_, _) => key is :up | :down | :tab | :shift_tab | :enter | :escape | :save
-    :placing(_, _) => key is not :find(_) | :add_rack(_)
+    :placing(_, _) => key is not :find(_) | :add_rack(_) | :label(_)
   }
 
   if not is_modeled { return false }
@@ -134,7 +149,8 @@ pub fn Model.press(edit self, key: Key) -> Bool {
     (:end, _) => @go_to(1)
 
     (:space, :placing(_, _)) => @snap()
-    (:enter, :placing(device, origin)) => @put_down(Placement { device, bottom: @unit }, origin)
+    (:enter, :placing(device, origin)) =>
+      @put_down(Placement { device, bottom: @unit, label: origin?.1.label }, origin)
     (_, :placing(_, _)) => {}
 
     (:left, _) => @side = :front
@@ -147,7 +163,7 @@ pub fn Model.press(edit self, key: Key) -> Bool {
     }
     (:delete, _) => if @under_cursor() is some(placement) {
       @racks[@shown].placements.retain(other => other != placement)
-      @notice = "Removed {placement.device.model} from {span(placement)}."
+      @notice = "Removed {named(placement)} from {span(placement)}."
       @is_unsaved = true
     }
     (:add_rack(rack), _) => {
@@ -155,6 +171,7 @@ pub fn Model.press(edit self, key: Key) -> Bool {
       (@shown, @unit, @is_unsaved) = (@racks.size - 1, 1, true)
     }
     (:remove_rack, _) => @remove_rack()
+    (:label(text), _) => @relabel(text.trim())
   }
 
   true
@@ -187,6 +204,34 @@ fn Model.put_down(edit self, placement: Placement, origin: (Int, Placement)?) {
   @is_unsaved = true
 }
 
+fn Model.label_refusal(self, text: Str, owner: Placement?) -> Text? {
+  allowed = "ABCDEFGHIJKLMNOPQRSTUVWXYZ0123456789.-_"
+  if text.size > 40 or text.upper_ascii().char_list().any(char => not allowed.contains("{char}")) {
+    return "A label has up to 40 letters, digits, dots, dashes and underscores."
+  }
+
+  for ModelRack { rack, placements } in @racks {
+    for other in placements {
+      if other != owner
+          and other.label is some(label)
+          and label.upper_ascii() == text.upper_ascii() {
+        return "{label} is already at {span(other)} of {rack.name}."
+      }
+    }
+  }
+
+  none
+}
+
+fn Model.relabel(edit self, text: Str) {
+  placement = @under_cursor() else panic("this key is modeled only on a device")
+  @refusal = @label_refusal(text, placement)
+  if @refusal is not none or text == (placement.label else "") { return }
+  @racks[@shown].placements.retain(other => other != placement)
+  @racks[@shown].placements.push(Placement { ..placement, label: Label.of(text) })
+  @is_unsaved = true
+}
+
 fn Model.remove_rack(edit self) {
   if not @mounted().is_empty() {
     @notice = "Only an empty rack can be removed."
@@ -208,9 +253,10 @@ pub fn Model.statuses(self) -> List<Text> {
     :browsing => [@cursor_status()]
     :searching(matches, at) => match @preview() {
       some(placement) => ["{matches[at].model} would snap to {span(placement)}."]
-      none => [@no_room(matches[at])]
+      none => [@no_room(matches[at], matches[at].model)]
     }
-    :placing(device, _) => @placing_statuses(Placement { device, bottom: @unit })
+    :placing(device, origin) =>
+      @placing_statuses(Placement { device, bottom: @unit, label: origin?.1.label })
   }
 }
 
@@ -218,23 +264,23 @@ fn Model.cursor_status(self) -> Text {
   free = @rack().depth
     - @mounted().filter(other => is_in(other, @unit)).sum(other => Int(other.device.depth))
   placement = @under_cursor() else return "U{@unit} {@side.name}: empty, with {free} mm free."
-  Device { model, height, depth, side } = placement.device
-  "{span(placement)}: {model} ({height}U, {depth} mm, {side.name}). U{@unit} has {free} mm free."
+  Device { model: _, height, depth, side } = placement.device
+  "{span(placement)}: {named(placement)} ({height}U, {depth} mm, {side.name}). U{@unit} has {free} mm free."
 }
 
 fn Model.placing_statuses(self, placement: Placement) -> List<Text> {
   device = placement.device
-  lowest = @lowest_fit(device) else return [@no_room(device)]
+  lowest = @lowest_fit(device) else return [@no_room(device, named(placement))]
   if lowest == @unit {
-    return ["{device.model} fits at {span(placement)}, its lowest fit."]
+    return ["{named(placement)} fits at {span(placement)}, its lowest fit."]
   }
 
   if @fits(placement) {
-    return ["{device.model} fits at {span(placement)}. The lowest fit is U{lowest}."]
+    return ["{named(placement)} fits at {span(placement)}. The lowest fit is U{lowest}."]
   }
 
   @blockers(placement).map(other => {
-    name = "{other.device.model} in {span(other)}"
+    name = "{named(other)} in {span(other)}"
     reason = if other.device.side == device.side {
       "{name} is on the same rails"
     } else {
@@ -245,9 +291,9 @@ fn Model.placing_statuses(self, placement: Placement) -> List<Text> {
   })
 }
 
-fn Model.no_room(self, device: Device) -> Text {
+fn Model.no_room(self, device: Device, name: Str) -> Text {
   rack = @rack()
-  start = "No room in {rack.name} for {device.model}"
+  start = "No room in {rack.name} for {name}"
   if device.depth > rack.depth {
     "{start}: it's {device.depth} mm deep, and the rack is {rack.depth} mm."
   } else if device.height > rack.units {
@@ -285,7 +331,8 @@ pub fn Model.drawn_unit(self, unit: Int, columns: Size) -> DrawnUnit {
   }
 
   var cells = List<Text>.filled(columns, "·")
-  for (Placement { device, bottom, label: _ }, texture) in layers {
+  for (placement, texture) in layers {
+    Placement { device, bottom, label: _ } = placement
     top = bottom + device.height - 1
     bracket = if top == bottom {
       "╶"
@@ -297,7 +344,7 @@ pub fn Model.drawn_unit(self, unit: Int, columns: Size) -> DrawnUnit {
       "│"
     }
 
-    name = "{bracket} {device.model}"
+    name = "{bracket} {named(placement)}"
     if device.side is :front { drawn.front = name } else { drawn.rear = name }
     for cell in 0..columns {
       if cell == 0 or (cell + 1) * @rack().depth <= device.depth * columns {

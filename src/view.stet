@@ -3,11 +3,13 @@ import extra/term_ui as ui
 import extra/tui { Event, Style }
 import ./editor { Editor, Held, Search }
 import ./elevation
+import ./label_form { LabelForm, Refusal }
 import ./plan_file { PlanFile }
 import ./rack_form { Field, RackForm }
 import ./wording { on_one_line }
 
 const units_per_page = 10
+const label_dialog_width = 72  // This has room for any label, and for the rule on one line.
 const line_breaks = ascii_set("\r\n")
 const notice_style = Style { color: :yellow, bold: true }
 
@@ -34,6 +36,7 @@ pub fn show(edit editor: Editor, edit file: PlanFile) {
     :browsing => browsing(edit editor)
     :searching(search) => searching(edit editor, search)
     :placing(held) => placing(edit editor, held)
+    :labeling(_, form) => labeling(edit editor, form)
     :adding_rack(form) => adding_rack(edit editor, form)
     :confirming_overwrite => confirming_overwrite(edit editor, edit file)
     :confirming_quit => confirming_quit(edit editor, edit file)
@@ -88,7 +91,7 @@ fn overview(editor: Editor) {
     status = wording.cursor_status(editor)
     keys = """
       Type to find a device  Space catalog  Arrows cursor  Enter move  Del remove
-      Tab next rack  ^N new rack  ^X remove rack  ^S save  ^Q quit
+      ^T label  Tab next rack  ^N new rack  ^X remove rack  ^S save  ^Q quit
       """
   }
 
@@ -106,6 +109,7 @@ fn browsing(edit editor: Editor) {
   if ui.is_pressed(:right) { editor.face(:rear) }
   if ui.is_pressed(:enter) { editor.pick_up() }
   if ui.is_pressed(:delete) { editor.remove() }
+  if ui.is_pressed(:char('t'), mods: :ctrl) { editor.open_label_form() }
   if ui.is_pressed(:char('x'), mods: :ctrl) { editor.remove_rack() }
   ui.on_event(event => {
     match event {
@@ -164,6 +168,26 @@ fn placing(edit editor: Editor, held: Held) {
   if ui.is_pressed(:char(' ')) { editor.snap() }
   if ui.is_pressed(:enter) { editor.put_down() }
   if ui.is_pressed(:escape) { editor.cancel() }
+}
+
+fn labeling(edit editor: Editor, form: LabelForm) {
+  overview(editor)
+  ui.dialog("label", "Label the device", width: :fixed(label_dialog_width), () => {
+    var draft = form
+    is_submitted = field("Label", edit draft.label)
+    refusal_line(form.refusal)
+    ui.text("Enter set, or remove if blank  Esc cancel", ui.theme().muted)
+
+    if draft.label.text != form.label.text { draft.refusal = none }
+    if draft != form { editor.fill_label_form(draft) }
+    if is_submitted { editor.set_label() }
+    if ui.is_pressed(:escape) { editor.cancel() }
+  })
+}
+
+fn refusal_line(refusal: Refusal?) {
+  message = refusal.map(reason => wording.refusal_message(reason)) else ""
+  ui.text(on_one_line(message), ui.theme().error)
 }
 
 fn adding_rack(edit editor: Editor, form: RackForm) {

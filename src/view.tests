@@ -22,6 +22,7 @@ const backspace = "\x7f"
 const delete = "\x1b[3~"
 const clear_field = "\x15"
 const new_rack = "\x0e"
+const label_key = "\x14"
 const remove_rack = "\x18"
 const save_key = "\x13"
 const replace_key = "\x12"
@@ -116,7 +117,7 @@ test "the keys all fit on a screen of 80 columns" {
   var bench = Bench.new(two_racks())
   screen = bench.press("")
   expect screen.contains("Enter move  Del remove")
-    and screen.contains("^N new rack  ^X remove rack  ^S save  ^Q quit")
+    and screen.contains("^T label  Tab next rack  ^N new rack  ^X remove rack  ^S save  ^Q quit")
 }
 
 test "the cursor stops at the top and the bottom" {
@@ -142,7 +143,7 @@ test "Tab goes round the racks, and a tall one scrolls with the cursor" {
 
 test "a screen of any size can be drawn" {
   var bench = Bench.new(two_racks(), (each(0, 1, 5, 12, 300), each(0, 1, 4, 5, 100)))
-  expect bench.press(each("{home}\t", "ser", "blade\r", new_rack)) succeeds
+  expect bench.press(each("{home}\t", "ser", "blade\r", new_rack, "{label_key}?\r")) succeeds
 }
 
 test "typing finds a device, and picking it snaps to the lowest fit" {
@@ -316,12 +317,48 @@ test "only an empty rack can be removed, and a plan can end up with none" {
   expect bench.press("{new_rack}C1\r").contains("C1: 42U, 1000 mm deep")
 }
 
+test "Ctrl-T on an empty place, or on a device that's being moved, does nothing" {
+  var bench = Bench.new(two_racks())
+  screen = bench.press(each(right, "\r"))
+  expect bench.press(label_key) == screen
+}
+
+test "a label's field starts with the label, to be edited, and a blank one removes it" {
+  var bench = Bench.new(two_racks())
+  expect bench.press("{label_key}db\r{label_key}-1\r").contains("U1-U2: [db-1] Deep Server")
+  expect bench.press("{label_key}{home}x{escape}").contains("U1-U2: [db-1] Deep Server")
+  expect bench.press("{label_key}{home}{escape}").contains("U1-U2: [db-1] Deep Server")
+  expect bench.press("{label_key}{clear_field} \u{a0}\r").contains("U1-U2: Deep Server")
+}
+
+test "a label that hasn't changed leaves the plan saved, but a change of case doesn't" {
+  var bench = Bench.new(two_racks())
+  expect not bench.press("{label_key}db\r{save_key}{label_key} \r").contains("[unsaved]")
+  screen = bench.press("{label_key}{backspace}B\r")
+  expect screen.contains("[unsaved]") and screen.contains("U1-U2: [dB] Deep Server")
+}
+
+test "a label's refusal stays until its text changes" {
+  var bench = Bench.new(two_racks())
+  expect bench.press("{label_key}a b\r{left}").contains("A label has up to 40")
+  expect not bench.press(backspace).contains("A label has up to 40")
+}
+
+test "a device is named with its label in hand, in the way and with no room" {
+  var bench = Bench.new(two_racks(), (120, 14))
+  screen = bench.press("{label_key}db-1\r{up}{up}{label_key}pp1\r{down}\r{up}")
+  expect screen.contains("Can't go at U2-U3: [pp1] Patch Panel in U3 is on the same rails.")
+    and screen.contains("U3 ┌ [db-1] Deep Server")
+  expect bench.press("\t").contains("No room in B1 for [db-1] Deep Server: it's 800 mm deep")
+}
+
 fn saved_device_count() -> Size { plan_file.open("plan.json").1.placed.size() }
 
 test "each kind of change is marked as unsaved, until it's saved" {
   var bench = Bench.new(two_racks())
   expect not bench.press("").contains("[unsaved]")
-  change = each("swi\r\r", "\r\x1b[H\r", delete, "{new_rack}C1\r", "\t{remove_rack}")
+  change =
+    each("swi\r\r", "\r\x1b[H\r", delete, "{new_rack}C1\r", "\t{remove_rack}", "{label_key}a\r")
   expect bench.press(change).contains("[unsaved]")
   screen = bench.press(save_key)
   expect screen.contains("Saved.") and not screen.contains("[unsaved]")
@@ -378,7 +415,8 @@ test "quitting asks only if there are unsaved changes, even from a dialog" {
   _ = unchanged.press(key)
   expect unchanged.session.has_quit()
 
-  expect changed.press("{delete}{each("", "swi", new_rack)}{key}").contains("aren't saved")
+  expect changed.press("{delete}{each("", "swi", new_rack, label_key)}{key}")
+    .contains("aren't saved")
   expect changed.press(escape).contains("[unsaved]") and not changed.session.has_quit()
 }
 
@@ -417,6 +455,7 @@ test "whatever keys are pressed, the cursor is in the rack and no change passes 
     "blade",
     "7",
     new_rack,
+    label_key,
     remove_rack,
     save_key,
     quit_key,
@@ -435,8 +474,17 @@ test "whatever keys are pressed, the cursor is in the rack and no change passes 
 // Nobody expects the question that a save may ask, so the keys after it may be meant for the
 // editor.
 test "no run of the editor's own keys replaces someone else's save" (choices: List<u8>) {
-  keys = single_keys.map(key => typed(key))
-    + [backspace, clear_field, new_rack, quit_key, "r", "y", "swi", "\x1b[200~yes\r\x1b[201~"]
+  keys = single_keys.map(key => typed(key)) + [
+    backspace,
+    clear_field,
+    new_rack,
+    label_key,
+    quit_key,
+    "r",
+    "y",
+    "swi",
+    "\x1b[200~yes\r\x1b[201~",
+  ]
   var bench = Bench.new(two_racks())
   Fs.files["plan.json"] = copy "theirs".bytes
   _ = bench.press("{delete}{each(save_key, "{quit_key}\r")}")
@@ -519,6 +567,11 @@ const drawn_devices = [server, panel, switch, chassis, power_strip]
 // Most of these are exactly the depth of one device or of a pair.
 const drawn_depths = [200, 299, 400, 800, 999, 1000]
 
+// There are few of these, so that they're often taken.
+const drawn_labels: List<Text> = [
+  "", "a1", "A2", " a3 ", "a09", "a10", "A9", "9", "Db", "a 1", "é1",
+]
+
 const single_keys: List<Key> = [
   :up,
   :down,
@@ -542,7 +595,8 @@ const single_keys: List<Key> = [
 fn keys_for(choice: u8, detail: u8, step: Int) -> List<Key> {
   device = drawn_devices[detail % drawn_devices.size]
   key = single_keys[detail % single_keys.size]
-  match choice % 10 {
+  label = drawn_labels[detail % drawn_labels.size]
+  match choice % 12 {
     0 => [:find(device), :enter, :enter]
     1 => [:find(device), :enter, :up, :enter]
     2 => [:find(device), :enter, :down]
@@ -553,9 +607,10 @@ fn keys_for(choice: u8, detail: u8, step: Int) -> List<Key> {
       :add_rack(Rack {
         name: "R{step}",
         units: detail / 3 % 12 + 1,
-        depth: drawn_depths[choice / 10 % drawn_depths.size],
+        depth: drawn_depths[choice / 12 % drawn_depths.size],
       }),
     ]
+    7 | 8 => [:label(label), :escape]
     else => [key]
   }
 }
@@ -579,6 +634,7 @@ fn typed(key: Key) -> Text {
     :remove_rack => remove_rack
     :save => save_key
     :find(device) => device.model
+    :label(text) => "{label_key}{clear_field}{text}\r"
     :add_rack(rack) =>
       "{new_rack}{rack.name}\t{clear_field}{rack.units}\t{clear_field}{rack.depth}\r"
   }
@@ -664,6 +720,11 @@ fn expect_agreement(choices: [(u8, u8)]) {
       expect in_order(racks_of(bench.editor.plan)) == in_order(model.racks)
       expect in_order(racks_of(plan_file.open("plan.json").1)) == in_order(model.saved)
       expect bench.editor.has_unsaved_changes == model.is_unsaved
+      if model.refusal is some(refusal) {
+        expect frame.text().contains("│ {refusal} ")
+        continue
+      }
+
       expect model.statuses().has(frame.text().lines()[10].trim())
       expect_drawing(frame, model)
     }

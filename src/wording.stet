@@ -1,5 +1,6 @@
 // The sentences that tell the technician what's under the cursor, and what has just happened.
 import ./editor { Editor, Held, Notice }
+import ./label_form { Refusal }
 import ./rack { Device, Placement, Rack, Side }
 
 // A name from a file may have tabs or line breaks, which would push other text out of its place.
@@ -10,6 +11,11 @@ pub fn on_one_line(text: Str) -> Text {
   }
 
   line
+}
+
+pub fn name_of(placement: Placement) -> Text {
+  label = placement.label else return placement.device.model
+  "[{label}] {placement.device.model}"
 }
 
 pub fn dimensions(device: Device) -> Text {
@@ -23,10 +29,20 @@ pub fn span(placement: Placement) -> Text {
 
 pub fn notice_status(notice: Notice) -> Text {
   match notice {
-    :removed(placement) => "Removed {placement.device.model} from {span(placement)}."
+    :removed(placement) => "Removed {name_of(placement)} from {span(placement)}."
     :rack_not_empty => "Only an empty rack can be removed."
     :saved => "Saved."
     :not_saved(reason) => "Not saved: {reason}"
+  }
+}
+
+pub fn refusal_message(refusal: Refusal) -> Text {
+  match refusal {
+    :bad_label => "A label has up to 40 letters, digits, dots, dashes and underscores."
+    :label_taken(taken) => {
+      label = taken.holder.label else panic("a label's holder has it")
+      "{label} is already at {span(taken.holder)} of {taken.rack}."
+    }
   }
 }
 
@@ -40,7 +56,7 @@ pub fn cursor_status(editor: Editor) -> Text {
   id = editor.under_cursor()
     else return "U{editor.unit} {editor.side.name}: empty, with {free} mm free."
   placement = editor.plan.placed.at(id)
-  "{span(placement)}: {placement.device.model} ({dimensions(placement.device)}). U{editor.unit} has {free} mm free."
+  "{span(placement)}: {name_of(placement)} ({dimensions(placement.device)}). U{editor.unit} has {free} mm free."
 }
 
 pub fn search_status(editor: Editor) -> Text {
@@ -52,7 +68,7 @@ pub fn search_status(editor: Editor) -> Text {
   }
 
   device = editor.selected_device() else return "Nothing in the catalog matches."
-  placement = editor.preview() else return no_room(editor.rack(), device)
+  placement = editor.preview() else return no_room(editor.rack(), device, device.model)
   "{device.model} would snap to {span(placement)}."
 }
 
@@ -62,7 +78,7 @@ pub fn placing_status(editor: Editor, held: Held) -> Text {
 
   // It says that the device fits exactly when Enter would put it down.
   claim if editor.fits_at(held.device, editor.unit) {
-    result.starts_with("{held.device.model} fits at ")
+    result.starts_with("{name_of(held.at(editor.unit))} fits at ")
   } else if editor.has_room_for(held.device) {
     result.starts_with("Can't go at ")
   } else {
@@ -70,21 +86,20 @@ pub fn placing_status(editor: Editor, held: Held) -> Text {
   }
 
   device = held.device
-  placement = Placement { device, bottom: editor.unit }
-  lowest = editor.lowest_fit(device) else return no_room(editor.rack(), device)
+  placement = held.at(editor.unit)
+  name = name_of(placement)
+  lowest = editor.lowest_fit(device) else return no_room(editor.rack(), device, name)
   if editor.obstacle() is :device(id) {
     reason = collision(editor.rack(), device, editor.plan.placed.at(id))
     return "Can't go at {span(placement)}: {reason}. The lowest fit is U{lowest}."
   }
 
-  if lowest == editor.unit {
-    return "{device.model} fits at {span(placement)}, its lowest fit."
-  }
+  if lowest == editor.unit { return "{name} fits at {span(placement)}, its lowest fit." }
 
-  "{device.model} fits at {span(placement)}. The lowest fit is U{lowest}."
+  "{name} fits at {span(placement)}. The lowest fit is U{lowest}."
 }
 
-fn no_room(rack: Rack, device: Device) -> Text {
+fn no_room(rack: Rack, device: Device, name: Str) -> Text {
   reason = if device.depth > rack.depth {
     "it's {device.depth} mm deep, and the rack is {rack.depth} mm"
   } else if device.height > rack.units {
@@ -93,11 +108,11 @@ fn no_room(rack: Rack, device: Device) -> Text {
     "no run of {device.height}U has {device.depth} mm free behind the {device.side.name} rails"
   }
 
-  "No room in {rack.name} for {device.model}: {reason}."
+  "No room in {rack.name} for {name}: {reason}."
 }
 
 fn collision(rack: Rack, device: Device, other: Placement) -> Text {
-  name = "{other.device.model} in {span(other)}"
+  name = "{name_of(other)} in {span(other)}"
   if other.device.side == device.side { return "{name} is on the same rails" }
   "it needs {device.depth} mm, and {name} leaves {rack.depth - other.device.depth} mm"
 }

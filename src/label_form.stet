@@ -1,0 +1,17 @@
+// What's typed to label a device.
+import unicode
+import ./label { Label }
+import ./plan { LabelTaken }
+import ./rack_form { Field }
+
+pub data LabelForm { label: Field, refusal: Refusal? = none }
+
+pub type Refusal = bad_label | label_taken(LabelTaken)
+
+// A blank text asks for no label.
+pub fn read_label(typed: Str) -> Label? {
+  text = unicode.trim(typed)
+  if text.is_empty() { return none }
+  label = Label.of(text) else fail Refusal.bad_label
+  label
+}
