@@ -175,12 +175,22 @@ pub fn Plan.obstacle(
   none
 }
 
-// Returns the lowest unit that the device's bottom can go in, or none if it fits nowhere.
-pub fn Plan.lowest_fit(self, home: RackId, device: Device, moving: PlacedId? = none) -> Units? {
+// Returns the lowest unit from `from` up that the device's bottom can go in, or none if there's
+// none.
+pub fn Plan.lowest_fit(
+  self,
+  home: RackId,
+  device: Device,
+  moving: PlacedId? = none,
+  from: Units = 1,
+) -> Units? {
   require @racks.has(home)
-  claim if result is some(bottom) { @fits(home, Placement { device, bottom }, moving) }
+  claim if result is some(bottom) {
+    bottom >= from and @fits(home, Placement { device, bottom }, moving)
+  }
+
   claim every bottom: Units {
-    if @fits(home, Placement { device, bottom }, moving) {
+    if bottom >= from and @fits(home, Placement { device, bottom }, moving) {
       result is some(lowest) and lowest <= bottom
     }
   }
@@ -188,11 +198,11 @@ pub fn Plan.lowest_fit(self, home: RackId, device: Device, moving: PlacedId? = n
   claim terminates
 
   rack = @racks.at(home)
-  var bottom: Units = 1
+  var bottom = from
   loop {
     // Nothing that has been skipped fits, so the first fit is the lowest.
     invariant every lower: Units {
-      if lower < bottom { not @fits(home, Placement { device, bottom: lower }, moving) }
+      if from <= lower < bottom { not @fits(home, Placement { device, bottom: lower }, moving) }
     }
 
     decreases rack.units - bottom

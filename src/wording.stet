@@ -43,6 +43,7 @@ pub fn refusal_message(refusal: Refusal) -> Text {
       label = taken.holder.label else panic("a label's holder has it")
       "{label} is already at {span(taken.holder)} of {taken.rack}."
     }
+    :too_few_fit(fitting, count, from) => "Only {fitting} of {count} fit from U{from} up."
   }
 }
 
