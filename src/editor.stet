@@ -3,15 +3,17 @@ must only panic explicitly
 
 import ./catalog { Catalog }
 import ./label { Label }
-import ./label_form { LabelForm, read_label }
+import ./label_form { LabelForm, SeriesForm, read_label }
 import ./plan { NameTaken, Obstacle, PlacedId, Plan, RackId, RackNotEmpty }
 import ./rack { Device, Placement, Rack, Side, Units }
 import ./rack_form { Field, RackForm }
+import ./series { Series, are_free }
 
 pub type Mode =
   | browsing
   | searching(Search)
   | placing(Held)
+  | adding_series(Device, SeriesForm)
   | labeling(PlacedId, LabelForm)
   | adding_rack(RackForm)
   | confirming_overwrite
@@ -30,6 +32,15 @@ pub data Held {
 
 pub fn Held.at(self, bottom: Units) -> Placement {
   Placement { device: @device, bottom, label: @label }
+}
+
+// A device stays in hand while the form for a series of it is up.
+pub fn Mode.held(self) -> Held? {
+  match self {
+    :placing(held) => held
+    :adding_series(device, _) => Held { device }
+    else => none
+  }
 }
 
 // News of what the last key did.
@@ -52,11 +63,12 @@ pub type Editor {
   // The cursor is in one of the plan's racks, whenever there is one.
   claim match @shown {
     some(home) => @plan.racks.has(home) and @unit <= @plan.racks.at(home).units
-    none => @plan.order.is_empty() and @mode is not :searching(_) | :placing(_)
+    none =>
+      @plan.order.is_empty() and @mode is not :searching(_) | :placing(_) | :adding_series(_, _)
   }
 
   // The cursor is on a held device's side, and keeps its top in the rack unless it's too tall.
-  claim if @mode is :placing(held) and @shown is some(home) {
+  claim if @mode.held() is some(held) and @shown is some(home) {
     @side == held.device.side
       and (@unit == 1 or @unit + held.device.height - 1 <= @plan.racks.at(home).units)
   }
@@ -143,7 +155,7 @@ pub fn Editor.step(edit self, units: Int) {
 
 // The cursor goes only as high as keeps a held device's top in the rack.
 fn highest_unit(rack: Rack, mode: Mode) -> Units {
-  :placing(held) = mode else return rack.units
+  held = mode.held() else return rack.units
   max(rack.units - held.device.height + 1, 1)
 }
 
@@ -356,7 +368,7 @@ pub fn Editor.snap(edit self) {
 
 // Returns where the held device is, or where the selected match would snap to.
 pub fn Editor.preview(self) -> Placement? {
-  claim if @mode is :placing(held) {
+  claim if @mode.held() is some(held) {
     result == held.at(@unit)
   } else if @selected_device() is some(device) and @has_room_for(device) {
     result is some(placement)
@@ -366,7 +378,7 @@ pub fn Editor.preview(self) -> Placement? {
     result is none
   }
 
-  if @mode is :placing(held) { return held.at(@unit) }
+  if @mode.held() is some(held) { return held.at(@unit) }
   device = try @selected_device()
   Placement { device, bottom: try @lowest_fit(device) }
 }
@@ -394,6 +406,61 @@ pub fn Editor.put_down(edit self) {
     @plan.move(id, @home(), @unit) catch _ { return }
   } else {
     _ = @plan.place(@home(), held.at(@unit)) catch _ { return }
+  }
+
+  @has_unsaved_changes = true
+  @mode = :browsing
+}
+
+// True if the device in hand is from the catalog, and fits where it is.
+pub fn Editor.can_start_series(self) -> Bool {
+  claim result == (@mode is :placing(held) and held.moving is none and @fits_at(held.device, @unit))
+
+  @mode is :placing(held) and held.moving is none and @obstacle() is none
+}
+
+pub fn Editor.open_series_form(edit self) {
+  if @mode is :placing(held) and @can_start_series() {
+    @mode = :adding_series(held.device, SeriesForm {})
+  }
+}
+
+pub fn Editor.fill_series_form(edit self, take form: SeriesForm) {
+  if @mode is :adding_series(device, _) { @mode = :adding_series(device, form) }
+}
+
+pub fn Editor.close_series_form(edit self) {
+  if @mode is :adding_series(device, _) { @mode = :placing(Held { device }) }
+}
+
+// Places the series that the form asks for, from the cursor up.
+pub fn Editor.add_series(edit self) {
+  claim @shown == old @shown and @side == old @side
+  claim if old @mode is :adding_series(device, form) and @shown is some(home) {
+    series = Series { home, device, first: old @unit }
+    bottoms = series.bottoms(old @plan)
+    if @mode is :browsing {
+      form.labels(old @plan) returns labels
+        and series.is_added(@plan, old @plan, bottoms, labels)
+        and @unit == bottoms[labels.size - 1]
+    } else {
+      identical(self, Editor { ..old self, mode: @mode })
+        and @mode is :adding_series(_, again)
+        and again.refusal is not none
+        and not (form.labels(@plan) returns labels
+          and labels.size <= bottoms.size
+          and are_free(@plan, labels))
+    }
+  }
+
+  :adding_series(device, form) = @mode else return
+  series = Series { home: @home(), device, first: @unit }
+  labels = form.labels(@plan) catch refusal {
+    return @fill_series_form(SeriesForm { ..form, refusal })
+  }
+
+  @unit = series.place(edit @plan, labels) catch refusal {
+    return @fill_series_form(SeriesForm { ..form, refusal })
   }
 
   @has_unsaved_changes = true

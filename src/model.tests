@@ -20,9 +20,10 @@ pub type Key =
   | space
   | remove_rack
   | save
-  | find(Device)    // Types the whole name.
-  | add_rack(Rack)  // Fills in the whole form.
-  | label(Text)     // Replaces the text of a label's field, and presses Enter.
+  | find(Device)                     // Types the whole name.
+  | add_rack(Rack)                   // Fills in the whole form.
+  | label(Text)                      // Replaces the text of a label's field, and presses Enter.
+  | series(first: Text, count: Int)  // Fills in the whole form.
 
 pub data ModelRack { rack: Rack, placements: List<Placement> = [] }
 
@@ -120,8 +121,11 @@ pub fn Model.press(edit self, key: Key) -> Bool {
 
   is_modeled = match @mode {
     :browsing if key is :label(_) => not @racks.is_empty() and @under_cursor() is not none
+    :browsing if key is :series(_, _) => false
     :browsing => not @racks.is_empty() or key is :add_rack(_) | :save
     :searching(_, _) => key is :up | :down | :tab | :shift_tab | :enter | :escape | :save
+    :placing(device, origin) if key is :series(_, _) =>
+      origin is none and @fits(Placement { device, bottom: @unit })
     :placing(_, _) => key is not :find(_) | :add_rack(_) | :label(_)
   }
 
@@ -151,7 +155,9 @@ pub fn Model.press(edit self, key: Key) -> Bool {
     (:space, :placing(_, _)) => @snap()
     (:enter, :placing(device, origin)) =>
       @put_down(Placement { device, bottom: @unit, label: origin?.1.label }, origin)
-    (_, :placing(_, _)) => {}
+    (:series(first, count), :placing(device, _)) =>
+      @refusal = @add_series(device, first.trim(), count)
+    (:series(_, _), _) | (_, :placing(_, _)) => {}
 
     (:left, _) => @side = :front
     (:right, _) => @side = :rear
@@ -230,6 +236,37 @@ fn Model.relabel(edit self, text: Str) {
   @racks[@shown].placements.retain(other => other != placement)
   @racks[@shown].placements.push(Placement { ..placement, label: Label.of(text) })
   @is_unsaved = true
+}
+
+// Returns the refusal, if there is one.
+fn Model.add_series(edit self, device: Device, first: Str, count: Int) -> Text? {
+  if count < 1 or count > 100 { return "How many must be a whole number from 1 to 100." }
+  digits = first[(first.bytes.find_last_where(byte => not byte.is_digit()) else -1) + 1..]
+  if count > 1 and first != "" and digits == "" {
+    return "A series needs a label that ends in a number."
+  }
+
+  labels = List<Text>.filled_by(count, at => match digits.to_int() {
+    some(number) => first.trim_suffix(digits) + (number + at).zero_pad(digits.size)
+    none => first
+  })
+
+  for label in labels {
+    if @label_refusal(label, none) is some(refusal) { return refusal }
+  }
+
+  var after = copy self, placed = 0
+  for bottom in @unit..=@rack().units {
+    if placed < count and after.fits(Placement { device, bottom }) {
+      after.unit = bottom
+      after.put_down(Placement { device, bottom, label: Label.of(labels[placed]) }, none)
+      placed += 1
+    }
+  }
+
+  if placed < count { return "Only {placed} of {count} fit from U{@unit} up." }
+  self = after
+  none
 }
 
 fn Model.remove_rack(edit self) {

@@ -3,8 +3,9 @@ import extra/term_ui as ui
 import extra/tui { Event, Style }
 import ./editor { Editor, Held, Search }
 import ./elevation
-import ./label_form { LabelForm, Refusal }
+import ./label_form { LabelForm, Refusal, SeriesForm }
 import ./plan_file { PlanFile }
+import ./rack { Device }
 import ./rack_form { Field, RackForm }
 import ./wording { on_one_line }
 
@@ -36,6 +37,7 @@ pub fn show(edit editor: Editor, edit file: PlanFile) {
     :browsing => browsing(edit editor)
     :searching(search) => searching(edit editor, search)
     :placing(held) => placing(edit editor, held)
+    :adding_series(device, form) => adding_series(edit editor, device, form)
     :labeling(_, form) => labeling(edit editor, form)
     :adding_rack(form) => adding_rack(edit editor, form)
     :confirming_overwrite => confirming_overwrite(edit editor, edit file)
@@ -153,21 +155,43 @@ fn catalog_picker(edit editor: Editor, search: Search) {
   if is_picked { editor.pick() }
 }
 
-fn placing(edit editor: Editor, held: Held) {
+// The screen for a device in hand, which also stays behind the form for a series.
+fn in_hand(editor: Editor, held: Held) {
   rack_panel(editor)
   style = Style { color: if editor.obstacle() is none { :green } else { :red } }
+  series_key = if editor.can_start_series() { "^T series  " } else { "" }
   footer(
     editor,
     wording.placing_status(editor, held),
     style,
-    "Enter place  ↑↓ override  Space snap  Tab next rack  Esc cancel",
+    "Enter place  ↑↓ override  Space snap  {series_key}Tab next rack  Esc cancel",
   )
+}
 
+fn placing(edit editor: Editor, held: Held) {
+  in_hand(editor, held)
   unit_keys(edit editor)
   rack_keys(edit editor)
   if ui.is_pressed(:char(' ')) { editor.snap() }
   if ui.is_pressed(:enter) { editor.put_down() }
+  if ui.is_pressed(:char('t'), mods: :ctrl) { editor.open_series_form() }
   if ui.is_pressed(:escape) { editor.cancel() }
+}
+
+fn adding_series(edit editor: Editor, device: Device, form: SeriesForm) {
+  in_hand(editor, Held { device })
+  ui.dialog("series", "Place a series", width: :fixed(label_dialog_width), () => {
+    var draft = form
+    is_submitted =
+      [field("First label", edit draft.first_label), field("How many", edit draft.count)].has(true)
+    refusal_line(form.refusal)
+    ui.text("Enter place  Tab next field  Esc back", ui.theme().muted)
+
+    if not draft.has_same_text(form) { draft.refusal = none }
+    if draft != form { editor.fill_series_form(draft) }
+    if is_submitted { editor.add_series() }
+    if ui.is_pressed(:escape) { editor.close_series_form() }
+  })
 }
 
 fn labeling(edit editor: Editor, form: LabelForm) {

@@ -143,7 +143,9 @@ test "Tab goes round the racks, and a tall one scrolls with the cursor" {
 
 test "a screen of any size can be drawn" {
   var bench = Bench.new(two_racks(), (each(0, 1, 5, 12, 300), each(0, 1, 4, 5, 100)))
-  expect bench.press(each("{home}\t", "ser", "blade\r", new_rack, "{label_key}?\r")) succeeds
+  expect bench.press(
+    each("{home}\t", "ser", "blade\r", new_rack, "{label_key}?\r", "swi\r{label_key}")
+  ) succeeds
 }
 
 test "typing finds a device, and picking it snaps to the lowest fit" {
@@ -352,13 +354,48 @@ test "a device is named with its label in hand, in the way and with no room" {
   expect bench.press("\t").contains("No room in B1 for [db-1] Deep Server: it's 800 mm deep")
 }
 
+test "a series is offered only where a device from the catalog fits" {
+  var bench = Bench.new(two_racks())
+  expect bench.press("swi\r").contains("Space snap  ^T series  Tab next rack  Esc cancel")
+  _ = bench.press(escape)
+  screen = bench.press(each("swi\r{down}", "blade\r"))
+  expect not screen.contains("^T") and bench.press(label_key) == screen
+}
+
+test "Esc goes back from a series' form to the device in hand, where it was" {
+  var bench = Bench.new(two_racks())
+  screen = bench.press("swi\r{up}")
+  expect bench.press("{label_key}a1\t9\r").contains("Only 2 of 9 fit from U5 up.")
+  expect bench.press(escape) == screen
+}
+
+test "each series' form starts afresh with a count of 1, even if it's typed ahead" {
+  var bench = bench_with_empty_rack()
+  _ = bench.press("gen 1\r{label_key}a1\t{left}1\rgen 1\r{label_key}b1\t2\rgen 1\r{label_key}c\r")
+  labels = bench.editor.plan.placed.values.map(placement => placement.label else "")
+  expect labels.size == 14 and labels[10..] == ["a11", "b1", "b2", "c"]
+}
+
+test "a series' refusal stays until its text changes" {
+  var bench = Bench.new(two_racks())
+  expect bench.press("swi\r{label_key}a\t2\r\t{left}").contains("A series needs")
+  expect not bench.press(each("b", "\t0")).contains("A series needs")
+}
+
 fn saved_device_count() -> Size { plan_file.open("plan.json").1.placed.size() }
 
 test "each kind of change is marked as unsaved, until it's saved" {
   var bench = Bench.new(two_racks())
   expect not bench.press("").contains("[unsaved]")
-  change =
-    each("swi\r\r", "\r\x1b[H\r", delete, "{new_rack}C1\r", "\t{remove_rack}", "{label_key}a\r")
+  change = each(
+    "swi\r\r",
+    "\r\x1b[H\r",
+    delete,
+    "{new_rack}C1\r",
+    "\t{remove_rack}",
+    "{label_key}a\r",
+    "swi\r{label_key}\r",
+  )
   expect bench.press(change).contains("[unsaved]")
   screen = bench.press(save_key)
   expect screen.contains("Saved.") and not screen.contains("[unsaved]")
@@ -415,7 +452,7 @@ test "quitting asks only if there are unsaved changes, even from a dialog" {
   _ = unchanged.press(key)
   expect unchanged.session.has_quit()
 
-  expect changed.press("{delete}{each("", "swi", new_rack, label_key)}{key}")
+  expect changed.press("{delete}{each("", "swi", new_rack, label_key, "swi\r{label_key}")}{key}")
     .contains("aren't saved")
   expect changed.press(escape).contains("[unsaved]") and not changed.session.has_quit()
 }
@@ -596,7 +633,7 @@ fn keys_for(choice: u8, detail: u8, step: Int) -> List<Key> {
   device = drawn_devices[detail % drawn_devices.size]
   key = single_keys[detail % single_keys.size]
   label = drawn_labels[detail % drawn_labels.size]
-  match choice % 12 {
+  match choice % 14 {
     0 => [:find(device), :enter, :enter]
     1 => [:find(device), :enter, :up, :enter]
     2 => [:find(device), :enter, :down]
@@ -607,10 +644,18 @@ fn keys_for(choice: u8, detail: u8, step: Int) -> List<Key> {
       :add_rack(Rack {
         name: "R{step}",
         units: detail / 3 % 12 + 1,
-        depth: drawn_depths[choice / 12 % drawn_depths.size],
+        depth: drawn_depths[choice / 14 % drawn_depths.size],
       }),
     ]
     7 | 8 => [:label(label), :escape]
+    9 | 10 => [
+      :find(device),
+      :enter,
+      if choice % 14 == 9 { :space } else { :up },
+      :series(label, choice / 14 % 5),
+      :escape,
+      :escape,
+    ]
     else => [key]
   }
 }
@@ -634,6 +679,7 @@ fn typed(key: Key) -> Text {
     :remove_rack => remove_rack
     :save => save_key
     :find(device) => device.model
+    :series(first, count) => "{label_key}{first}\t{count}\r"
     :label(text) => "{label_key}{clear_field}{text}\r"
     :add_rack(rack) =>
       "{new_rack}{rack.name}\t{clear_field}{rack.units}\t{clear_field}{rack.depth}\r"

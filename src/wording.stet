@@ -38,6 +38,8 @@ pub fn notice_status(notice: Notice) -> Text {
 
 pub fn refusal_message(refusal: Refusal) -> Text {
   match refusal {
+    :bad_count => "How many must be a whole number from 1 to 100."
+    :no_number => "A series needs a label that ends in a number."
     :bad_label => "A label has up to 40 letters, digits, dots, dashes and underscores."
     :label_taken(taken) => {
       label = taken.holder.label else panic("a label's holder has it")
@@ -75,7 +77,7 @@ pub fn search_status(editor: Editor) -> Text {
 
 // Says where the held device is, and whether it can go there.
 pub fn placing_status(editor: Editor, held: Held) -> Text {
-  require editor.mode == :placing(held)
+  require editor.mode.held() == held
 
   // It says that the device fits exactly when Enter would put it down.
   claim if editor.fits_at(held.device, editor.unit) {
