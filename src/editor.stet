@@ -4,6 +4,7 @@ must only panic explicitly
 import ./catalog { Catalog }
 import ./label { Label }
 import ./label_form { LabelForm, SeriesForm, read_label }
+import ./label_search { find_labeled }
 import ./plan { NameTaken, Obstacle, PlacedId, Plan, RackId, RackNotEmpty }
 import ./rack { Device, Placement, Rack, Side, Units }
 import ./rack_form { Field, RackForm }
@@ -15,12 +16,15 @@ pub type Mode =
   | placing(Held)
   | adding_series(Device, SeriesForm)
   | labeling(PlacedId, LabelForm)
+  | finding(LabelSearch)
   | adding_rack(RackForm)
   | confirming_overwrite
   | confirming_quit
 
 // `matches` are positions in the catalog, and `selected` is a position among those.
 pub data Search { typed: Text, matches: List<Size>, selected: Size = 0 }
+
+pub data LabelSearch { typed: Text, matches: List<PlacedId>, selected: Size = 0 }
 
 // The device that follows the cursor. The cursor's unit is the device's lowest.
 pub data Held {
@@ -83,6 +87,9 @@ pub type Editor {
   }
 
   claim if @mode is :labeling(id, _) { @plan.placed.has(id) }
+  claim if @mode is :finding(search) {
+    every id in search.matches { @plan.placed.has(id) }
+  }
 
   // No change passes for saved.
   claim @has_unsaved_changes or identical(@plan, @last_saved)
@@ -238,6 +245,7 @@ pub fn Editor.search(edit self, typed: Str) {
 
 pub fn Editor.select_match(edit self, selected: Size) {
   if edit @mode is :searching(search) { search.selected = selected }
+  if edit @mode is :finding(search) { search.selected = selected }
 }
 
 pub fn Editor.selected_device(self) -> Device? {
@@ -335,6 +343,29 @@ pub fn Editor.set_label(edit self) {
     @has_unsaved_changes = true
   }
 
+  @mode = :browsing
+}
+
+pub fn Editor.find_label(edit self, typed: Str) {
+  claim identical(self, Editor { ..old self, mode: @mode })
+
+  @mode = :finding(LabelSearch { typed, matches: find_labeled(@plan, typed) })
+}
+
+// Shows the selected label's device, with the cursor on its bottom unit.
+pub fn Editor.go_to_found(edit self) {
+  claim identical(@plan, old @plan)
+  claim if old @mode is :finding(search) and search.matches.get(search.selected) is some(id) {
+    @mode is :browsing and @points_at(id) and @unit == @plan.placed.at(id).bottom
+  } else {
+    identical(self, old self)
+  }
+
+  :finding(search) = @mode else return
+  id = search.matches.get(search.selected) else return
+  @shown = @plan.home_of(id)
+  @unit = @plan.placed.at(id).bottom
+  @side = @plan.placed.at(id).device.side
   @mode = :browsing
 }
 

@@ -20,10 +20,11 @@ pub type Key =
   | space
   | remove_rack
   | save
-  | find(Device)                     // Types the whole name.
-  | add_rack(Rack)                   // Fills in the whole form.
-  | label(Text)                      // Replaces the text of a label's field, and presses Enter.
+  | find(Device)  // Types the whole name.
+  | add_rack(Rack)  // Fills in the whole form.
+  | label(Text)  // Replaces the text of a label's field, and presses Enter.
   | series(first: Text, count: Int)  // Fills in the whole form.
+  | go_to_label(text: Text, downs: Size)  // Types in the list, and presses Down and Enter.
 
 pub data ModelRack { rack: Rack, placements: List<Placement> = [] }
 
@@ -43,7 +44,7 @@ pub data Model {
   side: Side = :front,
   is_unsaved: Bool = false,
   notice: Text? = none,
-  // What a form that's still up says.
+  // What a dialog that's still up says.
   refusal: Text? = none,
 }
 
@@ -126,7 +127,7 @@ pub fn Model.press(edit self, key: Key) -> Bool {
     :searching(_, _) => key is :up | :down | :tab | :shift_tab | :enter | :escape | :save
     :placing(device, origin) if key is :series(_, _) =>
       origin is none and @fits(Placement { device, bottom: @unit })
-    :placing(_, _) => key is not :find(_) | :add_rack(_) | :label(_)
+    :placing(_, _) => key is not :find(_) | :add_rack(_) | :label(_) | :go_to_label(_, _)
   }
 
   if not is_modeled { return false }
@@ -177,6 +178,7 @@ pub fn Model.press(edit self, key: Key) -> Bool {
       (@shown, @unit, @is_unsaved) = (@racks.size - 1, 1, true)
     }
     (:remove_rack, _) => @remove_rack()
+    (:go_to_label(text, downs), _) => @go_to_label(text.trim().upper_ascii(), downs)
     (:label(text), _) => @relabel(text.trim())
   }
 
@@ -267,6 +269,31 @@ fn Model.add_series(edit self, device: Device, first: Str, count: Int) -> Text? 
   if placed < count { return "Only {placed} of {count} fit from U{@unit} up." }
   self = after
   none
+}
+
+fn Model.go_to_label(edit self, text: Str, downs: Size) {
+  var listed = List<(Int, Placement)>()
+  for position, ModelRack { rack, placements } in @racks {
+    for unit in 1..=rack.units {
+      for side in [Side.front, Side.rear] {
+        placement = placements.first_where(
+          other => other.bottom == unit and other.device.side == side
+        ) else continue
+        label = (placement.label else continue).upper_ascii()
+        if label.contains(text) {
+          listed.insert(if label == text { 0 } else { listed.size }, (position, placement))
+        }
+      }
+    }
+  }
+
+  if listed.is_empty() {
+    @refusal = "No label matches."
+    return
+  }
+
+  (position, placement) = listed[min(downs, listed.size - 1)]
+  (@shown, @unit, @side) = (position, placement.bottom, placement.device.side)
 }
 
 fn Model.remove_rack(edit self) {

@@ -1,7 +1,7 @@
 // What the screen shows, and what each key does.
 import extra/term_ui as ui
 import extra/tui { Event, Style }
-import ./editor { Editor, Held, Search }
+import ./editor { Editor, Held, LabelSearch, Search }
 import ./elevation
 import ./label_form { LabelForm, Refusal, SeriesForm }
 import ./plan_file { PlanFile }
@@ -39,6 +39,7 @@ pub fn show(edit editor: Editor, edit file: PlanFile) {
     :placing(held) => placing(edit editor, held)
     :adding_series(device, form) => adding_series(edit editor, device, form)
     :labeling(_, form) => labeling(edit editor, form)
+    :finding(search) => finding(edit editor, search)
     :adding_rack(form) => adding_rack(edit editor, form)
     :confirming_overwrite => confirming_overwrite(edit editor, edit file)
     :confirming_quit => confirming_quit(edit editor, edit file)
@@ -93,7 +94,7 @@ fn overview(editor: Editor) {
     status = wording.cursor_status(editor)
     keys = """
       Type to find a device  Space catalog  Arrows cursor  Enter move  Del remove
-      ^T label  Tab next rack  ^N new rack  ^X remove rack  ^S save  ^Q quit
+      ^T label  ^F find  Tab next rack  ^N new rack  ^X remove rack  ^S save  ^Q quit
       """
   }
 
@@ -103,6 +104,7 @@ fn overview(editor: Editor) {
 fn browsing(edit editor: Editor) {
   overview(editor)
   if ui.is_pressed(:char('n'), mods: :ctrl) { editor.open_rack_form() }
+  if ui.is_pressed(:char('f'), mods: :ctrl) { editor.find_label("") }
   if editor.shown is none { return }
 
   unit_keys(edit editor)
@@ -212,6 +214,25 @@ fn labeling(edit editor: Editor, form: LabelForm) {
 fn refusal_line(refusal: Refusal?) {
   message = refusal.map(reason => wording.refusal_message(reason)) else ""
   ui.text(on_one_line(message), ui.theme().error)
+}
+
+fn finding(edit editor: Editor, search: LabelSearch) {
+  overview(editor)
+  ui.dialog("find", "Find a label", width: :fixed(label_dialog_width), height: :percent(70), () => {
+    var typed = search.typed
+    is_picked = ui.text_input("label", edit typed, placeholder: "Part of a label")
+    ui.separator()
+    if search.matches.is_empty() { ui.text("No label matches.") }
+    selected = ui.list("labels", search.matches.size, search.selected, takes_focus: false, row => {
+      ui.label(on_one_line(wording.label_and_place(editor.plan, search.matches[row])))
+    })
+
+    ui.text("↑↓ choose  Enter show  Esc cancel", ui.theme().muted)
+
+    if typed != search.typed { editor.find_label(typed) } else { editor.select_match(selected) }
+    if is_picked { editor.go_to_found() }
+    if ui.is_pressed(:escape) { editor.cancel() }
+  })
 }
 
 fn adding_rack(edit editor: Editor, form: RackForm) {

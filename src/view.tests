@@ -23,6 +23,7 @@ const delete = "\x1b[3~"
 const clear_field = "\x15"
 const new_rack = "\x0e"
 const label_key = "\x14"
+const find_key = "\x06"
 const remove_rack = "\x18"
 const save_key = "\x13"
 const replace_key = "\x12"
@@ -117,7 +118,9 @@ test "the keys all fit on a screen of 80 columns" {
   var bench = Bench.new(two_racks())
   screen = bench.press("")
   expect screen.contains("Enter move  Del remove")
-    and screen.contains("^T label  Tab next rack  ^N new rack  ^X remove rack  ^S save  ^Q quit")
+    and screen.contains(
+      "^T label  ^F find  Tab next rack  ^N new rack  ^X remove rack  ^S save  ^Q quit"
+    )
 }
 
 test "the cursor stops at the top and the bottom" {
@@ -144,7 +147,15 @@ test "Tab goes round the racks, and a tall one scrolls with the cursor" {
 test "a screen of any size can be drawn" {
   var bench = Bench.new(two_racks(), (each(0, 1, 5, 12, 300), each(0, 1, 4, 5, 100)))
   expect bench.press(
-    each("{home}\t", "ser", "blade\r", new_rack, "{label_key}?\r", "swi\r{label_key}")
+    each(
+      "{home}\t",
+      "ser",
+      "blade\r",
+      new_rack,
+      "{label_key}?\r",
+      "{label_key}a\r{find_key}",
+      "swi\r{label_key}",
+    )
   ) succeeds
 }
 
@@ -382,6 +393,48 @@ test "a series' refusal stays until its text changes" {
   expect not bench.press(each("b", "\t0")).contains("A series needs")
 }
 
+// Returns the lines in the list of labels.
+fn listed(screen: Str) -> List<Text> {
+  screen.lines()
+    .flat_map(line => line.split_text("│").filter(part => part.contains(" at U")))
+    .map(part => part.trim())
+}
+
+test "labels are listed with their places, the arrows choose, and typing goes back to the first" {
+  var bench = Bench.new(two_racks())
+  _ = bench.press("{label_key}db1\r\tswi\r{up}{label_key}sw1\t2\r\t")
+  expect listed(bench.press(find_key))
+    == ["db1 at U1-U2 of A1", "sw1 at U2 of B1", "sw2 at U3 of B1"]
+  expect bench.press("{down}{down}{down}{up}\r").contains("U2: [sw1] Short Switch")
+  expect bench.press("{find_key}{down}1\r").contains("U1-U2: [db1] Deep Server")
+}
+
+test "a long list of labels scrolls, and has room for the longest" {
+  var bench = Bench.new(two_racks())
+  stem = "x".repeat(38)
+  _ = bench.press("\tswi\r{label_key}{stem}01\t42\r\t")
+  expect bench.press("{find_key}{down.repeat(30)}").contains("{stem}31 at U31 of B1")
+  expect bench.press("\r").contains("U31: [{stem}31] Short Switch")
+}
+
+test "with no label listed Enter does nothing, and Esc leaves the cursor where it was" {
+  var bench = Bench.new(if each(true, false) { two_racks() } else { Plan.new() })
+  _ = bench.press(escape)
+  screen = bench.press("{label_key}db\r{up}{right}")
+  expect bench.press("{find_key}{down}z\r").contains("No label matches.")
+  expect bench.press("{backspace}{escape}") == screen
+}
+
+test "saving and quitting work in each dialog as in a new rack's form" {
+  keys = each(new_rack, label_key, "swi\r{label_key}", find_key)
+  var bench = Bench.new(two_racks())
+  screen = bench.press("{save_key}swi\r\r{keys}x")
+  expect bench.press(save_key) == screen and saved_device_count() == 3
+  _ = bench.press("{each(quit_key, ctrl_c)}\r")
+  expect bench.session.has_quit() and saved_device_count() == 4
+  expect not Fs.files["plan.json"].contains("label")
+}
+
 fn saved_device_count() -> Size { plan_file.open("plan.json").1.placed.size() }
 
 test "each kind of change is marked as unsaved, until it's saved" {
@@ -452,8 +505,9 @@ test "quitting asks only if there are unsaved changes, even from a dialog" {
   _ = unchanged.press(key)
   expect unchanged.session.has_quit()
 
-  expect changed.press("{delete}{each("", "swi", new_rack, label_key, "swi\r{label_key}")}{key}")
-    .contains("aren't saved")
+  expect changed.press(
+    "{delete}{each("", "swi", new_rack, find_key, label_key, "swi\r{label_key}")}{key}"
+  ).contains("aren't saved")
   expect changed.press(escape).contains("[unsaved]") and not changed.session.has_quit()
 }
 
@@ -493,6 +547,7 @@ test "whatever keys are pressed, the cursor is in the rack and no change passes 
     "7",
     new_rack,
     label_key,
+    find_key,
     remove_rack,
     save_key,
     quit_key,
@@ -516,6 +571,7 @@ test "no run of the editor's own keys replaces someone else's save" (choices: Li
     clear_field,
     new_rack,
     label_key,
+    find_key,
     quit_key,
     "r",
     "y",
@@ -633,7 +689,7 @@ fn keys_for(choice: u8, detail: u8, step: Int) -> List<Key> {
   device = drawn_devices[detail % drawn_devices.size]
   key = single_keys[detail % single_keys.size]
   label = drawn_labels[detail % drawn_labels.size]
-  match choice % 14 {
+  match choice % 15 {
     0 => [:find(device), :enter, :enter]
     1 => [:find(device), :enter, :up, :enter]
     2 => [:find(device), :enter, :down]
@@ -644,18 +700,19 @@ fn keys_for(choice: u8, detail: u8, step: Int) -> List<Key> {
       :add_rack(Rack {
         name: "R{step}",
         units: detail / 3 % 12 + 1,
-        depth: drawn_depths[choice / 14 % drawn_depths.size],
+        depth: drawn_depths[choice / 15 % drawn_depths.size],
       }),
     ]
     7 | 8 => [:label(label), :escape]
     9 | 10 => [
       :find(device),
       :enter,
-      if choice % 14 == 9 { :space } else { :up },
-      :series(label, choice / 14 % 5),
+      if choice % 15 == 9 { :space } else { :up },
+      :series(label, choice / 15 % 5),
       :escape,
       :escape,
     ]
+    11 => [:go_to_label(["", "A", " a1", "9", "z"][detail % 5], choice / 15 % 3), :escape]
     else => [key]
   }
 }
@@ -680,6 +737,7 @@ fn typed(key: Key) -> Text {
     :save => save_key
     :find(device) => device.model
     :series(first, count) => "{label_key}{first}\t{count}\r"
+    :go_to_label(text, downs) => "{find_key}{text}{down.repeat(downs)}\r"
     :label(text) => "{label_key}{clear_field}{text}\r"
     :add_rack(rack) =>
       "{new_rack}{rack.name}\t{clear_field}{rack.units}\t{clear_field}{rack.depth}\r"

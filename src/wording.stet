@@ -1,6 +1,7 @@
 // The sentences that tell the technician what's under the cursor, and what has just happened.
 import ./editor { Editor, Held, Notice }
 import ./label_form { Refusal }
+import ./plan { PlacedId, Plan }
 import ./rack { Device, Placement, Rack, Side }
 
 // A name from a file may have tabs or line breaks, which would push other text out of its place.
@@ -25,6 +26,13 @@ pub fn dimensions(device: Device) -> Text {
 pub fn span(placement: Placement) -> Text {
   if placement.device.height == 1 { return "U{placement.bottom}" }
   "U{placement.bottom}-U{placement.top()}"
+}
+
+// A line in the list of labels.
+pub fn label_and_place(plan: Plan, id: PlacedId) -> Text {
+  placement = plan.placed.at(id)
+  label = placement.label else panic("only labeled devices are listed")
+  "{label} at {span(placement)} of {plan.racks.at(plan.home_of(id)).name}"
 }
 
 pub fn notice_status(notice: Notice) -> Text {
