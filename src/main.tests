@@ -80,6 +80,20 @@ test "a plan with a bad label is reported with that label, and left alone" {
   expect Log.lines is [line] and line.contains(`the label "db 1" in rack A1 isn't 1 to 40 letters`)
 }
 
+test "a plan with one label in two racks is reported with that label, and left alone" {
+  first = `{"bottom_unit":1,"model":"Compute Server 1U","height_u":1,"depth_mm":750,"mount":"front","label":"db-1"}`
+  second = `{"bottom_unit":3,"model":"Patch Panel 24-port","height_u":1,"depth_mm":100,"mount":"front","label":"db-1"}`
+  racks = [
+    "\{\"name\":\"A1\",\"units\":10,\"depth_mm\":1000,\"devices\":[{first}]}",
+    "\{\"name\":\"A2\",\"units\":6,\"depth_mm\":1000,\"devices\":[{second}]}",
+  ]
+  contents = "\{\"racks\":[{racks.join(",")}]}"
+  io.save("plan.json", contents)
+  expect main() == 1 and Fs.files["plan.json"] == contents
+  expect Log.lines
+    == ["rack-slots: can't open the plan: the label db-1 in rack A2 is already used in rack A1"]
+}
+
 test "a plan with a rack of more than 100 units is reported and left alone" {
   run_as_written()
   contents = `{"racks":[{"name":"A2","units":4248,"depth_mm":1000,"devices":[]}]}`

@@ -588,6 +588,105 @@ test "no run of the editor's own keys replaces someone else's save" (choices: Li
   }
 }
 
+const sample_catalog: Str = embed "../catalog.csv"
+
+// The sample catalog, and two empty racks.
+fn sample_bench() -> Bench {
+  var plan = Plan.new()
+  _ = plan.add_rack(Rack { name: "A1", units: 10, depth: 1000 })
+  _ = plan.add_rack(Rack { name: "A2", units: 6, depth: 1000 })
+  Bench.new(plan, (80, 24), Catalog.from_csv(sample_catalog).devices)
+}
+
+// Returns the status on a screen of 24 rows.
+fn status_of(screen: Str) -> Text { screen.lines()[20].trim() }
+
+// Returns each labeled device, in the order that it was placed or read.
+fn labeled(plan: Plan) -> List<Text> {
+  plan.placed.ids()
+    .filter(id => plan.placed.at(id).label is not none)
+    .map(id => wording.label_and_place(plan, id))
+}
+
+fn label_two_devices(edit bench: Bench) {
+  _ = bench.press("Compute Server 1U\r\r{save_key}")
+  screen = bench.press("{label_key} db-1 \r")
+  expect screen.contains("[unsaved]") and screen.contains("U1 ╶ [db-1] Compute Server 1U")
+  expect status_of(screen)
+    == "U1: [db-1] Compute Server 1U (1U, 750 mm, front). U1 has 250 mm free."
+
+  _ = bench.press("Leaf Switch 25G\r{up}{up}\r{label_key}")
+  expect bench.press("DB-1\r").contains("db-1 is already at U1 of A1.")
+  for bad in ["leaf 1", "x".repeat(41)] {
+    expect bench.press("{clear_field}{bad}\r")
+      .contains("A label has up to 40 letters, digits, dots, dashes and underscores.")
+  }
+
+  expect status_of(bench.press("{clear_field}leaf-1\r")).starts_with("U4: [leaf-1] Leaf Switch 25G")
+}
+
+fn place_two_series(edit bench: Bench) {
+  expect bench.press("Compute Server 2U\r").contains("fits at U2-U3, its lowest fit.")
+  expect bench.press("{label_key}web09\t5\r").contains("Only 4 of 5 fit from U2 up.")
+  expect bench.editor.plan.placed.size() == 2
+  expect status_of(bench.press("{backspace}3\r"))
+    == "U7-U8: [web11] Compute Server 2U (2U, 800 mm, front). U7 has 200 mm free."
+
+  _ = bench.press("\tPatch Panel 24-port\r{up}{label_key}")
+  expect bench.press("pp\t0\r").contains("How many must be a whole number from 1 to 100.")
+  expect bench.press("{backspace}2\r").contains("A series needs a label that ends in a number.")
+  expect bench.press("\t{clear_field}WEB08\r").contains("web09 is already at U2-U3 of A1.")
+  _ = bench.press("{clear_field}pp99\r")
+  expect bench.editor.plan.placed.size() == 7
+  expect labeled(bench.editor.plan)[2..] == [
+    "web09 at U2-U3 of A1",
+    "web10 at U5-U6 of A1",
+    "web11 at U7-U8 of A1",
+    "pp99 at U2 of A2",
+    "pp100 at U3 of A2",
+  ]
+}
+
+fn find_and_move(edit bench: Bench) {
+  expect bench.press("{find_key}zz").contains("No label matches.")
+  expect listed(bench.press("{clear_field}1")).map(line => line.cut(' ').0)
+    == ["db-1", "leaf-1", "web10", "web11", "pp100"]
+  screen = bench.press("{clear_field}LEAF\r")
+  expect screen.contains("A1: 10U")
+  expect status_of(screen) == "U4: [leaf-1] Leaf Switch 25G (1U, 460 mm, rear). U4 has 540 mm free."
+
+  expect status_of(bench.press("{find_key}web11\r\r\t"))
+    == "[web11] Compute Server 2U fits at U4-U5, its lowest fit."
+  expect status_of(bench.press("\r{delete}")) == "Removed [web11] Compute Server 2U from U4-U5."
+  expect status_of(bench.press("{find_key}pp99\r{label_key}{clear_field}WEB11\r"))
+    .starts_with("U2: [WEB11] Patch Panel 24-port")
+}
+
+test "two racks are labeled, filled with series, searched, saved and opened again" {
+  var bench = sample_bench()
+  label_two_devices(edit bench)
+  place_two_series(edit bench)
+  find_and_move(edit bench)
+
+  _ = bench.press(save_key)
+  expect Fs.files["plan.json"].contains(`{"unit":4,"rear":"Leaf Switch 25G","rear_label":"leaf-1"}`)
+  expect Fs.files["plan.json"].contains(
+    `{"bottom_unit":1,"model":"Compute Server 1U","height_u":1,"depth_mm":750,"mount":"front","label":"db-1"}`
+  )
+
+  reopened = labeled(plan_file.open("plan.json").1)
+  expect reopened.size == 6 and reopened.sorted() == labeled(bench.editor.plan).sorted()
+}
+
+test "a series with a blank label has no labels, even in the file" {
+  var bench = sample_bench()
+  _ = bench.press("Blanking Panel 1U\r{label_key}\t3\r{save_key}")
+  placements = plan_file.open("plan.json").1.placed.values
+  expect placements.map(placement => placement.bottom).sorted() == [1, 2, 3]
+  expect placements.all(placement => placement.device.model == "Blanking Panel 1U")
+  expect not Fs.files["plan.json"].contains("label")
+}
+
 // The rest of this file presses drawn keys in both the editor and the model in model.tests.
 
 const field_keys: List<(Text, FieldKey)> = [

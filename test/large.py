@@ -1,16 +1,21 @@
 #!/usr/bin/env python3
-"""Edits a whole data hall with the built program: 1,000 full racks of the greatest height, and a
-catalog of 50,000 models."""
+"""Edits a whole data hall with the built program: 1,000 full racks of the greatest height, with the
+longest labels on their fronts, and a catalog of 50,000 models."""
 import fcntl, json, os, pty, select, struct, subprocess, termios, time
 
 
-def device(unit, mount):
-    return {"bottom_unit": unit, "model": f"Box {mount}", "height_u": 1, "depth_mm": 400, "mount": mount}
+def label(name, unit):
+    return f"{name}-u{unit}".rjust(40, "x")
+
+
+def device(name, unit, mount):
+    entry = {"bottom_unit": unit, "model": f"Box {mount}", "height_u": 1, "depth_mm": 400, "mount": mount}
+    return {**entry, "label": label(name, unit)} if mount == "front" else entry
 
 
 def rack(name, units):
     """Returns a rack that's full on both sides, apart from its top unit."""
-    devices = [device(unit, mount) for unit in range(1, units) for mount in ("front", "rear")]
+    devices = [device(name, unit, mount) for unit in range(1, units) for mount in ("front", "rear")]
     return {"name": name, "units": units, "depth_mm": 1000, "devices": devices}
 
 
@@ -42,6 +47,11 @@ try:
     press("", "Tower")
     press("m", "Catalog")
     press("odel 49999\r\r", "[unsaved]")
+    press("\x14spare\r", "[spare]")
+    press("\x06", "Find")
+    press("r999-u7\r", "R999:")
+    press("\x0eNew\r", "empty,")
+    press("model 7\r\x14" + "1" * 37 + "001\t100\r", "100]")
     press("\x13", "Saved.")
     press("\x11", "\x1b[?1049l")  # This leaves the full screen.
     assert editor.wait(60) == 0
@@ -50,6 +60,9 @@ finally:
 
 with open("plan.json") as plan:
     racks = json.load(plan)["racks"]
-assert len(racks) == 1001
-assert racks[0]["elevation"][0] == {"unit": 100, "rear": "Model 49999"}
-assert racks[1000]["elevation"][-1] == {"unit": 1, "front": "Box front", "rear": "Box rear"}
+assert len(racks) == 1002
+assert racks[0]["elevation"][0] == {"unit": 100, "rear": "Model 49999", "rear_label": "spare"}
+assert racks[1000]["elevation"][-1] == {
+    "unit": 1, "front": "Box front", "rear": "Box rear", "front_label": label("R999", 1)}
+assert [entry["label"] for entry in racks[1001]["devices"]] == [
+    f"{'1' * 37}{number:03}" for number in range(100, 0, -1)]
