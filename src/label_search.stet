@@ -26,7 +26,16 @@ pub fn find_labeled(plan: Plan, typed: Str) -> List<PlacedId> {
   whole = plan.holder_of(text)
   var found = List<PlacedId>()
   if whole is some(id) { found.push(id) }
-  for home in plan.order {
+  for at, home in plan.order {
+    invariant if whole is some(id) { found.first() == id }
+    invariant every id: PlacedId {
+      found.has(id)
+        == (id == whole
+          or (plan.homes.owner_of(id) is some(done)
+            and plan.order[..at].has(done)
+            and has_in_label(plan.placed.at(id), lowercase)))
+    }
+
     var ids = plan.homes.members_of(home)
       .filter(id => id != whole and has_in_label(plan.placed.at(id), lowercase))
     ids.sort_by(id => (plan.placed.at(id).bottom, Int(plan.placed.at(id).device.side)))

@@ -18,8 +18,11 @@ spec fn Series.fits_at(self, plan: Plan, bottom: Units) -> Bool {
 spec fn Series.goes_at(self, plan: Plan, bottoms: [Units]) -> Bool {
   (bottoms.size == 0 or bottoms[0] == @first)
     and (every bottom in bottoms { @fits_at(plan, bottom) })
+    and (every upper in 0..bottoms.size {
+      every lower in 0..upper { bottoms[lower] + @device.height <= bottoms[upper] }
+    })
     and every i in 1..bottoms.size {
-      bottoms[i - 1] + @device.height <= bottoms[i] and every skipped: Units {
+      every skipped: Units {
         if bottoms[i - 1] + @device.height <= skipped < bottoms[i] { not @fits_at(plan, skipped) }
       }
     }
@@ -104,6 +107,16 @@ pub fn Series.place(self, edit plan: Plan, labels: [Label?]) -> Units {
   var draft = copy plan
   for at, label in labels {
     invariant @is_added(draft, plan, bottoms, labels[..at])
+    invariant every id: PlacedId {
+      if draft.placed.has(id) and not plan.placed.has(id) {
+        any i in 0..at {
+          draft.placed.at(id) == Placement { device: @device, bottom: bottoms[i], label: labels[i] }
+        }
+      }
+    }
+
+    prove if are_free(plan, labels) { draft.is_free(label, none) }
+    prove @fits_at(draft, bottoms[at])
 
     _ = draft.place(@home, Placement { device: @device, bottom: bottoms[at], label }) catch e {
       match e {
