@@ -1,9 +1,10 @@
 # Notes
 
 ## Open questions about the spec
-- Should Ctrl-S save while a form is up? The ticket on labels says that saving works in its three
-  dialogs as in a new rack's form, and there Ctrl-S does nothing. So it does nothing in all four, and
-  the only way to save from one is Ctrl-Q's "Save and quit".
+- What should a correction do when the new size is too small for the rack's devices? The ticket
+  doesn't say, and its Enter "gives the rack that name and size". That would break rule 1 or 2, and
+  rule 14 forbids making room. So the whole correction is refused, its name too, and the form names
+  a device that wouldn't fit. The technician has to move or remove that first.
 
 ## Rules that must always hold
 1. Two devices share a unit only if one is on the front rails, the other is on the rear rails, and
@@ -24,6 +25,8 @@
     read from a file.
 12. A series is placed whole or not at all, and changes no other device.
 13. A label stays with its device through every move, save and reopening.
+14. Correcting a rack never moves, removes or relabels a device, and changes no other rack.
+15. A correction that's refused or canceled changes nothing.
 
 ## Other rules
 - Heights are whole units, and depths are whole millimeters. Both are at least 1. Depths have no
@@ -46,6 +49,14 @@
 - A new rack's form starts with the size of the rack that's shown, or else with 42 units and 1,000 mm.
   The first text that's typed or pasted in either field replaces that value. After Backspace, Delete,
   Left, Right, Home or End there, or a readline key that moves or deletes, typing edits it instead.
+- A correction offers the rack's size in the same way. It's refused for the first of these: a blank
+  name, bad units, a bad depth, another rack's name, and devices that wouldn't fit. If several
+  wouldn't, it names just one, or one pair that shares a unit.
+- A correction that leaves the name's field as it was keeps the name exactly, even its tabs, its line
+  breaks and the spaces around it. A name that's edited is taken as the field shows it, and trimmed.
+- A correction marks the plan unsaved only if the name, the units or the depth changed.
+- Ctrl-S does nothing in a form or the list of labels. Ctrl-Q's "Save and quit" saves the plan
+  without what's in the form.
 - A label that's typed loses the spaces around it, even no-break ones. One in a file has to be exact,
   so an empty one, or one with a space, is bad.
 - A label's field starts with the label, and typing adds to it. Enter on a label that hasn't changed
