@@ -194,7 +194,7 @@ pub fn Editor.open_rack_form(edit self) {
 pub fn Editor.fill_rack_form(edit self, take form: RackForm) { @mode = :adding_rack(form) }
 
 pub fn Editor.add_rack(edit self, form: RackForm) {
-  claim if form.rack() returns rack and not (old @plan).has_rack_named(rack.name) {
+  claim if form.rack() returns rack and not (old @plan).has_rack_named(rack.name, none) {
     @shown is some(home) and @plan.has_added_rack(old @plan, home, rack) and @mode is :browsing
   } else {
     identical(@plan, old @plan) and @mode is :adding_rack(again) and again.mistake is not none

@@ -65,6 +65,9 @@ pub type Plan {
 // Why a device can't go somewhere.
 pub type Obstacle = too_deep | above_top | device(PlacedId)
 
+// Why a rack's devices wouldn't fit in it at another size.
+pub type Misfit = too_deep(Placement) | above_top(Placement) | collision(Placement, Placement)
+
 pub data NameTaken {}
 pub data RackNotEmpty {}
 
@@ -73,8 +76,20 @@ pub data LabelTaken { label: Label, holder: Placement, rack: Name }
 
 pub fn Plan.new() -> Plan { Plan {} }
 
-pub spec fn Plan.has_rack_named(self, name: Str) -> Bool {
-  any id: RackId { @racks.has(id) and is_same_name(@racks.at(id).name, name) }
+// Here and below, `owner` is a rack whose own name counts as free, since it's being corrected.
+pub spec fn Plan.has_rack_named(self, name: Str, owner: RackId?) -> Bool {
+  any id: RackId {
+    id != owner and @racks.has(id) and is_same_name(@racks.at(id).name, name)
+  }
+}
+
+fn Plan.check_name(self, name: Str, owner: RackId? = none) {
+  claim fails == @has_rack_named(name, owner)
+
+  key = unicode.name_key(name)
+  if @order.any(id => id != owner and unicode.name_key(@racks.at(id).name) == key) {
+    fail NameTaken {}
+  }
 }
 
 pub spec fn Plan.is_empty_rack(self, home: RackId) -> Bool {
@@ -82,12 +97,11 @@ pub spec fn Plan.is_empty_rack(self, home: RackId) -> Bool {
 }
 
 pub fn Plan.add_rack(edit self, take rack: Rack) -> RackId {
-  claim succeeds == not (old self).has_rack_named(rack.name)
+  claim succeeds == not (old self).has_rack_named(rack.name, none)
   claim if fails { identical(self, old self) }
   claim if succeeds { @has_added_rack(old self, result, rack) }
 
-  key = unicode.name_key(rack.name)
-  if @order.any(id => unicode.name_key(@racks.at(id).name) == key) { fail NameTaken {} }
+  @check_name(rack.name)
   id = @racks.add(rack)
   @order.push(id)
   id
@@ -101,6 +115,55 @@ pub fn Plan.remove_rack(edit self, home: RackId) {
   if not @homes.members_of(home).is_empty() { fail RackNotEmpty {} }
   _ = @racks.remove(home)
   @order.retain(id => id != home)
+}
+
+// True if all the devices in `home` would fit where they are, in a rack of this size.
+pub spec fn Plan.would_fit_in(self, home: RackId, rack: Rack) -> Bool {
+  every id: PlacedId {
+    if @homes.owner_of(id) == home {
+      rack.encloses(@placed.at(id)) and every other: PlacedId {
+        if other != id and @homes.owner_of(other) == home {
+          not rack.collides(@placed.at(id), @placed.at(other))
+        }
+      }
+    }
+  }
+}
+
+// Returns why they wouldn't, or none if they would.
+fn Plan.misfit(self, home: RackId, rack: Rack) -> Misfit? {
+  claim (result is none) == @would_fit_in(home, rack)
+
+  members = @homes.members_of(home)
+  for id in members {
+    placement = @placed.at(id)
+    if placement.device.depth > rack.depth { return :too_deep(placement) }
+    if not rack.encloses(placement) { return :above_top(placement) }
+  }
+
+  // A pair is blamed only if each would fit alone.
+  for id in members {
+    for other in members {
+      if other != id and rack.collides(@placed.at(id), @placed.at(other)) {
+        return :collision(@placed.at(id), @placed.at(other))
+      }
+    }
+  }
+
+  none
+}
+
+// Gives a rack another name and size.
+pub fn Plan.correct_rack(edit self, home: RackId, take rack: Rack) {
+  require @racks.has(home)
+  claim succeeds
+    == (not (old self).has_rack_named(rack.name, home) and (old self).would_fit_in(home, rack))
+  claim if fails { identical(self, old self) }
+  claim if succeeds { @has_corrected_rack(old self, home, rack) }
+
+  @check_name(rack.name, home)
+  if @misfit(home, rack) is some(misfit) { fail misfit }
+  @racks.at(home) = rack
 }
 
 // True if the device is in this rack, on these rails, and takes up this unit.
@@ -351,6 +414,11 @@ pub spec fn Plan.has_removed_rack(self, before: Plan, home: RackId) -> Bool {
   not @racks.has(home)
     and @order == before.order.filter(id => id != home)
     and @differs_only_in_rack(before, home)
+}
+
+// True if the only change is to this rack's name and size.
+pub spec fn Plan.has_corrected_rack(self, before: Plan, home: RackId, rack: Rack) -> Bool {
+  @racks.get(home) == rack and @order == before.order and @differs_only_in_rack(before, home)
 }
 
 // True if the only change is to this device's label.

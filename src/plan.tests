@@ -115,6 +115,51 @@ test "only an empty rack can be removed, and the others keep their order" {
   expect plan.order == others
 }
 
+test "a corrected rack keeps its place and its devices, and the snap goes by its new size" {
+  var (plan, home) = empty_rack()
+  other = plan.add_rack(Rack { ..small_rack, name: "A2" })
+  _ = plan.place(home, at(1, server, "db1"))
+  rack = Rack { name: "B7", units: 8, depth: 1100 }
+  plan.correct_rack(home, rack)
+  expect plan.order == [home, other] and plan.racks.at(home) == rack
+  expect plan.placed.values == [at(1, server, "db1")]
+  expect plan.lowest_fit(home, switch) == 1
+  expect plan.lowest_fit(home, Device { ..server, height: 6 }) == 3
+}
+
+test "a rack may keep its name or change its case, but can't take another's, and frees its own" {
+  var (plan, home) = empty_rack()
+  other = plan.add_rack(Rack { ..small_rack, name: "Café" })
+  expect plan.correct_rack(home, Rack { ..small_rack, name: "CAFE\u{301}" }) fails NameTaken {}
+  expect plan.correct_rack(home, Rack { ..small_rack, name: each("A1", "a1") }) succeeds
+  plan.correct_rack(home, Rack { ..small_rack, name: "B7" })
+  expect plan.correct_rack(other, small_rack) succeeds
+}
+
+test "a rack shrinks only as far as its highest and its deepest device" {
+  var (plan, home) = empty_rack()
+  _ = plan.place(home, at(1, panel))
+  _ = plan.place(home, at(3, server))
+  expect plan.correct_rack(home, Rack { name: "B7", units: 3, depth: 800 }) fails Misfit(
+    :above_top(Placement { bottom: 3, .. })
+  )
+  expect plan.correct_rack(home, Rack { name: "B7", units: 4, depth: 799 }) fails Misfit(
+    :too_deep(Placement { bottom: 3, .. })
+  )
+  expect plan.racks.at(home) == small_rack
+  expect plan.correct_rack(home, Rack { name: "B7", units: 4, depth: 800 }) succeeds
+}
+
+test "two devices that share a unit need both their depths, but those of other racks don't count" {
+  var (plan, home) = empty_rack()
+  other = plan.add_rack(Rack { ..small_rack, name: "A2" })
+  _ = plan.place(other, at(1, server))
+  _ = plan.place(home, at(1, Device { ..panel, height: 2 }))
+  _ = plan.place(home, at(2, switch))
+  expect plan.correct_rack(home, Rack { ..small_rack, depth: 399 }) fails Misfit(:collision(_, _))
+  expect plan.correct_rack(home, Rack { ..small_rack, depth: 400 }) succeeds
+}
+
 test "a label is taken in any case and in every rack, and a refusal changes nothing" {
   var (plan, home) = empty_rack()
   other = plan.add_rack(Rack { ..small_rack, name: "A2" })
