@@ -3,7 +3,7 @@
 import unicode
 import extra/tui { Color, Frame, Style }
 import ./editor { Editor }
-import ./rack { Millimeters, Placement, Rack, Side, Units }
+import ./rack { Millimeters, Placement, Rack, Side, Units, on_one_line }
 import ./wording
 
 const muted = Style { dim: true }
@@ -40,7 +40,7 @@ fn Layout.name_start(self, side: Side) -> Int {
 
 // Cuts or pads a name to its column, by the widths that a frame draws with.
 fn Layout.fit_name(self, name: Str) -> Text {
-  shown = tui.truncate(wording.on_one_line(name), @name)
+  shown = tui.truncate(on_one_line(name), @name)
   shown + " ".repeat(@name - tui.display_width(shown))
 }
 

@@ -12,12 +12,7 @@ pub data RackForm {
   mistake: Mistake? = none,
 }
 
-pub table Mistake | message: Str {
-  no_name         | "Give the rack a name."
-  name_taken      | "Another rack has that name."
-  bad_units       | "Units must be a whole number from 1 to 100."
-  bad_depth       | "Depth must be a whole number of millimeters above 0."
-}
+pub type Mistake = no_name | name_taken | bad_units | bad_depth
 
 // The racks in a room tend to be alike.
 pub fn RackForm.like(rack: Rack) -> RackForm {

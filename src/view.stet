@@ -5,9 +5,9 @@ import ./editor { Editor, Held, LabelSearch, Search }
 import ./elevation
 import ./label_form { LabelForm, Refusal, SeriesForm }
 import ./plan_file { PlanFile }
-import ./rack { Device }
+import ./rack { Device, on_one_line }
 import ./rack_form { Field, RackForm }
-import ./wording { on_one_line }
+import ./wording
 
 const units_per_page = 10
 const label_dialog_width = 72  // This has room for any label, and for the rule on one line.
@@ -244,7 +244,8 @@ fn adding_rack(edit editor: Editor, form: RackForm) {
       field("Units", edit draft.units),
       field("Usable depth (mm)", edit draft.depth),
     ].has(true)
-    ui.text(form.mistake?.message else "", ui.theme().error)
+    message = form.mistake.map(mistake => wording.mistake_message(mistake)) else ""
+    ui.text(on_one_line(message), ui.theme().error)
     ui.text("Enter add  Tab next field  Esc cancel", ui.theme().muted)
 
     if not draft.has_same_text(form) { draft.mistake = none }

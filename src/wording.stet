@@ -3,16 +3,7 @@ import ./editor { Editor, Held, Notice }
 import ./label_form { Refusal }
 import ./plan { PlacedId, Plan }
 import ./rack { Device, Placement, Rack, Side }
-
-// A name from a file may have tabs or line breaks, which would push other text out of its place.
-pub fn on_one_line(text: Str) -> Text {
-  var line = ""
-  for char in text.chars {
-    line.push_char(if char.is_space() { ' ' } else { char })
-  }
-
-  line
-}
+import ./rack_form { Mistake }
 
 pub fn name_of(placement: Placement) -> Text {
   label = placement.label else return placement.device.model
@@ -41,6 +32,15 @@ pub fn notice_status(notice: Notice) -> Text {
     :rack_not_empty => "Only an empty rack can be removed."
     :saved => "Saved."
     :not_saved(reason) => "Not saved: {reason}"
+  }
+}
+
+pub fn mistake_message(mistake: Mistake) -> Text {
+  match mistake {
+    :no_name => "Give the rack a name."
+    :name_taken => "Another rack has that name."
+    :bad_units => "Units must be a whole number from 1 to 100."
+    :bad_depth => "Depth must be a whole number of millimeters above 0."
   }
 }
 
