@@ -5,9 +5,9 @@ import ./catalog { Catalog }
 import ./label { Label }
 import ./label_form { LabelForm, SeriesForm, read_label }
 import ./label_search { find_labeled }
-import ./plan { NameTaken, Obstacle, PlacedId, Plan, RackId, RackNotEmpty }
+import ./plan { Misfit, NameTaken, Obstacle, PlacedId, Plan, RackId, RackNotEmpty }
 import ./rack { Device, Placement, Rack, Side, Units }
-import ./rack_form { Field, RackForm }
+import ./rack_form { Field, Mistake, RackForm }
 import ./series { Series, are_free }
 
 pub type Mode =
@@ -18,6 +18,7 @@ pub type Mode =
   | labeling(PlacedId, LabelForm)
   | finding(LabelSearch)
   | adding_rack(RackForm)
+  | correcting_rack(RackForm)
   | confirming_overwrite
   | confirming_quit
 
@@ -67,8 +68,8 @@ pub type Editor {
   // The cursor is in one of the plan's racks, whenever there is one.
   claim match @shown {
     some(home) => @plan.racks.has(home) and @unit <= @plan.racks.at(home).units
-    none =>
-      @plan.order.is_empty() and @mode is not :searching(_) | :placing(_) | :adding_series(_, _)
+    none => @plan.order.is_empty()
+      and @mode is not :searching(_) | :placing(_) | :adding_series(_, _) | :correcting_rack(_)
   }
 
   // The cursor is on a held device's side, and keeps its top in the rack unless it's too tall.
@@ -209,6 +210,60 @@ pub fn Editor.add_rack(edit self, form: RackForm) {
   @mode = :browsing
   @shown = home
   @unit = 1
+}
+
+pub fn Editor.open_correction_form(edit self) {
+  claim identical(self, Editor { ..old self, mode: @mode })
+
+  @mode = :correcting_rack(RackForm.to_correct(@rack()))
+}
+
+pub fn Editor.fill_correction_form(edit self, take form: RackForm) {
+  claim identical(self, Editor { ..old self, mode: @mode })
+
+  if @mode is :correcting_rack(_) { @mode = :correcting_rack(form) }
+}
+
+// Gives the rack that's shown the name and size in the form.
+pub fn Editor.correct_rack(edit self) {
+  claim @shown == old @shown and @side == old @side
+  claim if old @mode is :correcting_rack(form) and @shown is some(home) {
+    before = (old @plan).racks.at(home)
+    if form.correction_of(before) returns rack and (old @plan).can_correct(home, rack) {
+      @plan.has_corrected_rack(old @plan, home, rack)
+        and @mode is :browsing
+        and @unit == min(old @unit, rack.units)
+        and @has_unsaved_changes == (old @has_unsaved_changes or rack != before)
+    } else {
+      identical(self, Editor { ..old self, mode: @mode })
+        and @mode is :correcting_rack(again)
+        and again.mistake is not none
+    }
+  }
+
+  // Whatever is typed, no device is moved, removed or relabeled, and no other rack changes.
+  claim if @shown is some(home) { @plan.differs_only_in_rack(old @plan, home) }
+
+  :correcting_rack(form) = @mode else return
+  rack = form.correction_of(@rack()) catch mistake {
+    return @fill_correction_form(RackForm { ..form, mistake })
+  }
+
+  if rack != @rack() {
+    @plan.correct_rack(@home(), rack) catch e {
+      mistake: Mistake = match e {
+        NameTaken(_) => :name_taken
+        Misfit(misfit) => :misfit(misfit)
+      }
+
+      return @fill_correction_form(RackForm { ..form, mistake })
+    }
+
+    @has_unsaved_changes = true
+    @unit = min(@unit, rack.units)
+  }
+
+  @mode = :browsing
 }
 
 pub fn Editor.remove_rack(edit self) {

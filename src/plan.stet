@@ -118,7 +118,7 @@ pub fn Plan.remove_rack(edit self, home: RackId) {
 }
 
 // True if all the devices in `home` would fit where they are, in a rack of this size.
-pub spec fn Plan.would_fit_in(self, home: RackId, rack: Rack) -> Bool {
+spec fn Plan.would_fit_in(self, home: RackId, rack: Rack) -> Bool {
   every id: PlacedId {
     if @homes.owner_of(id) == home {
       rack.encloses(@placed.at(id)) and every other: PlacedId {
@@ -153,11 +153,14 @@ fn Plan.misfit(self, home: RackId, rack: Rack) -> Misfit? {
   none
 }
 
+pub spec fn Plan.can_correct(self, home: RackId, rack: Rack) -> Bool {
+  not @has_rack_named(rack.name, home) and @would_fit_in(home, rack)
+}
+
 // Gives a rack another name and size.
 pub fn Plan.correct_rack(edit self, home: RackId, take rack: Rack) {
   require @racks.has(home)
-  claim succeeds
-    == (not (old self).has_rack_named(rack.name, home) and (old self).would_fit_in(home, rack))
+  claim succeeds == (old self).can_correct(home, rack)
   claim if fails { identical(self, old self) }
   claim if succeeds { @has_corrected_rack(old self, home, rack) }
 

@@ -1,6 +1,7 @@
-// What's typed to describe a new rack.
+// What's typed to describe a new rack, or to correct one.
 import unicode
-import ./rack { Millimeters, Name, Rack, RackHeight }
+import ./plan { Misfit }
+import ./rack { Millimeters, Name, Rack, RackHeight, on_one_line }
 
 // A text that's offered hasn't been touched yet, so what's typed takes its place.
 pub data Field { text: Text, is_offered: Bool = false }
@@ -12,7 +13,7 @@ pub data RackForm {
   mistake: Mistake? = none,
 }
 
-pub type Mistake = no_name | name_taken | bad_units | bad_depth
+pub type Mistake = no_name | name_taken | bad_units | bad_depth | misfit(Misfit)
 
 // The racks in a room tend to be alike.
 pub fn RackForm.like(rack: Rack) -> RackForm {
@@ -20,6 +21,10 @@ pub fn RackForm.like(rack: Rack) -> RackForm {
     units: Field { text: "{rack.units}", is_offered: true },
     depth: Field { text: "{rack.depth}", is_offered: true },
   }
+}
+
+pub fn RackForm.to_correct(rack: Rack) -> RackForm {
+  RackForm { ..RackForm.like(rack), name: Field { text: on_one_line(rack.name) } }
 }
 
 pub fn RackForm.has_same_text(self, other: RackForm) -> Bool {
@@ -37,4 +42,10 @@ pub fn RackForm.rack(self) -> Rack {
     units: RackHeight.of(units) else fail Mistake.bad_units,
     depth: Millimeters.of(depth) else fail Mistake.bad_depth,
   }
+}
+
+// A name from a file may have tabs or spaces around it, which it keeps unless it's been edited.
+pub fn RackForm.correction_of(self, before: Rack) -> Rack {
+  rack = @rack()
+  if @name.text == on_one_line(before.name) { Rack { ..rack, name: before.name } } else { rack }
 }

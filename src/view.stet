@@ -10,7 +10,7 @@ import ./rack_form { Field, RackForm }
 import ./wording
 
 const units_per_page = 10
-const label_dialog_width = 72  // This has room for any label, and for the rule on one line.
+const wide_dialog_width = 72  // This has room for any label, and for the rule on one line.
 const line_breaks = ascii_set("\r\n")
 const notice_style = Style { color: :yellow, bold: true }
 
@@ -41,6 +41,7 @@ pub fn show(edit editor: Editor, edit file: PlanFile) {
     :labeling(_, form) => labeling(edit editor, form)
     :finding(search) => finding(edit editor, search)
     :adding_rack(form) => adding_rack(edit editor, form)
+    :correcting_rack(form) => correcting_rack(edit editor, form)
     :confirming_overwrite => confirming_overwrite(edit editor, edit file)
     :confirming_quit => confirming_quit(edit editor, edit file)
   }
@@ -93,7 +94,7 @@ fn overview(editor: Editor) {
     rack_panel(editor)
     status = wording.cursor_status(editor)
     keys = """
-      Type to find a device  Space catalog  Arrows cursor  Enter move  Del remove
+      Type a model  Space catalog  Arrows cursor  Enter move  Del remove  ^E edit rack
       ^T label  ^F find  Tab next rack  ^N new rack  ^X remove rack  ^S save  ^Q quit
       """
   }
@@ -114,6 +115,7 @@ fn browsing(edit editor: Editor) {
   if ui.is_pressed(:enter) { editor.pick_up() }
   if ui.is_pressed(:delete) { editor.remove() }
   if ui.is_pressed(:char('t'), mods: :ctrl) { editor.open_label_form() }
+  if ui.is_pressed(:char('e'), mods: :ctrl) { editor.open_correction_form() }
   if ui.is_pressed(:char('x'), mods: :ctrl) { editor.remove_rack() }
   ui.on_event(event => {
     match event {
@@ -182,7 +184,7 @@ fn placing(edit editor: Editor, held: Held) {
 
 fn adding_series(edit editor: Editor, device: Device, form: SeriesForm) {
   in_hand(editor, Held { device })
-  ui.dialog("series", "Place a series", width: :fixed(label_dialog_width), () => {
+  ui.dialog("series", "Place a series", width: :fixed(wide_dialog_width), () => {
     var draft = form
     is_submitted =
       [field("First label", edit draft.first_label), field("How many", edit draft.count)].has(true)
@@ -198,7 +200,7 @@ fn adding_series(edit editor: Editor, device: Device, form: SeriesForm) {
 
 fn labeling(edit editor: Editor, form: LabelForm) {
   overview(editor)
-  ui.dialog("label", "Label the device", width: :fixed(label_dialog_width), () => {
+  ui.dialog("label", "Label the device", width: :fixed(wide_dialog_width), () => {
     var draft = form
     is_submitted = field("Label", edit draft.label)
     refusal_line(form.refusal)
@@ -218,7 +220,7 @@ fn refusal_line(refusal: Refusal?) {
 
 fn finding(edit editor: Editor, search: LabelSearch) {
   overview(editor)
-  ui.dialog("find", "Find a label", width: :fixed(label_dialog_width), height: :percent(70), () => {
+  ui.dialog("find", "Find a label", width: :fixed(wide_dialog_width), height: :percent(70), () => {
     var typed = search.typed
     is_picked = ui.text_input("label", edit typed, placeholder: "Part of a label")
     ui.separator()
@@ -239,13 +241,7 @@ fn adding_rack(edit editor: Editor, form: RackForm) {
   overview(editor)
   ui.dialog("new rack", "New rack", () => {
     var draft = form
-    is_submitted = [
-      field("Name", edit draft.name),
-      field("Units", edit draft.units),
-      field("Usable depth (mm)", edit draft.depth),
-    ].has(true)
-    message = form.mistake.map(mistake => wording.mistake_message(mistake)) else ""
-    ui.text(on_one_line(message), ui.theme().error)
+    is_submitted = rack_fields(edit draft)
     ui.text("Enter add  Tab next field  Esc cancel", ui.theme().muted)
 
     if not draft.has_same_text(form) { draft.mistake = none }
@@ -253,6 +249,32 @@ fn adding_rack(edit editor: Editor, form: RackForm) {
     if is_submitted { editor.add_rack(draft) }
     if ui.is_pressed(:escape) { editor.cancel() }
   })
+}
+
+fn correcting_rack(edit editor: Editor, form: RackForm) {
+  overview(editor)
+  ui.dialog("edit rack", "Edit the rack", width: :fixed(wide_dialog_width), () => {
+    var draft = form
+    is_submitted = rack_fields(edit draft)
+    ui.text("Enter apply  Tab next field  Esc cancel", ui.theme().muted)
+
+    if not draft.has_same_text(form) { draft.mistake = none }
+    if draft != form { editor.fill_correction_form(draft) }
+    if is_submitted { editor.correct_rack() }
+    if ui.is_pressed(:escape) { editor.cancel() }
+  })
+}
+
+// Shows a rack's fields, with any mistake below them. Returns true at Enter.
+fn rack_fields(edit form: RackForm) -> Bool {
+  is_submitted = [
+    field("Name", edit form.name),
+    field("Units", edit form.units),
+    field("Usable depth (mm)", edit form.depth),
+  ].has(true)
+  message = form.mistake.map(mistake => wording.mistake_message(mistake)) else ""
+  ui.text(on_one_line(message), ui.theme().error)
+  is_submitted
 }
 
 // Returns true at Enter.

@@ -22,6 +22,7 @@ const backspace = "\x7f"
 const delete = "\x1b[3~"
 const clear_field = "\x15"
 const new_rack = "\x0e"
+const edit_rack = "\x05"
 const label_key = "\x14"
 const find_key = "\x06"
 const remove_rack = "\x18"
@@ -117,7 +118,9 @@ test "whatever is in a name, it stays in its column and leaves room for the stat
 test "the keys all fit on a screen of 80 columns" {
   var bench = Bench.new(two_racks())
   screen = bench.press("")
-  expect screen.contains("Enter move  Del remove")
+  expect screen.contains(
+    "Type a model  Space catalog  Arrows cursor  Enter move  Del remove  ^E edit rack"
+  )
     and screen.contains(
       "^T label  ^F find  Tab next rack  ^N new rack  ^X remove rack  ^S save  ^Q quit"
     )
@@ -152,6 +155,7 @@ test "a screen of any size can be drawn" {
       "ser",
       "blade\r",
       new_rack,
+      "{edit_rack}\t1\r",
       "{label_key}?\r",
       "{label_key}a\r{find_key}",
       "swi\r{label_key}",
@@ -330,6 +334,62 @@ test "only an empty rack can be removed, and a plan can end up with none" {
   expect bench.press("{new_rack}C1\r").contains("C1: 42U, 1000 mm deep")
 }
 
+test "a correction that's too small for the devices is refused whole, and says which" {
+  (size, refusal) = each(
+    ("2\t1000", "Patch Panel in U3 would reach above the top unit."),
+    ("1\t1000", "[db] Deep Server in U1-U2 would reach above the top unit."),
+    ("6\t799", "[db] Deep Server in U1-U2 needs a depth of 800 mm."),
+  )
+  var bench = Bench.new(two_racks())
+  screen = bench.press("{label_key}db\r{save_key}{home}")
+  expect bench.press("{edit_rack}x\t{size}\r").contains(refusal)
+  expect bench.press(escape) == screen
+  expect bench.press("{edit_rack}\t3\t800\r").contains("[unsaved] A1: 3U, 800 mm deep")
+}
+
+test "a correction is refused if two devices could no longer share their unit" {
+  var bench = Bench.new(two_racks())
+  expect bench.press("\tpan\r\rswi\r\r{edit_rack}\t\t399\r")
+    .contains("Patch Panel in U1 and Short Switch in U1 need 400 mm together.")
+  expect bench.press("{clear_field}400\r").contains("U1 has 0 mm free.")
+}
+
+test "a correction's refusal stays until its text changes" {
+  var bench = Bench.new(two_racks())
+  expect bench.press("{edit_rack}\t\t0\r{left}").contains("Depth must be a whole number")
+  expect not bench.press("9").contains("Depth must be a whole number")
+}
+
+test "each correction starts afresh from the rack, even if it's typed ahead" {
+  var bench = Bench.new(two_racks())
+  expect bench.press("{edit_rack}{home}z\t{left}1{escape}").contains("╭ A1: 6U")
+  expect bench.press("{edit_rack}{home}x\t{home}1\r\t{edit_rack}y\t7\r{edit_rack}z\r")
+    .contains("B1yz: 7U, 600 mm deep")
+  expect bench.press("\t").contains("xA1: 16U, 1000 mm deep")
+}
+
+test "a name from a file is shown on one line, and is kept exactly unless it's edited" {
+  name: Text = each(" A 1 ", "A\t1", "A\n1\r\n", "A\u{a0}1", "A\u{2028}1")
+  var plan = Plan.new()
+  _ = plan.add_rack(Rack { ..small_rack, name })
+  var bench = Bench.new(plan)
+  expect shown_in_field(bench.press(edit_rack), "Name") == "A 1"
+  expect not bench.press("\r").contains("[unsaved]")
+  _ = bench.press("{edit_rack}\t7\r")
+  expect bench.editor.rack() == Rack { name, units: 7, depth: 1000 }
+  _ = bench.press("{edit_rack} \r")
+  expect bench.editor.rack().name == "A 1"
+}
+
+test "whatever a rack's name and size, Ctrl-E and Enter change nothing" (rack: Rack) {
+  var plan = Plan.new()
+  _ = plan.add_rack(rack)
+  var bench = Bench.new(plan)
+  _ = bench.press("{edit_rack}\r")
+  expect bench.editor.mode is :browsing and bench.editor.rack() == rack
+  expect not bench.editor.has_unsaved_changes
+}
+
 test "Ctrl-T on an empty place, or on a device that's being moved, does nothing" {
   var bench = Bench.new(two_racks())
   screen = bench.press(each(right, "\r"))
@@ -426,13 +486,13 @@ test "with no label listed Enter does nothing, and Esc leaves the cursor where i
 }
 
 test "saving and quitting work in each dialog as in a new rack's form" {
-  keys = each(new_rack, label_key, "swi\r{label_key}", find_key)
+  keys = each(new_rack, edit_rack, label_key, "swi\r{label_key}", find_key)
   var bench = Bench.new(two_racks())
   screen = bench.press("{save_key}swi\r\r{keys}x")
   expect bench.press(save_key) == screen and saved_device_count() == 3
   _ = bench.press("{each(quit_key, ctrl_c)}\r")
   expect bench.session.has_quit() and saved_device_count() == 4
-  expect not Fs.files["plan.json"].contains("label")
+  expect not Fs.files["plan.json"].contains("label") and not Fs.files["plan.json"].contains("A1x")
 }
 
 fn saved_device_count() -> Size { plan_file.open("plan.json").1.placed.size() }
@@ -446,6 +506,9 @@ test "each kind of change is marked as unsaved, until it's saved" {
     delete,
     "{new_rack}C1\r",
     "\t{remove_rack}",
+    "{edit_rack}x\r",
+    "{edit_rack}\t7\r",
+    "{edit_rack}\t\t999\r",
     "{label_key}a\r",
     "swi\r{label_key}\r",
   )
@@ -506,7 +569,7 @@ test "quitting asks only if there are unsaved changes, even from a dialog" {
   expect unchanged.session.has_quit()
 
   expect changed.press(
-    "{delete}{each("", "swi", new_rack, find_key, label_key, "swi\r{label_key}")}{key}"
+    "{delete}{each("", "swi", new_rack, edit_rack, find_key, label_key, "swi\r{label_key}")}{key}"
   ).contains("aren't saved")
   expect changed.press(escape).contains("[unsaved]") and not changed.session.has_quit()
 }
@@ -546,6 +609,7 @@ test "whatever keys are pressed, the cursor is in the rack and no change passes 
     "blade",
     "7",
     new_rack,
+    edit_rack,
     label_key,
     find_key,
     remove_rack,
@@ -570,6 +634,7 @@ test "no run of the editor's own keys replaces someone else's save" (choices: Li
     backspace,
     clear_field,
     new_rack,
+    edit_rack,
     label_key,
     find_key,
     quit_key,

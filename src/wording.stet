@@ -19,6 +19,8 @@ pub fn span(placement: Placement) -> Text {
   "U{placement.bottom}-U{placement.top()}"
 }
 
+fn name_and_span(placement: Placement) -> Text { "{name_of(placement)} in {span(placement)}" }
+
 // A line in the list of labels.
 pub fn label_and_place(plan: Plan, id: PlacedId) -> Text {
   placement = plan.placed.at(id)
@@ -41,6 +43,10 @@ pub fn mistake_message(mistake: Mistake) -> Text {
     :name_taken => "Another rack has that name."
     :bad_units => "Units must be a whole number from 1 to 100."
     :bad_depth => "Depth must be a whole number of millimeters above 0."
+    :misfit(:too_deep(placement)) =>
+      "{name_and_span(placement)} needs a depth of {placement.device.depth} mm."
+    :misfit(:above_top(placement)) => "{name_and_span(placement)} would reach above the top unit."
+    :misfit(:collision(a, b)) => "{name_and_span(a)} and {name_and_span(b)} need {a.device.depth + b.device.depth} mm together."
   }
 }
 
@@ -123,7 +129,7 @@ fn no_room(rack: Rack, device: Device, name: Str) -> Text {
 }
 
 fn collision(rack: Rack, device: Device, other: Placement) -> Text {
-  name = "{name_of(other)} in {span(other)}"
+  name = name_and_span(other)
   if other.device.side == device.side { return "{name} is on the same rails" }
   "it needs {device.depth} mm, and {name} leaves {rack.depth - other.device.depth} mm"
 }
