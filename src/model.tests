@@ -22,6 +22,7 @@ pub type Key =
   | save
   | find(Device)  // Types the whole name.
   | add_rack(Rack)  // Fills in the whole form.
+  | correct_rack(name: Text, units: Int, depth: Int)  // Replaces the whole form.
   | label(Text)  // Replaces the text of a label's field, and presses Enter.
   | series(first: Text, count: Int)  // Fills in the whole form.
   | go_to_label(text: Text, downs: Size)  // Types in the list, and presses Down and Enter.
@@ -44,8 +45,8 @@ pub data Model {
   side: Side = :front,
   is_unsaved: Bool = false,
   notice: Text? = none,
-  // What a dialog that's still up says.
-  refusal: Text? = none,
+  // All that a dialog that's still up may say.
+  refusals: List<Text> = [],
 }
 
 fn is_in(placement: Placement, unit: Int) -> Bool {
@@ -115,8 +116,8 @@ pub fn Model.preview(self) -> Placement? {
 
 // Returns false, and does nothing, for a key that would edit the search or that needs a rack.
 pub fn Model.press(edit self, key: Key) -> Bool {
-  if @refusal is not none {
-    if key is :escape { @refusal = none }
+  if not @refusals.is_empty() {
+    if key is :escape { @refusals = [] }
     return key is :escape
   }
 
@@ -127,7 +128,8 @@ pub fn Model.press(edit self, key: Key) -> Bool {
     :searching(_, _) => key is :up | :down | :tab | :shift_tab | :enter | :escape | :save
     :placing(device, origin) if key is :series(_, _) =>
       origin is none and @fits(Placement { device, bottom: @unit })
-    :placing(_, _) => key is not :find(_) | :add_rack(_) | :label(_) | :go_to_label(_, _)
+    :placing(_, _) =>
+      key is not :find(_) | :add_rack(_) | :correct_rack(_, _, _) | :label(_) | :go_to_label(_, _)
   }
 
   if not is_modeled { return false }
@@ -156,8 +158,10 @@ pub fn Model.press(edit self, key: Key) -> Bool {
     (:space, :placing(_, _)) => @snap()
     (:enter, :placing(device, origin)) =>
       @put_down(Placement { device, bottom: @unit, label: origin?.1.label }, origin)
-    (:series(first, count), :placing(device, _)) =>
-      @refusal = @add_series(device, first.trim(), count)
+    (:series(first, count), :placing(device, _)) => if @add_series(device, first.trim(), count)
+        is some(refusal) {
+      @refusals = [refusal]
+    }
     (:series(_, _), _) | (_, :placing(_, _)) => {}
 
     (:left, _) => @side = :front
@@ -177,6 +181,7 @@ pub fn Model.press(edit self, key: Key) -> Bool {
       @racks.push(ModelRack { rack })
       (@shown, @unit, @is_unsaved) = (@racks.size - 1, 1, true)
     }
+    (:correct_rack(name, units, depth), _) => @refusals = @correct_rack(name.trim(), units, depth)
     (:remove_rack, _) => @remove_rack()
     (:go_to_label(text, downs), _) => @go_to_label(text.trim().upper_ascii(), downs)
     (:label(text), _) => @relabel(text.trim())
@@ -233,8 +238,8 @@ fn Model.label_refusal(self, text: Str, owner: Placement?) -> Text? {
 
 fn Model.relabel(edit self, text: Str) {
   placement = @under_cursor() else panic("this key is modeled only on a device")
-  @refusal = @label_refusal(text, placement)
-  if @refusal is not none or text == (placement.label else "") { return }
+  if @label_refusal(text, placement) is some(refusal) { @refusals = [refusal] }
+  if not @refusals.is_empty() or text == (placement.label else "") { return }
   @racks[@shown].placements.retain(other => other != placement)
   @racks[@shown].placements.push(Placement { ..placement, label: Label.of(text) })
   @is_unsaved = true
@@ -288,12 +293,53 @@ fn Model.go_to_label(edit self, text: Str, downs: Size) {
   }
 
   if listed.is_empty() {
-    @refusal = "No label matches."
+    @refusals = ["No label matches."]
     return
   }
 
   (position, placement) = listed[min(downs, listed.size - 1)]
   (@shown, @unit, @side) = (position, placement.bottom, placement.device.side)
+}
+
+// Returns all that a refusal may say, which is nothing if there's none.
+fn Model.correct_rack(edit self, name: Str, units: Int, depth: Int) -> List<Text> {
+  if name == "" { return ["Give the rack a name."] }
+  if units < 1 or units > 100 { return ["Units must be a whole number from 1 to 100."] }
+  if depth < 1 {
+    return ["Depth must be a whole number of millimeters above 0."]
+  }
+
+  for position, other in @racks {
+    if position != @shown and other.rack.name.upper_ascii() == name.upper_ascii() {
+      return ["Another rack has that name."]
+    }
+  }
+
+  var refusals = List<Text>()
+  for unit in 1..=@rack().units {
+    here = @mounted().filter(placement => is_in(placement, unit))
+    names = here.map(placement => "{named(placement)} in {span(placement)}")
+    for at, placement in here {
+      if unit > units { refusals.push("{names[at]} would reach above the top unit.") }
+      if placement.device.depth > depth {
+        refusals.push("{names[at]} needs a depth of {placement.device.depth} mm.")
+      }
+    }
+
+    total = here.sum(placement => Int(placement.device.depth))
+    if here.size == 2 and total > depth {
+      for pair in [names, names.reversed()] {
+        refusals.push("{pair.join(" and ")} need {total} mm together.")
+      }
+    }
+  }
+
+  if not refusals.is_empty() { return refusals }
+  rack = Rack { name, units, depth }
+  if rack != @rack() { @is_unsaved = true }
+  @racks[@shown].rack = rack
+  if @unit > units { @unit = units }
+  []
 }
 
 fn Model.remove_rack(edit self) {
@@ -420,7 +466,7 @@ pub fn Model.drawn_unit(self, unit: Int, columns: Size) -> DrawnUnit {
   DrawnUnit { ..drawn, side_view: cells.join("") }
 }
 
-// What a key does to a field of the new rack's form.
+// What a key does to a field of a rack's form.
 pub type FieldKey = insert(Text) | backspace | delete | left | right | home | end | nothing
 
 // The text on each side of the cursor.

@@ -787,10 +787,16 @@ fn shown_in_field(screen: Str, title: Str) -> Text {
 
 test "after each key, the form's fields agree with a plain model" (choices: List<u8>) {
   var bench = if each(true, false) { bench_with_empty_rack() } else { Bench.new(Plan.new()) }
-  _ = bench.press(new_rack)
+  (opening, name) = if bench.editor.shown is none {
+    (new_rack, "")
+  } else {
+    each((new_rack, ""), (edit_rack, "A1"))
+  }
+
+  _ = bench.press(opening)
   var focus = 0
   var fields = [
-    ModelField { before: "", is_offered: false },
+    ModelField { before: name, is_offered: false },
     ModelField { before: "42", is_offered: true },
     ModelField { before: "1000", is_offered: true },
   ]
@@ -849,11 +855,11 @@ const single_keys: List<Key> = [
 ]
 
 // Single keys alone would seldom fill a rack or finish a move, so some choices are a few in a row.
-fn keys_for(choice: u8, detail: u8, step: Int) -> List<Key> {
+fn keys_for(choice: u8, detail: u8, step: Int, model: Model) -> List<Key> {
   device = drawn_devices[detail % drawn_devices.size]
   key = single_keys[detail % single_keys.size]
   label = drawn_labels[detail % drawn_labels.size]
-  match choice % 15 {
+  match choice % 17 {
     0 => [:find(device), :enter, :enter]
     1 => [:find(device), :enter, :up, :enter]
     2 => [:find(device), :enter, :down]
@@ -864,21 +870,45 @@ fn keys_for(choice: u8, detail: u8, step: Int) -> List<Key> {
       :add_rack(Rack {
         name: "R{step}",
         units: detail / 3 % 12 + 1,
-        depth: drawn_depths[choice / 15 % drawn_depths.size],
+        depth: drawn_depths[choice / 17 % drawn_depths.size],
       }),
     ]
     7 | 8 => [:label(label), :escape]
     9 | 10 => [
       :find(device),
       :enter,
-      if choice % 15 == 9 { :space } else { :up },
-      :series(label, choice / 15 % 5),
+      if choice % 17 == 9 { :space } else { :up },
+      :series(label, choice / 17 % 5),
       :escape,
       :escape,
     ]
-    11 => [:go_to_label(["", "A", " a1", "9", "z"][detail % 5], choice / 15 % 3), :escape]
+    11 => [:go_to_label(["", "A", " a1", "9", "z"][detail % 5], choice / 17 % 3), :escape]
+    12 | 13 if not model.racks.is_empty() => [
+      correction_for(choice, detail, model.racks[model.shown]),
+      :escape,
+    ]
     else => [key]
   }
+}
+
+// Most of these sizes are just enough, or not quite enough, for what's in the rack.
+fn correction_for(choice: u8, detail: u8, shown: ModelRack) -> Key {
+  ModelRack { rack, placements } = shown
+  var top = 1, deepest = 1
+  for unit in 1..=rack.units {
+    here = placements.filter(placement => placement.covers(unit))
+    if not here.is_empty() { top = unit }
+    deepest = max(deepest, here.sum(placement => Int(placement.device.depth)))
+  }
+
+  names: List<Text> = [rack.name, rack.name, rack.name, rack.name, "a1", " B1 ", "C1", " "]
+  units: List<Int> = [rack.units, rack.units, top, top, top - 1, top + 3, 42, 100, 101]
+  depths: List<Int> = [rack.depth, rack.depth, deepest, deepest - 1, deepest - 1, 1100, 0]
+  :correct_rack(
+    names[choice / 17 % names.size],
+    units[detail % units.size],
+    depths[detail % depths.size],
+  )
 }
 
 fn typed(key: Key) -> Text {
@@ -903,6 +933,7 @@ fn typed(key: Key) -> Text {
     :series(first, count) => "{label_key}{first}\t{count}\r"
     :go_to_label(text, downs) => "{find_key}{text}{down.repeat(downs)}\r"
     :label(text) => "{label_key}{clear_field}{text}\r"
+    :correct_rack(name, units, depth) => "{edit_rack}{clear_field}{name}\t{units}\t{depth}\r"
     :add_rack(rack) =>
       "{new_rack}{rack.name}\t{clear_field}{rack.units}\t{clear_field}{rack.depth}\r"
   }
@@ -976,20 +1007,36 @@ fn expect_drawing(frame: Frame, model: Model) {
   }
 }
 
+// Returns what a correction's form says below its fields, which may take several lines.
+fn refusal_in_form(screen: Str) -> Text {
+  lines = screen.lines()
+  depth = lines.find_where(line => line.contains("Usable depth")) else panic("no form is up")
+  hints = lines.find_where(line => line.contains("Enter apply")) else panic("the form has no hints")
+  column = lines[depth].cut_text("Usable depth").0.char_count()
+  lines[depth + 1..hints]
+    .map(line => "{text_of(line.char_list()[column..]).cut_text("│").0.trim()}")
+    .join(" ")
+}
+
 fn expect_agreement(choices: [(u8, u8)]) {
   var bench = Bench.new(two_racks(), (120, 14), drawn_devices)
   _ = bench.press(save_key)
   racks = racks_of(two_racks())
   var model = Model { catalog: copy drawn_devices[..], racks, saved: racks }
   for step, (choice, detail) in choices {
-    for key in keys_for(choice, detail, step) {
+    for key in keys_for(choice, detail, step, model) {
       if not model.press(key) { continue }
       frame = bench.frame_after(typed(key))
       expect in_order(racks_of(bench.editor.plan)) == in_order(model.racks)
       expect in_order(racks_of(plan_file.open("plan.json").1)) == in_order(model.saved)
       expect bench.editor.has_unsaved_changes == model.is_unsaved
-      if model.refusal is some(refusal) {
-        expect frame.text().contains("│ {refusal} ")
+      if not model.refusals.is_empty() {
+        if key is :correct_rack(_, _, _) {
+          expect model.refusals.has(refusal_in_form(frame.text()))
+        } else {
+          expect model.refusals.any(refusal => frame.text().contains("│ {refusal} "))
+        }
+
         continue
       }
 
