@@ -752,6 +752,75 @@ test "a series with a blank label has no labels, even in the file" {
   expect not Fs.files["plan.json"].contains("label")
 }
 
+fn title_of(screen: Str) -> Text { screen.lines()[0].trim_prefix("╭").cut_text("─").0.trim() }
+
+fn rename_and_enlarge(edit bench: Bench) {
+  form = bench.press("GPU Server 4U\r\r{label_key}gpu1\r{save_key}{edit_rack}")
+  expect ["Name", "Units", "Usable depth (mm)"].map(title => shown_in_field(form, title))
+    == ["A1", "10", "1000"]
+  expect title_of(bench.press("{backspace}{backspace}B7\r"))
+    == "[unsaved] B7: 10U, 1000 mm deep (rack 1 of 2)"
+  expect listed(bench.press(find_key)) == ["gpu1 at U1-U4 of B7"]
+  _ = bench.press(escape)
+
+  expect search_status(edit bench, "Storage Array 60-bay").starts_with("No room in B7")
+  expect search_status(edit bench, "Leaf Switch 25G") == "Leaf Switch 25G would snap to U5."
+  expect status_of(bench.press("{edit_rack}\t12\t1400\r"))
+    == "U1-U4: [gpu1] GPU Server 4U (4U, 900 mm, front). U1 has 500 mm free."
+  expect search_status(edit bench, "Storage Array 60-bay")
+    == "Storage Array 60-bay would snap to U5-U8."
+  expect search_status(edit bench, "Leaf Switch 25G") == "Leaf Switch 25G would snap to U1."
+}
+
+// Searches for the model, and places nothing.
+fn search_status(edit bench: Bench, model: Str) -> Text {
+  status = status_of(bench.press(model))
+  _ = bench.press(escape)
+  status
+}
+
+test "a rack is renamed, enlarged, saved and opened again, and another is made smaller" {
+  var bench = sample_bench()
+  rename_and_enlarge(edit bench)
+
+  _ = bench.press(save_key)
+  reopened = plan_file.open("plan.json").1
+  expect racks_of(reopened).map(saved => (saved.rack, saved.placements.size)) == [
+    (Rack { name: "B7", units: 12, depth: 1400 }, 1),
+    (Rack { name: "A2", units: 6, depth: 1000 }, 0),
+  ]
+  first_row =
+    Fs.files["plan.json"].utf8_lossy().lines().first_where(line => line.contains(`{"unit"`))
+  expect first_row?.trim() == `{"unit":12,"empty_down_to":5},`
+  title = "B7: 12U, 1400 mm deep (rack 1 of 2)"
+  var second = Bench.new(reopened)
+  expect title_of(second.press("")) == title
+
+  expect bench.press("{edit_rack}{clear_field}a2\r").contains("Another rack has that name.")
+  expect bench.press("{clear_field}\r").contains("Give the rack a name.")
+  expect bench.press("C1\t101\r").contains("Units must be a whole number from 1 to 100.")
+  expect title_of(bench.press(escape)) == title
+
+  expect title_of(bench.press("{edit_rack}\r")) == title and bench.editor.mode is :browsing
+  expect title_of(bench.press("{edit_rack}{clear_field}b7\r"))
+    == "[unsaved] b7: 12U, 1400 mm deep (rack 1 of 2)"
+
+  screen = bench.press("\t{home}{right}{edit_rack}\t4\t600\r")
+  expect title_of(screen) == "[unsaved] A2: 4U, 600 mm deep (rack 2 of 2)"
+  expect status_of(screen) == "U4 rear: empty, with 600 mm free."
+}
+
+test "Ctrl-E does nothing with a device in hand, or with no racks" {
+  (start, keys, status) = each(
+    (sample_bench(), "Patch Panel 24-port\r", "Patch Panel 24-port fits at U1"),
+    (sample_bench(), "Patch Panel 24-port\r\r\r", "Patch Panel 24-port fits at U1"),
+    (Bench.new(Plan.new()), escape, "This plan has no racks."),
+  )
+  var bench = start
+  screen = bench.press(keys)
+  expect screen.contains(status) and bench.press(edit_rack) == screen
+}
+
 // The rest of this file presses drawn keys in both the editor and the model in model.tests.
 
 const field_keys: List<(Text, FieldKey)> = [

@@ -50,6 +50,8 @@ try:
     press("\x14spare\r", "[spare]")
     press("\x06", "Find")
     press("r999-u7\r", "R999:")
+    press("\x05-b\t\t799\r", "together.")
+    press("\x15800\r", "R999-b:")
     press("\x0eNew\r", "empty,")
     press("model 7\r\x14" + "1" * 37 + "001\t100\r", "100]")
     press("\x13", "Saved.")
@@ -62,6 +64,7 @@ with open("plan.json") as plan:
     racks = json.load(plan)["racks"]
 assert len(racks) == 1002
 assert racks[0]["elevation"][0] == {"unit": 100, "rear": "Model 49999", "rear_label": "spare"}
+assert (racks[1000]["name"], racks[1000]["depth_mm"], len(racks[1000]["devices"])) == ("R999-b", 800, 198)
 assert racks[1000]["elevation"][-1] == {
     "unit": 1, "front": "Box front", "rear": "Box rear", "front_label": label("R999", 1)}
 assert [entry["label"] for entry in racks[1001]["devices"]] == [
