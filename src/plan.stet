@@ -135,19 +135,27 @@ fn Plan.misfit(self, home: RackId, rack: Rack) -> Misfit? {
   claim (result is none) == @would_fit_in(home, rack)
 
   members = @homes.members_of(home)
-  for id in members {
+  for at, id in members {
+    invariant every done in members[..at] { rack.encloses(@placed.at(done)) }
+
     placement = @placed.at(id)
     if placement.device.depth > rack.depth { return :too_deep(placement) }
     if not rack.encloses(placement) { return :above_top(placement) }
   }
 
   // A pair is blamed only if each would fit alone.
-  for id in members {
-    for other in members {
-      if other != id and rack.collides(@placed.at(id), @placed.at(other)) {
-        return :collision(@placed.at(id), @placed.at(other))
+  for at, id in members {
+    invariant every done in members[..at] {
+      every other in members {
+        other == done or not rack.collides(@placed.at(done), @placed.at(other))
       }
     }
+
+    placement = @placed.at(id)
+    other = members.first_where(
+      other => other != id and rack.collides(placement, @placed.at(other))
+    ) else continue
+    return :collision(placement, @placed.at(other))
   }
 
   none
