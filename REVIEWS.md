@@ -57,3 +57,61 @@ These are as NOTES.md or README.md says, but could hurt a user.
   which every word matches every model took 53 s, but I don't think that a user would have one.
 
 I ran as root, so I couldn't try a plan or a folder that the user may not write.
+
+## 2027-01-07, at 5cf867c
+A second look at the same code, where the review above didn't go. I ran the built program in a
+terminal, and found one small bug. I didn't try the lost Esc again, and it hasn't been mended.
+
+### Bug: a whole name that's pasted can list another model first
+It takes a doubled space in the name, and another model with the same words, so it will be rare.
+
+**Input.** A plan with an empty rack A (10U, 1000 mm), and this catalog, with two spaces after `LC` in
+its last row:
+
+    model,height_u,depth_mm,mount
+    Fiber Panel SC to LC,1,100,front
+    Fiber Panel LC  to SC,2,350,front
+
+While browsing, paste `Fiber Panel LC  to SC`, exactly as the catalog has it. Press Enter twice and Ctrl-S.
+
+**Right answer.** The 2U, 350 mm panel is placed at U1-U2. README.md says that a search for a model's
+whole name lists that model first, and NOTES.md says so too. It is placed if the same text is typed,
+or pasted after Space has opened the list.
+
+**What it did.** It listed Fiber Panel SC to LC first, and placed and saved that, as 1U and 100 mm.
+The order of the rows makes no difference.
+
+The wrong panel was also placed with a no-break space or a line break in place of the two spaces, when
+the name was typed as the screen shows it. With the line break, pasting the name didn't help either.
+
+### For the owner to decide
+No rule forbids these, but they could hurt a user.
+- **A no-break space in the search hides a model that's there.** With the sample catalog, I pasted
+  `GPU Server 4U` with no-break spaces, as a web page may give it. It looks the same on the screen, but
+  the answer was "Nothing in the catalog matches." A Chinese keyboard's wide space does that too. A
+  catalog's `C9300‑48P`, with a no-break hyphen, isn't found by `c9300-48p`.
+- **Ctrl-R also replaces what was saved after the question came up.** While one editor was asking,
+  another opened the plan, placed a panel and saved. Ctrl-R then erased the panel without asking again.
+- **A hangup or SIGTERM drops a save that's under way.** With 1,000 full racks, a hangup 0.3 s after
+  Ctrl-S left the old file, whole but without the change. One after 0.45 s left the new file.
+- **A save splits a plan that has a hard link.** Two editors, one on each name, both said "Saved.", and
+  neither was told of the other's change.
+- **A long model name pushes the numbers off the status line.** At 80 columns, a name of 120 characters
+  and a label hid the unit's free depth, and the lowest fit after "Can't go at".
+
+### What else I tried, and found right
+- 120 sessions of 120 random keys, each sent both a key at a time and typed ahead, with a pause around
+  each Esc. The screens at those pauses and the saved plans were the same both ways.
+- Permissions, as a process that can't override them: a read-only plan or folder, an unreadable plan,
+  and a colleague's plan in a sticky folder. Each was refused with a reason, and "Save and quit" stayed
+  open. So was a save that was too large for a file size limit, which left the old file whole.
+- A save kept the plan's mode, access list and extended attributes. It kept the owner too, unless the
+  process wasn't allowed to give a file away.
+- A link that's pointed elsewhere, and a folder that's swapped or made again, while the plan is open.
+  Paths that are long or not UTF-8, swapped arguments, and one file as both the catalog and the plan.
+- Catalogs with CR endings, semicolons, UTF-16, Windows-1252, and depths such as `1.050` and `1,050`.
+  Each was refused. An empty file, or one device with no header, opens as an empty catalog.
+- Searches in Greek, Turkish, Russian, Chinese and Korean. Odd numbers, tabs and undo in a rack's form.
+  Series from `a0099`, `r1.9` and `9`. A correction and the question on quitting, down to 40 by 8.
+- With 198,000 labels, Ctrl-F, 13 letters and Enter took under 1 s. After 900 more keys and 15 saves
+  the editor held 380 MB. A temporary file that a kill left behind was gone after later saves.
