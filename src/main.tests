@@ -4,6 +4,7 @@ import io
 import sockets { FakeSignals }
 import system { FakeDisk, FakeEnv, FakeLog, FakeStdin, FakeStdout }
 import unix { FakeTerminal }
+import extra/tui
 import ./rack { Rack }
 
 const catalog_csv = "model,height_u,depth_mm,mount\nDeep Server,2,800,front\n"
@@ -186,4 +187,51 @@ test "a plan that exists isn't written at the start, and opens even if it's read
   Stdin.after(1s, "\x11")
   expect main() == 0 and Stdout.out.contains("A1:")
   expect Fs.changes_tried == changes and Fs.files["plans/old.json"] == contents
+}
+
+const sample_catalog: Str = embed "../catalog.csv"
+const empty_rack = `{"racks":[{"name":"A","units":6,"depth_mm":1000,"devices":[]}]}`
+
+// Opens the plan and types each piece at once, with a pause before the next. Returns the last
+// screen.
+fn screen_after(pieces: [Text]) -> Text {
+  Stdout.out = []
+  Stdin.stays_open = false
+  for at, piece in pieces { Stdin.after(2s * (at + 1), piece) }
+  Stdin.after(2s * (pieces.size + 1), "\x0c")  // Ctrl-L only redraws, and then the input ends.
+  _ = main()
+
+  var screen = tui.Pane.new(120, 24, 0)
+  _ = screen.push(Stdout.out.cut_bytes("\x1b[?1049l").0)  // This leaves the full screen.
+  screen.frame(0).text()
+}
+
+fn start_with_empty_rack() {
+  run_as_written()
+  Terminal.columns = 120
+  io.save("catalog.csv", sample_catalog)
+  io.save("plan.json", empty_rack)
+}
+
+fn status_of(screen: Str) -> Text { screen.lines()[20].trim() }
+
+test "a device in hand is canceled by an Esc that comes together with the next key" {
+  start_with_empty_rack()
+  screen = screen_after(["patch\r", "\x1bg", "pu\r\r"])
+  expect status_of(screen) == "U1-U4: GPU Server 4U (4U, 900 mm, front). U1 has 100 mm free."
+  expect not screen.contains("Patch Panel")
+}
+
+test "a correction and a move are canceled by an Esc that comes together with the next key" {
+  start_with_empty_rack()
+  correction: List<Text> = ["\x052", "\x1bg", "pu\r"]
+  screen = screen_after(correction)
+  expect screen.starts_with("╭ A: 6U, 1000 mm deep (rack 1 of 1) ─")
+  expect status_of(screen) == "GPU Server 4U fits at U1-U4, its lowest fit."
+
+  moved = screen_after(correction + ["\r", "\r\x1b[A\x1b[A", "\x1b\x13"])
+  expect status_of(moved) == "Saved." and moved.contains("Type a model")
+  expect plan_file.open("plan.json").1.placed.values is [server]
+    and server.device.model == "GPU Server 4U"
+    and server.bottom == 1
 }
