@@ -235,3 +235,54 @@ test "a correction and a move are canceled by an Esc that comes together with th
     and server.device.model == "GPU Server 4U"
     and server.bottom == 1
 }
+
+// Each of these leaves something up that Esc cancels, apart from the first.
+const openings: List<Text> = [
+  "",
+  "patch",
+  "patch\r",
+  "patch\r\x1b[A\x14pp1\t2",  // a series, above the lowest fit
+  "patch\r\r\r\x1b[A",        // a move
+  "patch\r\r\x14pp1",         // a label
+  "patch\r\r\x14pp1\r\x06",   // the list of labels
+  "\x0eB",                    // a new rack
+  "\x052\t7",                 // a correction
+  "patch\r\r\x11",            // the question whether to quit
+]
+
+// After an Esc, the last two rows begin as a special key or a terminal's reply does, but aren't
+// one.
+const later_keys: List<Text> = [
+  "gpu", "é", " ", "2", "\r", "\t", "\x7f", "\x1b", "\x1b[A", "\x1bOB", "\x1b[3~", "\x1b[Z",
+  "\x05", "\x06", "\x0e", "\x13", "\x14", "\x1b[200~ups\x1b[201~",
+  "O\r", "Outlet", "On", "O 2u", "[\r", "[gpu", "[1\r",
+  "PDU", "P24", "P2 port", "P3\x7f", "]1", "_G",
+]
+
+fn expect_same_at_any_speed(opening: Str, later: [Text]) {
+  var keys: List<Text> = [opening, "\x1b"]
+  for text in later {
+    keys.append(if text.starts_with("\x1b") { [text] } else { text.chars.map(char => "{char}") })
+  }
+
+  start_with_empty_rack()
+  slow = (screen_after(keys), copy Fs.files["plan.json"])
+  start_with_empty_rack()
+  expect (screen_after([keys.join("")]), copy Fs.files["plan.json"]) == slow
+}
+
+test "whatever is up, Esc and the next key do the same together as they do apart" {
+  expect_same_at_any_speed(each(openings), [each(later_keys)])
+}
+
+test "any run of keys and Escs does the same together as it does apart" (
+  opening: u8,
+  choices: List<(Bool, u8)>,
+) {
+  later = choices.first_items(8).flat_map(((is_canceled, choice)) => {
+    key = later_keys[choice % later_keys.size]
+    if is_canceled { [key, "\x1b"] } else { [key] }
+  })
+
+  expect_same_at_any_speed(openings[opening % openings.size], later + ["\r", "\x13"])
+}
