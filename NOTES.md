@@ -27,6 +27,8 @@
 13. A label stays with its device through every move, save and reopening.
 14. Correcting a rack never moves, removes or relabels a device, and changes no other rack.
 15. A correction that's refused or canceled changes nothing.
+16. What the technician cancels is never done, however fast they type. The only exception is an Esc
+    that can't be told from the start of a special key, and README.md says when that is.
 
 ## Other rules
 - Heights are whole units, and depths are whole millimeters. Both are at least 1. Depths have no

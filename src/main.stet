@@ -43,7 +43,8 @@ type State { editor: Editor, file: PlanFile }
 
 // Takes over the terminal, runs the view until it ends, and then puts the terminal back.
 fn run_on_screen(edit state: State) -> ui.Ending {
-  options = ui.Options { uses_mouse: false }
+  // With Alt keys, Esc and a quick next key would be read as one of those.
+  options = ui.Options { uses_mouse: false, uses_alt: false }
   (ending, received) = terminal.full_screen(time_to_stop, screen => with ScreenIo = screen.io() {
     ui.run(edit state, options, (edit draft, edit provider) => with ui.View = edit provider {
       view.show(edit draft.editor, edit draft.file)

@@ -198,7 +198,7 @@ fn screen_after(pieces: [Text]) -> Text {
   Stdout.out = []
   Stdin.stays_open = false
   for at, piece in pieces { Stdin.after(2s * (at + 1), piece) }
-  Stdin.after(2s * (pieces.size + 1), "\x0c")  // Ctrl-L only redraws, and then the input ends.
+  Stdin.after(2s * (pieces.size + 1), "\x1b[I")  // This report of focus keeps the input open.
   _ = main()
 
   var screen = tui.Pane.new(120, 24, 0)

@@ -5,6 +5,7 @@ import ./editor { Editor, Held, LabelSearch, Search }
 import ./elevation
 import ./label_form { LabelForm, Refusal, SeriesForm }
 import ./plan_file { PlanFile }
+import ./quick_escape { text_after_escape }
 import ./rack { Device, on_one_line }
 import ./rack_form { Field, RackForm }
 import ./wording
@@ -104,6 +105,7 @@ fn overview(editor: Editor) {
 
 fn browsing(edit editor: Editor) {
   overview(editor)
+  escape_key(edit editor)
   if ui.is_pressed(:char('n'), mods: :ctrl) { editor.open_rack_form() }
   if ui.is_pressed(:char('f'), mods: :ctrl) { editor.find_label("") }
   if editor.shown is none { return }
@@ -141,7 +143,7 @@ fn searching(edit editor: Editor, search: Search) {
     "↑↓ choose  Enter pick  Tab next rack  Esc cancel",
   )
   rack_keys(edit editor)
-  if ui.is_pressed(:escape) { editor.cancel() }
+  escape_key(edit editor)
 }
 
 fn catalog_picker(edit editor: Editor, search: Search) {
@@ -179,7 +181,7 @@ fn placing(edit editor: Editor, held: Held) {
   if ui.is_pressed(:char(' ')) { editor.snap() }
   if ui.is_pressed(:enter) { editor.put_down() }
   if ui.is_pressed(:char('t'), mods: :ctrl) { editor.open_series_form() }
-  if ui.is_pressed(:escape) { editor.cancel() }
+  escape_key(edit editor)
 }
 
 fn adding_series(edit editor: Editor, device: Device, form: SeriesForm) {
@@ -194,7 +196,7 @@ fn adding_series(edit editor: Editor, device: Device, form: SeriesForm) {
     if not draft.has_same_text(form) { draft.refusal = none }
     if draft != form { editor.fill_series_form(draft) }
     if is_submitted { editor.add_series() }
-    if ui.is_pressed(:escape) { editor.close_series_form() }
+    escape_key(edit editor)
   })
 }
 
@@ -209,7 +211,7 @@ fn labeling(edit editor: Editor, form: LabelForm) {
     if draft.label.text != form.label.text { draft.refusal = none }
     if draft != form { editor.fill_label_form(draft) }
     if is_submitted { editor.set_label() }
-    if ui.is_pressed(:escape) { editor.cancel() }
+    escape_key(edit editor)
   })
 }
 
@@ -233,7 +235,7 @@ fn finding(edit editor: Editor, search: LabelSearch) {
 
     if typed != search.typed { editor.find_label(typed) } else { editor.select_match(selected) }
     if is_picked { editor.go_to_found() }
-    if ui.is_pressed(:escape) { editor.cancel() }
+    escape_key(edit editor)
   })
 }
 
@@ -247,7 +249,7 @@ fn adding_rack(edit editor: Editor, form: RackForm) {
     if not draft.has_same_text(form) { draft.mistake = none }
     if draft != form { editor.fill_rack_form(draft) }
     if is_submitted { editor.add_rack(draft) }
-    if ui.is_pressed(:escape) { editor.cancel() }
+    escape_key(edit editor)
   })
 }
 
@@ -261,7 +263,7 @@ fn correcting_rack(edit editor: Editor, form: RackForm) {
     if not draft.has_same_text(form) { draft.mistake = none }
     if draft != form { editor.fill_correction_form(draft) }
     if is_submitted { editor.correct_rack() }
-    if ui.is_pressed(:escape) { editor.cancel() }
+    escape_key(edit editor)
   })
 }
 
@@ -302,7 +304,6 @@ fn settle_offer(edit value: Field, event: Event) {
 
     // The input also takes readline's keys for moving and deleting.
     :key(:char('a' | 'b' | 'e' | 'f' | 'h' | 'k' | 'u' | 'w'), :ctrl) => value.is_offered = false
-    :key(:char('b' | 'd' | 'f'), :alt) => value.is_offered = false
     else => {}
   }
 }
@@ -333,7 +334,7 @@ fn confirming_overwrite(edit editor: Editor, edit file: PlanFile) {
     ui.text("The file has changed since it was opened or last saved here.")
     ui.text("^R replace it with this plan  Esc cancel")
     if ui.is_pressed(:char('r'), mods: :ctrl) { overwrite(edit editor, edit file) }
-    if ui.is_pressed(:escape) { editor.cancel() }
+    escape_key(edit editor)
   }))
 }
 
@@ -349,9 +350,34 @@ fn confirming_quit(edit editor: Editor, edit file: PlanFile) {
       }
 
       if ui.button("discard", "Discard them") { ui.quit() }
-      if ui.button("cancel", "Cancel") or ui.is_pressed(:escape) { editor.cancel() }
+      if ui.button("cancel", "Cancel") { editor.cancel() }
     })
+
+    escape_key(edit editor)
   }))
+}
+
+// Every screen and dialog takes Esc here, since `ui.is_pressed` misses one that's hidden in an
+// event.
+fn escape_key(edit editor: Editor) {
+  ui.on_event(event => {
+    text = if event is :key(:escape, :plain) {
+      ""
+    } else {
+      text_after_escape(event) else return false
+    }
+
+    editor.dismiss_notice()
+    if editor.mode is :adding_series(_, _) {
+      editor.close_series_form()
+      if text.contains(" ") { editor.snap() }
+    } else {
+      editor.cancel()
+      if not text.is_empty() and editor.shown is not none { editor.search(text) }
+    }
+
+    true
+  })
 }
 
 fn unit_keys(edit editor: Editor) {

@@ -50,7 +50,7 @@ fn Bench.new(
 }
 
 fn Bench.frame_after(edit self, keys: Str) -> Frame {
-  @session.send_keys(keys)
+  @session.send_keys(keys, uses_alt: false)
   @session.render((edit provider) => with ui.View = edit provider {
     show(edit @editor, edit @file)
   })
@@ -200,6 +200,28 @@ test "a model that has the typed words is listed above one that only has their l
 test "Esc leaves the search with the cursor where it was" {
   var bench = Bench.new(two_racks())
   expect bench.press("{right}swi{escape}").contains("U1 rear: empty")
+}
+
+// README.md gives this limit.
+const spelled_keys: List<(Text, Text)> = [("O", "ABCDFHMPQRSabcd~"), ("[", "ABCDEFGHIOPQRSZabcd~")]
+
+test "Esc cancels before any two characters, unless they spell a special key" {
+  first: Text = each("O", "[", "P", "]", "_", "X", "^")
+  second = "{Char(u8(each(32..127)))}"
+  var bench = Bench.new(two_racks())
+  _ = bench.press("swi\r{escape}{first}{second}")
+  if spelled_keys.any(((start, ends)) => start == first and ends.contains(second)) {
+    expect bench.editor.mode is not :searching(_)
+  } else {
+    expect bench.editor.mode is :searching(search) and search.typed == first + second
+  }
+}
+
+test "a special key that the editor has no use for, or a terminal's reply, cancels nothing" {
+  var bench = Bench.new(two_racks())
+  screen = bench.press(each("swi\r", edit_rack))
+  sent = each("[E", "[G", "OP", "[15~", "[57363u", "[?62;4c", "]11;rgb:0/0/0\x07", "P>|xterm\x1b\\")
+  expect bench.press("\x1b{sent}") == screen
 }
 
 test "a pasted name is searched for" {
@@ -560,6 +582,13 @@ test "a replacement that fails says so, and leaves the other file" {
   screen = bench.press(replace_key)
   expect screen.contains("Not saved: ") and screen.contains("[unsaved]")
   expect Fs.files["plan.json"] == "theirs"
+}
+
+test "an Esc that comes with the next keys cancels the question, so Ctrl-R then replaces nothing" {
+  var bench = Bench.new(two_racks())
+  Fs.files["plan.json"] = copy "theirs".bytes
+  screen = bench.press("{delete}{save_key}{escape}{each("", "g", "O", "Op", "P1")}{replace_key}")
+  expect not screen.contains("The file has changed") and Fs.files["plan.json"] == "theirs"
 }
 
 test "quitting asks only if there are unsaved changes, even from a dialog" {
