@@ -236,6 +236,35 @@ test "a correction and a move are canceled by an Esc that comes together with th
     and server.bottom == 1
 }
 
+test "a device that the catalog has since corrected is pointed out, and keeps its size" {
+  start_with_empty_rack()
+  _ = screen_after(["Edge Server 1U Short\r\r", "Leaf Switch 25G\r\r", "\x13"])
+  saved = copy Fs.files["plan.json"]
+  io.save("catalog.csv", sample_catalog.replace("Short,1,450", "Short,1,650"))
+
+  screen = screen_after([])
+  expect status_of(screen)
+    == "Placed devices that differ from the catalog: 1. The first is Edge Server 1U Short at U1 of A."
+  expect not screen.contains("[unsaved]") and Fs.files["plan.json"] == saved
+  expect status_of(screen_after(["\x1b[C"]))
+    == "U1: Leaf Switch 25G (1U, 460 mm, rear). U1 has 90 mm free."
+  expect status_of(screen_after(["\x1b[C", "\x1b[D"]))
+    == "U1: Edge Server 1U Short (1U, 450 mm, front). U1 has 90 mm free. The catalog now says 1U, 650 mm, front."
+
+  expect status_of(screen_after(["\x1b[3~", "Edge Server 1U Short\r\r", "\x13", "\x1b[D"]))
+    == "U2: Edge Server 1U Short (1U, 650 mm, front). U2 has 350 mm free."
+  expect status_of(screen_after([])) == "U1 front: empty, with 540 mm free."
+}
+
+test "devices that differ are counted in all racks, but not one whose model the catalog lacks" {
+  start_with_empty_rack()
+  _ = screen_after(["UPS 3 kVA\r\r", "GPU Server 4U\r\r\x14gpu1\r", "\x0eB\rpatch\r\r", "\x13"])
+  rows = "gpu server 4u,5,900,front\nPatch Panel 24-port,1,100,rear\n"
+  io.save("catalog.csv", "model,height_u,depth_mm,mount\n{rows}")
+  expect status_of(screen_after([]))
+    == "Placed devices that differ from the catalog: 2. The first is [gpu1] GPU Server 4U at U3-U6 of A."
+}
+
 // Each of these leaves something up that Esc cancels, apart from the first.
 const openings: List<Text> = [
   "",
