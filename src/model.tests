@@ -26,6 +26,7 @@ pub type Key =
   | label(Text)  // Replaces the text of a label's field, and presses Enter.
   | series(first: Text, count: Int)  // Fills in the whole form.
   | go_to_label(text: Text, downs: Size)  // Types in the list, and presses Down and Enter.
+  | reopen(catalog: List<Device>)  // Starts another editor on the saved plan.
 
 pub data ModelRack { rack: Rack, placements: List<Placement> = [] }
 
@@ -122,6 +123,7 @@ pub fn Model.press(edit self, key: Key) -> Bool {
   }
 
   is_modeled = match @mode {
+    _ if key is :reopen(_) => not @saved.is_empty()
     :browsing if key is :label(_) => not @racks.is_empty() and @under_cursor() is not none
     :browsing if key is :series(_, _) => false
     :browsing => not @racks.is_empty() or key is :add_rack(_) | :save
@@ -136,6 +138,7 @@ pub fn Model.press(edit self, key: Key) -> Bool {
   @notice = none
   match (key, copy @mode) {
     (:save, _) => (@saved, @is_unsaved, @notice) = (@racks, false, "Saved.")
+    (:reopen(catalog), _) => @reopen(catalog)
     (:escape, _) => @mode = :browsing
     (:tab, _) => @show((@shown + 1) % @racks.size)
     (:shift_tab, _) => @show((@shown + @racks.size - 1) % @racks.size)
@@ -188,6 +191,40 @@ pub fn Model.press(edit self, key: Key) -> Bool {
   }
 
   true
+}
+
+// Returns what the catalog says of this model, if that's another size. The drawn names are ASCII.
+fn Model.correction_of(self, device: Device) -> Device? {
+  for listed in @catalog {
+    if listed.model.trim().upper_ascii() == device.model.trim().upper_ascii()
+        and listed != Device { ..device, model: listed.model } {
+      return listed
+    }
+  }
+
+  none
+}
+
+fn Model.reopen(edit self, take catalog: List<Device>) {
+  self = Model { catalog, racks: @saved, saved: @saved }
+  var places = List<Text>()
+  for ModelRack { rack, placements } in @racks {
+    for unit in 1..=rack.units {
+      for side in [Side.front, Side.rear] {
+        for placement in placements {
+          if placement.bottom == unit
+              and placement.device.side == side
+              and @correction_of(placement.device) is not none {
+            places.push("{named(placement)} at {span(placement)} of {rack.name}")
+          }
+        }
+      }
+    }
+  }
+
+  if places.first() is some(first) {
+    @notice = "Placed devices that differ from the catalog: {places.size}. The first is {first}."
+  }
 }
 
 fn Model.go_to(edit self, unit: Int) {
@@ -375,7 +412,12 @@ fn Model.cursor_status(self) -> Text {
     - @mounted().filter(other => is_in(other, @unit)).sum(other => Int(other.device.depth))
   placement = @under_cursor() else return "U{@unit} {@side.name}: empty, with {free} mm free."
   Device { model: _, height, depth, side } = placement.device
-  "{span(placement)}: {named(placement)} ({height}U, {depth} mm, {side.name}). U{@unit} has {free} mm free."
+  warning = match @correction_of(placement.device) {
+    some(now) => " The catalog now says {now.height}U, {now.depth} mm, {now.side.name}."
+    none => ""
+  }
+
+  "{span(placement)}: {named(placement)} ({height}U, {depth} mm, {side.name}). U{@unit} has {free} mm free.{warning}"
 }
 
 fn Model.placing_statuses(self, placement: Placement) -> List<Text> {

@@ -115,6 +115,18 @@ test "whatever is in a name, it stays in its column and leaves room for the stat
   expect "{placed[10].trim()} {placed[11].trim()}".contains("U4 has 900 mm free.")
 }
 
+test "however long the names are, a warning that the catalog differs is shown whole" {
+  model = "Server{" with options".repeat(each(0..12))}"
+  var plan = Plan.new()
+  rack = plan.add_rack(small_rack)
+  _ = plan.place(rack, at(1, Device { ..server, model }, each(none, "x".repeat(40))))
+  var bench = Bench.new(plan, (each(40, 80), 24), [Device { ..switch, model }])
+  opening = bench.press("").words().list().join(" ")
+  expect opening.contains("differ from the catalog: 1.") and opening.contains("U2 of A1.")
+  browsing = bench.press(left).words().list().join(" ")
+  expect browsing.contains("mm free. The catalog now says 1U, 300 mm, rear.")
+}
+
 test "the keys all fit on a screen of 80 columns" {
   var bench = Bench.new(two_racks())
   screen = bench.press("")
@@ -954,7 +966,7 @@ const single_keys: List<Key> = [
 
 // Single keys alone would seldom fill a rack or finish a move, so some choices are a few in a row.
 fn keys_for(choice: u8, detail: u8, step: Int, model: Model) -> List<Key> {
-  device = drawn_devices[detail % drawn_devices.size]
+  device = model.catalog[detail % model.catalog.size]
   key = single_keys[detail % single_keys.size]
   label = drawn_labels[detail % drawn_labels.size]
   match choice % 17 {
@@ -985,8 +997,31 @@ fn keys_for(choice: u8, detail: u8, step: Int, model: Model) -> List<Key> {
       correction_for(choice, detail, model.racks[model.shown]),
       :escape,
     ]
+    14 if detail >= 128 => [:save, :reopen(revised_catalog(choice, detail))]
     else => [key]
   }
+}
+
+// Each model may be resized, written another way, renamed or left as it is.
+fn revised_catalog(choice: u8, detail: u8) -> List<Device> {
+  var rng = random.new(Int(choice) * 256 + detail), catalog = List<Device>()
+  for device in drawn_devices {
+    names: List<Text> = [
+      device.model,
+      device.model,
+      device.model.upper_ascii(),
+      device.model.replace(" ", "  "),
+    ]
+    sizes = [
+      device,
+      Device { ..device, height: device.height + 1 },
+      Device { ..device, depth: device.depth - 1 },
+      Device { ..device, side: if device.side is :front { :rear } else { :front } },
+    ]
+    catalog.push(Device { ..sizes[rng.below(sizes.size)], model: names[rng.below(names.size)] })
+  }
+
+  catalog
 }
 
 // Most of these sizes are just enough, or not quite enough, for what's in the rack.
@@ -1027,6 +1062,7 @@ fn typed(key: Key) -> Text {
     :space => " "
     :remove_rack => remove_rack
     :save => save_key
+    :reopen(_) => ""
     :find(device) => device.model
     :series(first, count) => "{label_key}{first}\t{count}\r"
     :go_to_label(text, downs) => "{find_key}{text}{down.repeat(downs)}\r"
@@ -1124,6 +1160,10 @@ fn expect_agreement(choices: [(u8, u8)]) {
   for step, (choice, detail) in choices {
     for key in keys_for(choice, detail, step, model) {
       if not model.press(key) { continue }
+      if key is :reopen(catalog) {
+        bench = Bench.new(plan_file.open("plan.json").1, (120, 14), catalog)
+      }
+
       frame = bench.frame_after(typed(key))
       expect in_order(racks_of(bench.editor.plan)) == in_order(model.racks)
       expect in_order(racks_of(plan_file.open("plan.json").1)) == in_order(model.saved)
