@@ -29,6 +29,8 @@
 15. A correction that's refused or canceled changes nothing.
 16. What the technician cancels is never done, however fast they type. The only exception is an Esc
     that can't be told from the start of a special key, and README.md says when that is.
+17. A placed device whose height, depth or mount differs from the catalog's is never passed over in
+    silence.
 
 ## Other rules
 - Heights are whole units, and depths are whole millimeters. Both are at least 1. Depths have no
@@ -43,7 +45,10 @@
   no-break space does, as it's shown as a space. An accent counts in a whole word, as in a name.
 - The catalog's other columns are ignored, and one bad row stops the editor from starting. So does a
   column that's needed and is there twice. A catalog may have no devices.
-- A placed device keeps the size that it was placed with, even if the catalog changes later.
+- A placed device keeps the size that it was placed with, even if the catalog changes later. It's
+  compared with the model that has the same name by the rule above, so the spaces inside a name count.
+- The first device that differs from the catalog is by the racks' order, then the lowest bottom unit,
+  then front before rear. The status has two rows, but takes more if such a warning needs them.
 - A device that's picked up stays at its position until it's moved or snapped. One that's carried to
   another rack snaps there. With only one rack, Tab does nothing.
 - Being asked whether to quit or to replace the file cancels a search, a device in hand, a form or

@@ -4,9 +4,15 @@ import unicode
 import extra/fuzzy
 import ./rack { Device, Millimeters, Name, Side, Units, is_same_name }
 
-pub type Catalog { pub readonly devices: List<Device>, models: List<Text>, keys: List<Text> }
-  where models.size == devices.size and keys.size == devices.size
+pub type Catalog {
+  pub readonly devices: List<Device>,
+  models: List<Text>,
+  keys: List<Text>,
+  // Where each key is, since every device in a plan is looked up as that's opened.
+  positions: Map<Text, Size>,
+} where models.size == devices.size and keys.size == devices.size
   claim every at in 0..@devices.size { @keys[at] == unicode.name_key(@devices[at].model) }
+  claim every key: Text { @positions.get(key) == @keys.find(key) }
 
 data Row is csv.Csv { model: Name, height_u: Units, depth_mm: Millimeters, mount: Side }
 
@@ -26,7 +32,12 @@ RepeatedColumn is Shown {
 pub fn Catalog.new(take devices: List<Device>) -> Catalog {
   models: List<Text> = devices.map(device => device.model)
   keys = devices.map(device => unicode.name_key(device.model))
-  Catalog { devices, models, keys }
+  var positions = Map<Text, Size>()
+  for at, key in keys {
+    if not positions.has(key) { positions[key] = at }
+  }
+
+  Catalog { devices, models, keys, positions }
 }
 
 pub fn Catalog.from_csv(text: Str) -> Catalog {
@@ -65,6 +76,26 @@ fn numbered_rows(text: Str) -> List<(Int, Row)> {
   }
 
   rows
+}
+
+pub spec fn Catalog.listed_as(self, model: Str) -> Device? {
+  @devices.first_where(device => is_same_name(device.model, model))
+}
+
+// True if the catalog has this device's model, with another height, depth or mount.
+pub spec fn Catalog.differs_from(self, device: Device) -> Bool {
+  @listed_as(device.model) is some(listed)
+    and (listed.height != device.height
+      or listed.depth != device.depth
+      or listed.side != device.side)
+}
+
+// Returns what the catalog now says of this device's model, if that differs.
+pub fn Catalog.revision_of(self, device: Device) -> Device? {
+  claim result == if @differs_from(device) { @listed_as(device.model) } else { none }
+
+  listed = @devices[try @positions.get(unicode.name_key(device.model))]
+  if listed == Device { ..device, model: listed.model } { none } else { listed }
 }
 
 // True if each typed word is a whole word of the model's name, in any order and any case.

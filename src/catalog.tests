@@ -75,6 +75,16 @@ test "a model can't be listed twice" {
     == "line 3: FAN is already in the catalog"
 }
 
+test "a device differs only from the model with its name, by the catalog's rule for that" {
+  listed = Device { ..panel, model: "Café Panel" }
+  catalog = Catalog.new([server, listed])
+  deeper = Device { ..listed, depth: 101 }
+  expect catalog.revision_of(Device { ..deeper, model: each("CAFÉ PANEL", " Cafe\u{301} Panel\t") })
+    == listed
+  expect catalog.revision_of(Device { ..deeper, model: each("Cafe Panel", "Café  Panel") }) is none
+  expect catalog.revision_of(Device { ..listed, model: "café panel" }) is none
+}
+
 test "part of a name finds a device, in any case and any order of words" {
   expect models_found(each("swi", "SWITCH", "shsw", "switch short")) == ["Short Switch"]
   expect models_found("router").is_empty()

@@ -2,6 +2,7 @@
 must only panic explicitly
 
 import ./catalog { Catalog }
+import ./differences { Differences, find_differences, has_differences }
 import ./label { Label }
 import ./label_form { LabelForm, SeriesForm, read_label }
 import ./label_search { find_labeled }
@@ -48,8 +49,13 @@ pub fn Mode.held(self) -> Held? {
   }
 }
 
-// News of what the last key did.
-pub type Notice = removed(Placement) | rack_not_empty | saved | not_saved(reason: Text)
+// News of what the last key did, or before the first key, of what opening the plan found.
+pub type Notice =
+  | differences(Differences)
+  | removed(Placement)
+  | rack_not_empty
+  | saved
+  | not_saved(reason: Text)
 
 pub type Editor {
   pub readonly catalog: Frozen<Catalog>,
@@ -122,11 +128,13 @@ pub spec fn Editor.points_at(self, id: PlacedId) -> Bool {
 }
 
 pub fn Editor.new(take catalog: Catalog, take plan: Plan) -> Editor {
-  claim identical(result.plan, plan)
+  claim identical(result.plan, plan) and not result.has_unsaved_changes
+  claim (result.notice is some(:differences(_))) == has_differences(plan, catalog)
 
+  notice = find_differences(plan, catalog).map(found => Notice.differences(found))
   shown = plan.order.first()
   mode: Mode = if shown is none { :adding_rack(RackForm {}) } else { :browsing }
-  Editor { catalog: Frozen.of(catalog), mode, last_saved: proof_only(plan), plan, shown }
+  Editor { catalog: Frozen.of(catalog), mode, notice, last_saved: proof_only(plan), plan, shown }
 }
 
 pub fn Editor.home(self) -> RackId {
@@ -144,6 +152,11 @@ pub fn Editor.under_cursor(self) -> PlacedId? {
   claim every id: PlacedId { (result == id) == @points_at(id) }
 
   @plan.occupant(@home(), @unit, @side)
+}
+
+// Returns what the catalog now says of the device under the cursor, if that differs.
+pub fn Editor.revision(self) -> Device? {
+  @catalog.revision_of(@plan.placed.at(try @under_cursor()).device)
 }
 
 // Moves the cursor up by this many units, or down if that's negative. It stops at the rack's ends.

@@ -1,6 +1,6 @@
 // What the screen shows, and what each key does.
 import extra/term_ui as ui
-import extra/tui { Event, Style }
+import extra/tui { Event, Run, Style }
 import ./editor { Editor, Held, LabelSearch, Search }
 import ./elevation
 import ./label_form { LabelForm, Refusal, SeriesForm }
@@ -76,31 +76,42 @@ fn rack_panel(editor: Editor) {
   })
 }
 
-// The footer's height is fixed, so that the rack doesn't jump about as its words change.
-fn footer(editor: Editor, status: Str, style: Style, keys: Str) {
-  ui.column(height: :fixed(2), () => match editor.notice {
-    some(notice) => ui.text(on_one_line(wording.notice_status(notice)), notice_style)
-    none => ui.text(on_one_line(status), style)
-  })
+fn footer(editor: Editor, status: Str, style: Style, keys: Str, is_warning: Bool = false) {
+  match editor.notice {
+    some(notice) =>
+      status_line(wording.notice_status(notice), notice_style, notice is :differences(_))
+    none => status_line(status, style, is_warning)
+  }
 
   ui.column(height: :fixed(2), () => ui.text(keys, ui.theme().muted))
 }
 
+// This has two rows, so that the rack doesn't jump about as its words change. Only a warning that
+// the catalog differs may take more, since a long name would otherwise cut it off.
+fn status_line(status: Str, style: Style, is_warning: Bool) {
+  text = on_one_line(status)
+  ui.with_size(height: :fit, (columns, _) => {
+    rows = if is_warning { max(tui.wrap([Run { text }], columns).size, 2) } else { 2 }
+    ui.column(height: :fixed(rows), () => ui.text(text, style))
+  })
+}
+
 // The screen for browsing, which also stays behind each dialog.
 fn overview(editor: Editor) {
-  var status = "", keys: Str = "^N new rack  ^S save  ^Q quit"
+  var status = "", keys: Str = "^N new rack  ^S save  ^Q quit", is_warning = false
   if editor.shown is none {
     ui.panel("Rack Slot Picker", height: :fill, () => ui.text("This plan has no racks."))
   } else {
     rack_panel(editor)
     status = wording.cursor_status(editor)
+    is_warning = editor.revision() is not none
     keys = """
       Type a model  Space catalog  Arrows cursor  Enter move  Del remove  ^E edit rack
       ^T label  ^F find  Tab next rack  ^N new rack  ^X remove rack  ^S save  ^Q quit
       """
   }
 
-  footer(editor, status, Style {}, keys)
+  footer(editor, status, Style {}, keys, is_warning)
 }
 
 fn browsing(edit editor: Editor) {

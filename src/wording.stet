@@ -30,6 +30,7 @@ pub fn label_and_place(plan: Plan, id: PlacedId) -> Text {
 
 pub fn notice_status(notice: Notice) -> Text {
   match notice {
+    :differences(found) => "Placed devices that differ from the catalog: {found.count}. The first is {name_of(found.first)} at {span(found.first)} of {found.rack}."
     :removed(placement) => "Removed {name_of(placement)} from {span(placement)}."
     :rack_not_empty => "Only an empty rack can be removed."
     :saved => "Saved."
@@ -64,6 +65,14 @@ pub fn refusal_message(refusal: Refusal) -> Text {
 }
 
 pub fn cursor_status(editor: Editor) -> Text {
+  // A device that differs from the catalog is never shown as if it didn't.
+  claim every id: PlacedId {
+    if editor.points_at(id) and editor.catalog.differs_from(editor.plan.placed.at(id).device) {
+      editor.catalog.listed_as(editor.plan.placed.at(id).device.model) is some(listed)
+        and result.ends_with(" The catalog now says {dimensions(listed)}.")
+    }
+  }
+
   var free: Int = editor.rack().depth
   for side in Side.all {
     id = editor.plan.occupant(editor.home(), editor.unit, side) else continue
@@ -73,7 +82,9 @@ pub fn cursor_status(editor: Editor) -> Text {
   id = editor.under_cursor()
     else return "U{editor.unit} {editor.side.name}: empty, with {free} mm free."
   placement = editor.plan.placed.at(id)
-  "{span(placement)}: {name_of(placement)} ({dimensions(placement.device)}). U{editor.unit} has {free} mm free."
+  status = "{span(placement)}: {name_of(placement)} ({dimensions(placement.device)}). U{editor.unit} has {free} mm free."
+  listed = editor.revision() else return status
+  status + " The catalog now says {dimensions(listed)}."
 }
 
 pub fn search_status(editor: Editor) -> Text {
