@@ -793,6 +793,22 @@ test "a series with a blank label has no labels, even in the file" {
   expect not Fs.files["plan.json"].contains("label")
 }
 
+fn saved_models() -> List<Text> {
+  plan_file.open("plan.json").1.placed.values.map(placement => placement.device.model).sorted()
+}
+
+test "a save that's made while the question is up is asked about too" {
+  var first = sample_bench(), second = sample_bench()
+  _ = second.press("UPS 3 kVA\r\r{save_key}")
+  expect first.press("GPU Server 4U\r\r{save_key}").contains("The file has changed since")
+  _ = second.press("Patch Panel 24-port\r\r{save_key}")
+
+  screen = first.press(replace_key)
+  expect saved_models() == ["Patch Panel 24-port", "UPS 3 kVA"]
+  expect screen.contains("│ The file has changed again.") and screen.contains("[unsaved]")
+  expect status_of(first.press(replace_key)) == "Saved." and saved_models() == ["GPU Server 4U"]
+}
+
 fn title_of(screen: Str) -> Text { screen.lines()[0].trim_prefix("╭").cut_text("─").0.trim() }
 
 fn rename_and_enlarge(edit bench: Bench) {
