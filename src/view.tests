@@ -694,6 +694,49 @@ test "no run of the editor's own keys replaces someone else's save" (choices: Li
   }
 }
 
+type Turn = save | save_and_quit | replace | cancel | their_save(u8) | their_removal
+
+test "whenever others write, the file is replaced only as it was last seen here or asked about" (
+  turns: List<Turn>,
+) {
+  var bench = Bench.new(two_racks())
+  Fs.files["plan.json"] = copy "theirs".bytes
+  _ = bench.press(delete)
+  mine = plan_json.encode(bench.editor.plan).into_bytes()
+
+  // `agreed` is the file that the editor may replace without asking.
+  var agreed: List<u8>? = none, asked_about: List<u8>? = none, question: Str? = none
+  for turn in [Turn.save] + turns.first_items(20) {
+    before: List<u8>? = Fs.files.get("plan.json")
+    var keys = "", is_written = false
+    match turn {
+      :their_save(version) => Fs.files["plan.json"] = concat(["theirs {version % 3}"])
+      :their_removal => _ = Fs.files.swap_remove("plan.json")
+      :cancel => (keys, question) = (escape, none)
+      :save if question is not none => keys = save_key
+      :save | :save_and_quit => {
+        is_quitting = turn is :save_and_quit and bench.editor.has_unsaved_changes
+        keys = if is_quitting { "{quit_key}\r" } else { "{escape}{save_key}" }
+        (is_written, asked_about, question) = (before == agreed, before, "since")
+      }
+      :replace if question is none => keys = replace_key
+      :replace => {
+        keys = replace_key
+        (is_written, asked_about, question) = (before == asked_about, before, "again.")
+      }
+    }
+
+    if is_written { (agreed, question) = (mine, none) }
+    screen = bench.press(keys)
+    if keys != "" {
+      expect Fs.files.get("plan.json") == if is_written { agreed } else { before }
+    }
+
+    if bench.session.has_quit() { break }
+    expect screen.contains("The file has changed {question else ""}") == (question is not none)
+  }
+}
+
 const sample_catalog: Str = embed "../catalog.csv"
 
 // The sample catalog, and two empty racks.
