@@ -31,6 +31,7 @@
     that can't be told from the start of a special key, and README.md says when that is.
 17. A placed device whose height, depth or mount differs from the catalog's is never passed over in
     silence.
+18. Ctrl-R replaces only the file that the technician was asked about.
 
 ## Other rules
 - Heights are whole units, and depths are whole millimeters. Both are at least 1. Depths have no
@@ -84,6 +85,7 @@
 - A plan that's read-only still opens.
 - A new plan's permissions follow the umask, and a save keeps those of a plan that exists.
 - If a replacement of someone else's changes fails, the next save asks again.
+- A file has changed if its bytes differ, or if it has been removed. A save of the same bytes is no change.
 - Changes are saved only when the technician asks. With unsaved changes, Ctrl-Q and Ctrl-C ask first,
   and a second Ctrl-C discards them. A signal or a closed terminal discards them too. There's no
   recovery file.

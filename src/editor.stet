@@ -1,6 +1,7 @@
 // The state of the editor, and what the technician can do to it. There are no ports here.
 must only panic explicitly
 
+import file_changes { Snapshot }
 import ./catalog { Catalog }
 import ./differences { Differences, find_differences, has_differences }
 import ./label { Label }
@@ -20,13 +21,17 @@ pub type Mode =
   | finding(LabelSearch)
   | adding_rack(RackForm)
   | correcting_rack(RackForm)
-  | confirming_overwrite
+  | confirming_overwrite(Conflict)
   | confirming_quit
 
 // `matches` are positions in the catalog, and `selected` is a position among those.
 pub data Search { typed: Text, matches: List<Size>, selected: Size = 0 }
 
 pub data LabelSearch { typed: Text, matches: List<PlacedId>, selected: Size = 0 }
+
+// `theirs` is the file that the technician is being asked about, and the only one that Ctrl-R
+// replaces.
+pub data Conflict { theirs: Snapshot, has_changed_again: Bool }
 
 // The device that follows the cursor. The cursor's unit is the device's lowest.
 pub data Held {
@@ -574,6 +579,8 @@ pub fn Editor.mark_saved(edit self) {
 
 pub fn Editor.mark_not_saved(edit self, reason: Str) { @notice = :not_saved(reason) }
 
-pub fn Editor.ask_to_overwrite(edit self) { @mode = :confirming_overwrite }
+pub fn Editor.ask_to_overwrite(edit self, take conflict: Conflict) {
+  @mode = :confirming_overwrite(conflict)
+}
 
 pub fn Editor.ask_to_quit(edit self) { @mode = :confirming_quit }

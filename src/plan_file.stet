@@ -63,11 +63,13 @@ pub fn PlanFile.save(edit self, plan: Plan) {
   @seen.bytes = contents
 }
 
-// Replaces what the file holds now. A plain `io.save` wouldn't take turns with another editor's
-// save, which could then erase this one.
-pub fn PlanFile.overwrite(edit self, plan: Plan) {
-  claim before Snapshot.replace_if_unchanged(_, _, contents) {
-    plan_json.is_file_of(contents, plan)
+// Returns what the file holds now, for a question about it. That doesn't count as having seen it.
+pub fn PlanFile.current(self) -> Snapshot { file_changes.snapshot(@path) }
+
+// Replaces someone else's file, and fails with `changed` if it's no longer `theirs`.
+pub fn PlanFile.overwrite(edit self, plan: Plan, theirs: Snapshot) {
+  claim before Snapshot.replace_if_unchanged(seen, _, contents) {
+    seen.bytes == theirs.bytes and plan_json.is_file_of(contents, plan)
   }
 
   claim if succeeds { Snapshot.replace_if_unchanged returned _ }
@@ -76,7 +78,7 @@ pub fn PlanFile.overwrite(edit self, plan: Plan) {
   claim if fails { @seen.bytes == old @seen.bytes }
   claim if succeeds { @has_last_seen(plan) }
 
-  var current = PlanFile { path: copy @path, seen: file_changes.snapshot(@path) }
-  current.save(plan)
-  @seen = current.seen
+  var agreed = PlanFile { path: copy @path, seen: theirs }
+  agreed.save(plan)
+  @seen = agreed.seen
 }

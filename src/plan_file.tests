@@ -20,7 +20,12 @@ test "after a power cut, the file is the old plan or the new one, and the new on
 
   Disk.power_loss_after = each(0..12)
   is_saved = {
-    if each(true, false) { file.save(plan_of("new")) } else { file.overwrite(plan_of("new")) }
+    if each(true, false) {
+      file.save(plan_of("new"))
+    } else {
+      file.overwrite(plan_of("new"), file.current())
+    }
+
     true
   } catch _ {
     false
@@ -82,7 +87,12 @@ test "a plain save doesn't erase a replacement that another editor makes at the 
   is_saved = simulate(only: [], () => tasks.map(names, name => {
     var file = copy original
     {
-      if name == "replacer" { file.overwrite(plan_of(name)) } else { file.save(plan_of(name)) }
+      if name == "replacer" {
+        file.overwrite(plan_of(name), file.current())
+      } else {
+        file.save(plan_of(name))
+      }
+
       true
     } catch io.Error { reason: :changed | :busy, .. } {
       false
@@ -92,4 +102,20 @@ test "a plain save doesn't erase a replacement that another editor makes at the 
   // Only the replacer was asked, so if both saved, it has to have come last.
   expect is_saved.has(true)
   expect saved_rack_name() == if is_saved[0] { "replacer" } else { "saver" }
+}
+
+test "of several editors that were asked about one file, only one replaces it" {
+  (original, _) = open("plan.json")
+  io.save("plan.json", "theirs")
+  theirs = original.current()
+
+  names: List<Text> = ["A", "B", "C"]
+  winners = simulate(only: [], () => tasks.map(names, name => {
+    var file = copy original
+    file.overwrite(plan_of(name), theirs) catch io.Error { reason: :changed, .. } { return false }
+    true
+  }))
+
+  expect winners.count(has_won => has_won) == 1
+  expect winners.find(true) == names.find(saved_rack_name())
 }

@@ -1,7 +1,8 @@
 // What the screen shows, and what each key does.
+import io
 import extra/term_ui as ui
 import extra/tui { Event, Run, Style }
-import ./editor { Editor, Held, LabelSearch, Search }
+import ./editor { Conflict, Editor, Held, LabelSearch, Search }
 import ./elevation
 import ./label_form { LabelForm, Refusal, SeriesForm }
 import ./plan_file { PlanFile }
@@ -17,15 +18,22 @@ const notice_style = Style { color: :yellow, bold: true }
 
 // This runs again after every key, so it changes the editor only inside a handler.
 pub fn show(edit editor: Editor, edit file: PlanFile) {
-  // Someone else's changes are replaced only at Ctrl-R.
-  claim before PlanFile.overwrite(_, _) {
+  // Someone else's changes are replaced only at Ctrl-R, and only those that were asked about.
+  claim before PlanFile.overwrite(_, _, theirs) {
     last ui.is_pressed(key: :char('r'), mods: :ctrl) returned true
+      and (old editor).mode is :confirming_overwrite(conflict)
+      and theirs.bytes == conflict.theirs.bytes
+  }
+
+  // The question is about the file as it was when that came up.
+  claim before Editor.ask_to_overwrite(_, conflict) {
+    last PlanFile.current returned theirs and theirs.bytes == conflict.theirs.bytes
   }
 
   // The plan counts as saved only once it has been written.
   claim before Editor.mark_saved(saved) {
     (last PlanFile.save(_, plan) returned _ and identical(plan, saved.plan))
-      or (last PlanFile.overwrite(_, plan) returned _ and identical(plan, saved.plan))
+      or (last PlanFile.overwrite(_, plan, _) returned _ and identical(plan, saved.plan))
   }
 
   ui.intercept_keys(event => {
@@ -43,7 +51,7 @@ pub fn show(edit editor: Editor, edit file: PlanFile) {
     :finding(search) => finding(edit editor, search)
     :adding_rack(form) => adding_rack(edit editor, form)
     :correcting_rack(form) => correcting_rack(edit editor, form)
-    :confirming_overwrite => confirming_overwrite(edit editor, edit file)
+    :confirming_overwrite(conflict) => confirming_overwrite(edit editor, edit file, conflict)
     :confirming_quit => confirming_quit(edit editor, edit file)
   }
 
@@ -320,31 +328,39 @@ fn settle_offer(edit value: Field, event: Event) {
 }
 
 fn save(edit editor: Editor, edit file: PlanFile) {
-  file.save(editor.plan) catch e {
-    return if e.reason is :changed {
-      editor.ask_to_overwrite()
-    } else {
-      editor.mark_not_saved("{e}")
-    }
+  file.save(editor.plan) catch e { return not_saved(edit editor, file, e, was_asked: false) }
+  editor.mark_saved()
+}
+
+fn overwrite(edit editor: Editor, edit file: PlanFile, conflict: Conflict) {
+  editor.cancel()
+  file.overwrite(editor.plan, conflict.theirs) catch e {
+    return not_saved(edit editor, file, e, was_asked: true)
   }
 
   editor.mark_saved()
 }
 
-fn overwrite(edit editor: Editor, edit file: PlanFile) {
-  editor.cancel()
-  file.overwrite(editor.plan) catch e { return editor.mark_not_saved("{e}") }
-  editor.mark_saved()
+// Asks about the file if it has changed, and otherwise says what went wrong.
+fn not_saved(edit editor: Editor, file: PlanFile, error: io.Error, was_asked: Bool) {
+  if error.reason is not :changed { return editor.mark_not_saved("{error}") }
+  theirs = file.current() catch e { return editor.mark_not_saved("{e}") }
+  editor.ask_to_overwrite(Conflict { theirs, has_changed_again: was_asked })
 }
 
 // This opens unexpectedly, so the next keys may be meant for the editor. It has no buttons, which
 // those would press, and Ctrl-R means nothing anywhere else.
-fn confirming_overwrite(edit editor: Editor, edit file: PlanFile) {
+fn confirming_overwrite(edit editor: Editor, edit file: PlanFile, conflict: Conflict) {
   overview(editor)
   ui.dialog("overwrite", "Not saved", () => ui.column(gap: 1, () => {
-    ui.text("The file has changed since it was opened or last saved here.")
+    if conflict.has_changed_again {
+      ui.text("The file has changed again.")
+    } else {
+      ui.text("The file has changed since it was opened or last saved here.")
+    }
+
     ui.text("^R replace it with this plan  Esc cancel")
-    if ui.is_pressed(:char('r'), mods: :ctrl) { overwrite(edit editor, edit file) }
+    if ui.is_pressed(:char('r'), mods: :ctrl) { overwrite(edit editor, edit file, conflict) }
     escape_key(edit editor)
   }))
 }
