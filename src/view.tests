@@ -836,6 +836,34 @@ test "a series with a blank label has no labels, even in the file" {
   expect not Fs.files["plan.json"].contains("label")
 }
 
+fn pasted(text: Str) -> Text { "\x1b[200~{text}\x1b[201~" }
+
+// Returns the model that's selected after these keys, in a catalog of these.
+fn first_listed(models: [Text], keys: Str) -> Text {
+  var bench = Bench.new(two_racks(), devices: models.map(model => Device { ..panel, model }))
+  _ = bench.press(keys)
+  bench.editor.selected_device()?.model else panic("nothing matches")
+}
+
+test "a whole name is listed first, whatever space the catalog has in it" {
+  name = "Fiber Panel LC{each("  ", "\t", "\n", "\r\n", "\u{a0}")}to SC"
+  keys = each(pasted(name), "Fiber Panel LC to SC")
+  expect first_listed(["Fiber Panel SC to LC", name], keys) == name
+}
+
+test "of names that differ only in their spaces, the one that's spaced as typed is first" {
+  models: List<Text> = ["Panel A B", "Panel A  B"]
+  name = each(models)
+  expect first_listed(models, each(name, pasted(name), " {pasted(name)}")) == name
+}
+
+test "a name that's pasted with no-break or wide spaces is found" {
+  var bench = sample_bench()
+  name = "GPU Server 4U".replace(" ", each("\u{a0}", "\u{3000}"))
+  expect status_of(bench.press("{each("", " ")}{pasted(name)}"))
+    == "GPU Server 4U would snap to U1-U4."
+}
+
 fn saved_models() -> List<Text> {
   plan_file.open("plan.json").1.placed.values.map(placement => placement.device.model).sorted()
 }
