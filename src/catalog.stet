@@ -105,12 +105,29 @@ spec fn Catalog.has_typed_words(self, at: Int, typed: Str) -> Bool {
   }
 }
 
+// True if the model's name is the typed text, with any run of spaces taken for any other.
+spec fn Catalog.is_whole_match(self, at: Int, typed: Str) -> Bool {
+  @devices.get(at) is some(device)
+    and unicode.words(unicode.name_key(device.model)) == unicode.words(unicode.name_key(typed))
+}
+
 // Returns the positions in `devices` of all that match, with the best first.
 pub fn Catalog.search(self, typed: Str) -> List<Size> {
   // Typing a model's whole name and pressing Enter never picks another model.
   claim every at in 0..@devices.size {
     if is_same_name(@devices[at].model, typed) {
       result.first() is some(best) and is_same_name(@devices[best].model, typed)
+    }
+  }
+
+  // However the name or the text is spaced, a whole match is listed, and above every other model.
+  claim every at in 0..@devices.size {
+    if @is_whole_match(at, typed) { result.has(at) }
+  }
+
+  claim every lower in 0..result.size {
+    every upper in 0..lower {
+      if @is_whole_match(result[lower], typed) { @is_whole_match(result[upper], typed) }
     }
   }
 

@@ -103,8 +103,10 @@ test "a model's whole name finds it first, though an earlier one has the same le
 // Many of these have another inside them. Punctuation is part of a word.
 const vocabulary: List<Text> = ["2", "2u", "g2", "b", "2-b", "b/2", "b_2", "b.", "é", "ée"]
 
+const separators: List<Text> = [" ", "  ", "\t", "\n", "\r\n", "\u{a0}", "\u{2028}", " \u{3000}"]
+
 // Returns a text with these words, each in either case.
-fn written(words: [Text], separators: [Text], edit rng: random.Rng) -> Text {
+fn written(words: [Text], edit rng: random.Rng) -> Text {
   var text = ""
   for at, word in words {
     if at > 0 { text.add(separators[rng.below(separators.size)]) }
@@ -118,27 +120,45 @@ fn drawn_words(count: Size, edit rng: random.Rng) -> List<Text> {
   List.filled_by(count, _ => vocabulary[rng.below(vocabulary.size)])
 }
 
-test "the whole name comes first, then whole words, then the rest, each in the fuzzy order" {
-  var rng = random.new(each(0..300))
-  separators: List<Text> = [" ", "  ", "\t", "\n", "\r\n", "\u{a0}", "\u{2028}"]
-  words_of = List.filled_by(40, at => drawn_words(at % 4 + 1, edit rng))
-  models = words_of.map(words => written(words, separators, edit rng))
-  typed_words = drawn_words(rng.below(4), edit rng)
-  typed = written(typed_words, [" ", "  "], edit rng)
+fn as_shown(text: Str) -> Text {
+  var shown = unicode.lower(text)
+  for space in ["\t", "\r", "\n", "\u{a0}", "\u{2028}", "\u{3000}"] {
+    shown = shown.replace(space, " ")
+  }
 
-  matches = fuzzy.query(unicode.lower(typed)).best_match_indexes(models, models.size)
+  shown
+}
+
+test "whole names come first, then whole words, then the rest, however either is spaced" {
+  var rng = random.new(each(0..300))
+
+  // Many of the models have the same words.
+  word_lists = List.filled_by(16, at => drawn_words(at % 4 + 1, edit rng))
+  words_of = List.filled_by(40, _ => word_lists[rng.below(word_lists.size)])
+  models = words_of.map(words => written(words, edit rng))
+  typed_words = if rng.below(2) == 0 { words_of[0] } else { drawn_words(rng.below(4), edit rng) }
+  typed = written(typed_words, edit rng)
+
+  // The fuzzy order is that of the names with single spaces.
+  plain = models.map(model => unicode.words(model).join(" "))
+  matches = fuzzy.query(typed_words.join(" ")).best_match_indexes(plain, plain.size)
   named = models.find_where(model => unicode.lower(model) == unicode.lower(typed))
-  var first = List<Size>(), whole = List<Size>(), others = List<Size>()
-  for at in matches {
+  var first = List<Size>(), lookalikes = List<Size>(), respaced = List<Size>()
+  for at, model in models {
     if at == named {
       first.push(at)
-    } else if typed_words.all(word => words_of[at].has(word)) {
-      whole.push(at)
-    } else {
-      others.push(at)
+    } else if as_shown(model) == as_shown(typed) {
+      lookalikes.push(at)
+    } else if words_of[at] == typed_words {
+      respaced.push(at)
     }
   }
 
+  var whole = List<Size>(), others = List<Size>()
+  for at in matches.filter(at => words_of[at] != typed_words) {
+    if typed_words.all(word => words_of[at].has(word)) { whole.push(at) } else { others.push(at) }
+  }
+
   catalog = Catalog.new(models.map(model => Device { ..panel, model }))
-  expect catalog.search(typed) == first + whole + others
+  expect catalog.search(typed) == first + lookalikes + respaced + whole + others
 }

@@ -838,23 +838,37 @@ test "a series with a blank label has no labels, even in the file" {
 
 fn pasted(text: Str) -> Text { "\x1b[200~{text}\x1b[201~" }
 
-// Returns the model that's selected after these keys, in a catalog of these.
-fn first_listed(models: [Text], keys: Str) -> Text {
+// Returns the matches after these keys, in a catalog of these models.
+fn matches_after(models: [Text], keys: Str) -> List<Text> {
   var bench = Bench.new(two_racks(), devices: models.map(model => Device { ..panel, model }))
   _ = bench.press(keys)
-  bench.editor.selected_device()?.model else panic("nothing matches")
+  :searching(search) = bench.editor.mode else panic("no search is up")
+  search.matches.map(at => models[at])
 }
 
 test "a whole name is listed first, whatever space the catalog has in it" {
   name = "Fiber Panel LC{each("  ", "\t", "\n", "\r\n", "\u{a0}")}to SC"
   keys = each(pasted(name), "Fiber Panel LC to SC")
-  expect first_listed(["Fiber Panel SC to LC", name], keys) == name
+  expect matches_after(["Fiber Panel SC to LC", name], keys).first() == name
 }
 
 test "of names that differ only in their spaces, the one that's spaced as typed is first" {
   models: List<Text> = ["Panel A B", "Panel A  B"]
   name = each(models)
-  expect first_listed(models, each(name, pasted(name), " {pasted(name)}")) == name
+  expect matches_after(models, each(name, pasted(name), " {pasted(name)}")).first() == name
+}
+
+test "a paste lists the same while browsing, in the open list, and when it's typed" {
+  models: List<Text> = ["A B", "A  B", "A\tB", "A\u{a0}B", "A\n\nB", "B A", "AB"]
+  spaces: List<Text> = ["", " ", "\u{a0}", "\u{3000}", "\t", "\n", "\r", "\r\n"]
+  around = each("", " ", "\r\n")
+  text = "{around}a{each(spaces)}{each(spaces)}b{around}"
+  matches = matches_after(models, pasted(text))
+  expect matches == matches_after(models, " {pasted(text)}")
+
+  // A tab can't be typed, and a line break is typed as the space that's shown for it.
+  keys = text.replace("\r\n", " ").replace("\r", " ").replace("\n", " ")
+  if not text.contains("\t") { expect matches == matches_after(models, keys) }
 }
 
 test "a name that's pasted with no-break or wide spaces is found" {
