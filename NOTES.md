@@ -39,11 +39,14 @@
 - Names can't be blank. No two racks, and no two catalog models, have names that differ only in case,
   in the spaces around them, or in how an accent is typed.
 - A tab or a line break in a name is shown as a space, and saved as it is.
-- The search ignores case. The model whose whole name was typed comes first. Next come the matches
-  that have every typed word as a whole word, in any order, and then the others. Each group is in
-  order of how well its letters match.
-- Only spaces, tabs and line breaks separate a name's words, so `24` isn't a word of "24-port". A
-  no-break space does, as it's shown as a space. An accent counts in a whole word, as in a name.
+- The search ignores case. The models whose whole name was typed come first: the one that's spaced as
+  typed, then those that look so on the screen, then the rest, in the catalog's order. Next come the
+  matches that have every typed word as a whole word, in any order, and then the others. Those two
+  groups are each in order of how well their letters match.
+- A line break in a pasted search becomes a space, as it's shown. So of two names that differ only by
+  a line break for a space, a paste of either lists the one with the space first.
+- Only spaces of any kind, tabs and line breaks separate a name's words, so `24` isn't a word of
+  "24-port". An accent counts in a whole word, as in a name.
 - The catalog's other columns are ignored, and one bad row stops the editor from starting. So does a
   column that's needed and is there twice. A catalog may have no devices.
 - A placed device keeps the size that it was placed with, even if the catalog changes later. It's

@@ -2,16 +2,19 @@
 import csv
 import unicode
 import extra/fuzzy
-import ./rack { Device, Millimeters, Name, Side, Units, is_same_name }
+import ./rack { Device, Millimeters, Name, Side, Units, is_same_name, on_one_line }
 
 pub type Catalog {
   pub readonly devices: List<Device>,
+  // The names with single spaces, their keys, and the words of each key.
   models: List<Text>,
   keys: List<Text>,
+  words: List<List<Text>>,
   // Where each key is, since every device in a plan is looked up as that's opened.
   positions: Map<Text, Size>,
-} where models.size == devices.size and keys.size == devices.size
+} where models.size == devices.size and keys.size == devices.size and words.size == devices.size
   claim every at in 0..@devices.size { @keys[at] == unicode.name_key(@devices[at].model) }
+  claim every at in 0..@devices.size { @words[at] == words_of(@keys[at]) }
   claim every key: Text { @positions.get(key) == @keys.find(key) }
 
 data Row is csv.Csv { model: Name, height_u: Units, depth_mm: Millimeters, mount: Side }
@@ -29,15 +32,20 @@ RepeatedColumn is Shown {
   fn text(self) -> LogLine { "two columns are named {@column}" }
 }
 
+fn words_of(text: Str) -> List<Text> { unicode.words(text).map(word => copy word) }
+
+fn single_spaced(text: Str) -> Text { unicode.words(text).join(" ") }
+
 pub fn Catalog.new(take devices: List<Device>) -> Catalog {
-  models: List<Text> = devices.map(device => device.model)
+  models = devices.map(device => single_spaced(device.model))
   keys = devices.map(device => unicode.name_key(device.model))
+  words = keys.map(key => words_of(key))
   var positions = Map<Text, Size>()
   for at, key in keys {
     if not positions.has(key) { positions[key] = at }
   }
 
-  Catalog { devices, models, keys, positions }
+  Catalog { devices, models, keys, words, positions }
 }
 
 pub fn Catalog.from_csv(text: Str) -> Catalog {
@@ -138,23 +146,28 @@ pub fn Catalog.search(self, typed: Str) -> List<Size> {
     }
   }
 
+  key = unicode.name_key(typed)
+  typed_words = words_of(key)
+
+  // Of the whole matches, one that's spaced as typed is first, and then those that only look so.
+  var whole = List<Size>(), respaced = List<Size>()
+  named = @positions.get(key)
+  if named is some(at) { whole.push(at) }
+  for at, words in @words {
+    if at == named or words != typed_words { continue }
+    if on_one_line(@keys[at]) == on_one_line(key) { whole.push(at) } else { respaced.push(at) }
+  }
+
   // A capital letter would make the search match by case, and "DELL" should find "Dell".
-  found = fuzzy.query(unicode.lower_simple(typed)).best_match_indexes(@models, @models.size)
+  query = fuzzy.query(unicode.lower_simple(single_spaced(typed)))
 
   // Each word is scored by its letters, so "Gen 2" would match "2U Gen 1" as well as "2U Gen 2".
-  key = unicode.name_key(typed)
-  typed_words = unicode.words(key)
-  named = @keys.find(key)
   var preferred = List<Size>(), others = List<Size>()
-  if named is some(at) { preferred.push(at) }
-  for at in found {
-    invariant every earlier in preferred { @has_typed_words(earlier, typed) }
-    invariant every earlier in others { not @has_typed_words(earlier, typed) }
-
-    if at == named { continue }
-    words = unicode.words(@keys[at])
+  for at in query.best_match_indexes(@models, @models.size) {
+    words = @words[at]
+    if words == typed_words { continue }
     if typed_words.all(word => words.has(word)) { preferred.push(at) } else { others.push(at) }
   }
 
-  preferred + others
+  whole + respaced + preferred + others
 }

@@ -90,6 +90,11 @@ test "part of a name finds a device, in any case and any order of words" {
   expect models_found("router").is_empty()
 }
 
+test "a no-break hyphen isn't a hyphen" {
+  catalog = Catalog.new([Device { ..switch, model: "C9300\u{2011}48P" }])
+  expect catalog.search("c9300-48p").is_empty() and catalog.search("c9300\u{2011}48p") == [0]
+}
+
 test "the best match comes first, and an empty search lists the whole catalog" {
   expect models_found("p") == ["Patch Panel", "Deep Server"]
   expect models_found("") == ["Deep Server", "Patch Panel", "Short Switch"]

@@ -141,12 +141,17 @@ fn browsing(edit editor: Editor) {
   ui.on_event(event => {
     match event {
       :key(:char(char), :plain) => editor.search("{char}".trim())
-      :paste(text) => editor.search(text.words().list().join(" "))
+      :paste(text) => editor.search(as_pasted_in_input(text))
       else => return false
     }
 
     true
   })
+}
+
+// Returns what the search's input makes of a paste, so that the list is the same if that's open.
+fn as_pasted_in_input(text: Str) -> Text {
+  text.trim_chars(line_breaks).replace("\r\n", " ").replace("\r", " ").replace("\n", " ")
 }
 
 fn searching(edit editor: Editor, search: Search) {
