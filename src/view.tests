@@ -359,6 +359,12 @@ test "a rack has at most 100 units, and a taller device is listed but has no roo
   expect lines[10].trim() == "No room in B1 for Tower: it's 101U, and the rack is 100U."
 }
 
+test "a rack's form names bad units before a bad depth" {
+  var bench = bench_with_empty_rack()
+  keys = each("{edit_rack}\t101\tx\r", "{new_rack}B\t0\t{clear_field}\r")
+  expect bench.press(keys).contains("Units must be a whole number from 1 to 100.")
+}
+
 test "only an empty rack can be removed, and a plan can end up with none" {
   var bench = Bench.new(two_racks())
   expect bench.press(remove_rack).contains("Only an empty rack can be removed.")
