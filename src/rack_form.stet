@@ -34,6 +34,17 @@ pub fn RackForm.has_same_text(self, other: RackForm) -> Bool {
 }
 
 pub fn RackForm.rack(self) -> Rack {
+  // The mistake that's named is in the first field that has one.
+  claim if unicode.trim(@name.text).is_blank() {
+    fails :no_name
+  } else if not (@units.text.trim().to_int() is some(units) and 1 <= units <= 100) {
+    fails :bad_units
+  } else if not (@depth.text.trim().to_int() is some(depth) and depth >= 1) {
+    fails :bad_depth
+  } else {
+    succeeds
+  }
+
   name = Name.of(unicode.trim(@name.text)) else fail Mistake.no_name
   units = @units.text.trim().to_int() else fail Mistake.bad_units
   depth = @depth.text.trim().to_int() else fail Mistake.bad_depth
