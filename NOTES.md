@@ -60,9 +60,10 @@
 - A new rack's form starts with the size of the rack that's shown, or else with 42 units and 1,000 mm.
   The first text that's typed or pasted in either field replaces that value. After Backspace, Delete,
   Left, Right, Home or End there, or a readline key that moves or deletes, typing edits it instead.
-- A correction offers the rack's size in the same way. It's refused for the first of these: a blank
-  name, bad units, a bad depth, another rack's name, and devices that wouldn't fit. If several
-  wouldn't, it names just one, or one pair that shares a unit.
+- A correction offers the rack's size in the same way.
+- A new rack or a correction is refused for the first of these: a blank name, bad units, a bad depth,
+  another rack's name, and devices that wouldn't fit. If several wouldn't, it names just one, or one
+  pair that shares a unit.
 - A correction that leaves the name's field as it was keeps the name exactly, even its tabs, its line
   breaks and the spaces around it. A name that's edited is taken as the field shows it, and trimmed.
 - A correction marks the plan unsaved only if the name, the units or the depth changed.

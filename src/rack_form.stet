@@ -46,13 +46,11 @@ pub fn RackForm.rack(self) -> Rack {
   }
 
   name = Name.of(unicode.trim(@name.text)) else fail Mistake.no_name
-  units = @units.text.trim().to_int() else fail Mistake.bad_units
-  depth = @depth.text.trim().to_int() else fail Mistake.bad_depth
-  Rack {
-    name,
-    units: RackHeight.of(units) else fail Mistake.bad_units,
-    depth: Millimeters.of(depth) else fail Mistake.bad_depth,
-  }
+  typed_units = @units.text.trim().to_int() else fail Mistake.bad_units
+  units = RackHeight.of(typed_units) else fail Mistake.bad_units
+  typed_depth = @depth.text.trim().to_int() else fail Mistake.bad_depth
+  depth = Millimeters.of(typed_depth) else fail Mistake.bad_depth
+  Rack { name, units, depth }
 }
 
 // A name from a file may have tabs or spaces around it, which it keeps unless it's been edited.
