@@ -1,10 +1,7 @@
 # Notes
 
 ## Open questions about the spec
-- What should a correction do when the new size is too small for the rack's devices? The ticket
-  doesn't say, and its Enter "gives the rack that name and size". That would break rule 1 or 2, and
-  rule 14 forbids making room. So the whole correction is refused, its name too, and the form names
-  a device that wouldn't fit. The technician has to move or remove that first.
+None.
 
 ## Rules that must always hold
 1. Two devices share a unit only if one is on the front rails, the other is on the rear rails, and
@@ -64,6 +61,7 @@
 - A new rack or a correction is refused for the first of these: a blank name, bad units, a bad depth,
   another rack's name, and devices that wouldn't fit. If several wouldn't, it names just one, or one
   pair that shares a unit.
+- A correction that's too small for the rack's devices is refused whole, its name too.
 - A correction that leaves the name's field as it was keeps the name exactly, even its tabs, its line
   breaks and the spaces around it. A name that's edited is taken as the field shows it, and trimmed.
 - A correction marks the plan unsaved only if the name, the units or the depth changed.
