@@ -154,6 +154,13 @@ pub fn Catalog.search(self, typed: Str) -> List<Size> {
   named = @positions.get(key)
   if named is some(at) { whole.push(at) }
   for at, words in @words {
+    invariant every earlier in whole { @is_whole_match(earlier, typed) }
+    invariant every earlier in respaced { @is_whole_match(earlier, typed) }
+    invariant if named is some(first) { whole.first() == first }
+    invariant every done in 0..at {
+      if @is_whole_match(done, typed) { whole.has(done) or respaced.has(done) }
+    }
+
     if at == named or words != typed_words { continue }
     if on_one_line(@keys[at]) == on_one_line(key) { whole.push(at) } else { respaced.push(at) }
   }
@@ -164,6 +171,12 @@ pub fn Catalog.search(self, typed: Str) -> List<Size> {
   // Each word is scored by its letters, so "Gen 2" would match "2U Gen 1" as well as "2U Gen 2".
   var preferred = List<Size>(), others = List<Size>()
   for at in query.best_match_indexes(@models, @models.size) {
+    invariant every earlier in preferred {
+      @has_typed_words(earlier, typed) and not @is_whole_match(earlier, typed)
+    }
+
+    invariant every earlier in others { not @has_typed_words(earlier, typed) }
+
     words = @words[at]
     if words == typed_words { continue }
     if typed_words.all(word => words.has(word)) { preferred.push(at) } else { others.push(at) }
