@@ -1,6 +1,6 @@
 #!/usr/bin/env python3
 """Edits a whole data hall with the built program: 1,000 full racks of the greatest height, with the
-longest labels on their fronts, and a catalog of 50,000 models."""
+longest labels on their fronts, and a catalog of 50,000 models that has since corrected those fronts."""
 import fcntl, json, os, pty, select, struct, subprocess, termios, time
 
 
@@ -22,6 +22,7 @@ def rack(name, units):
 with open("catalog.csv", "w") as catalog:
     catalog.write("model,height_u,depth_mm,mount\n")
     catalog.writelines(f"Model {number},1,500,rear\n" for number in range(50_000))
+    catalog.write("Box front,1,450,front\nBox rear,1,400,rear\n")
 with open("plan.json", "w") as plan:
     json.dump({"racks": [rack("Tower", 100)] + [rack(f"R{n}", 100) for n in range(1000)]}, plan)
 
@@ -43,8 +44,13 @@ def press(keys, word):
     print(f"{keys!r}: {time.monotonic() - started:.2f} s")
 
 
+def write_as_someone_else():
+    with open("plan.json", "a") as plan:
+        plan.write("\n")
+
+
 try:
-    press("", "Tower")
+    press("", "99099.")  # This many devices differ.
     press("m", "Catalog")
     press("odel 49999\r\r", "[unsaved]")
     press("\x14spare\r", "[spare]")
@@ -54,7 +60,14 @@ try:
     press("\x15800\r", "R999-b:")
     press("\x0eNew\r", "empty,")
     press("model 7\r\x14" + "1" * 37 + "001\t100\r", "100]")
-    press("\x13", "Saved.")
+    write_as_someone_else()
+    press("\x13", "changed")
+    write_as_someone_else()
+    press("\x12", "again.")
+    press("\x12", "Saved.")
+
+    # These keys wait for a save, and the Esc among them cancels the device in hand.
+    press("box front\r\x13\x1bz\r\r", "Nothing")
     press("\x11", "\x1b[?1049l")  # This leaves the full screen.
     assert editor.wait(60) == 0
 finally:
