@@ -284,7 +284,7 @@ const openings: List<Text> = [
 const later_keys: List<Text> = [
   "gpu", "é", " ", "2", "\r", "\t", "\x7f", "\x1b", "\x1b[A", "\x1bOB", "\x1b[3~", "\x1b[Z",
   "\x05", "\x06", "\x0e", "\x13", "\x14", "\x1b[200~ups\x1b[201~",
-  "O\r", "Outlet", "On", "O 2u", "[\r", "[gpu", "[1\r",
+  "O\r", "Outlet", "On", "O 2u", "[\r", "[gpu", "[ gpu", "[1\r",
   "PDU", "P24", "P2 port", "P3\x7f", "]1", "_G",
 ]
 

@@ -18,10 +18,11 @@ pub fn text_after_escape(event: Event) -> Text? {
   text
 }
 
-// These are the keypad's middle key, and any that has a number, such as [57363u for the menu key.
+// These are the keypad's middle key, and a whole sequence with parameters, such as [57363u for
+// Menu.
 fn is_special_key(rest: Str) -> Bool {
   rest is "[E" | "[G"
-    or (rest.starts_with("[") and rest.size > 2 and rest.bytes.last() is some('@'..='~'))
+    or (rest.bytes is ['[', '0'..='?', ..] and rest.bytes.last() is some('@'..='~'))
 }
 
 fn is_reply(rest: Str) -> Bool { rest.ends_with("\x07") or rest.ends_with("\x1b\\") }
