@@ -1,5 +1,5 @@
 import random
-import ./samples { panel, server, switch }
+import ./test_helpers/samples { panel, server, switch }
 
 const header = "model,height_u,depth_mm,mount\n"
 

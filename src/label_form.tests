@@ -1,4 +1,4 @@
-import ./samples { at, panel, small_rack }
+import ./test_helpers/samples { at, panel, small_rack }
 
 // Returns a series' labels, in a plan that has these already.
 fn labels_for(first: Str, count: Str, taken: [Label] = []) -> List<Label?> {

@@ -1,5 +1,5 @@
 import ./rack { Rack }
-import ./samples { at, panel, small_rack, switch }
+import ./test_helpers/samples { at, panel, small_rack, switch }
 
 // Neither the racks nor the devices are stored in the order that they should be listed in.
 fn labels_found(typed: Str) -> List<Text> {

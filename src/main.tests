@@ -6,6 +6,13 @@ import system { FakeDisk, FakeEnv, FakeLog, FakeStdin, FakeStdout }
 import unix { FakeTerminal }
 import extra/tui
 import ./rack { Rack }
+import ./test_helpers/editor_bench { saved_plan }
+import ./test_helpers/keyboard {
+  application_down, backspace, ctrl_c, delete, edit_rack, escape, find_key, label_key, left,
+  new_rack, pasted, quit_key, right, save_key, shift_tab, up,
+}
+import ./test_helpers/samples { sample_catalog }
+import ./test_helpers/screen_readers { status_of }
 
 const catalog_csv = "model,height_u,depth_mm,mount\nDeep Server,2,800,front\n"
 
@@ -26,15 +33,15 @@ with Env = FakeEnv { vars: Map(), arguments: ["catalog.csv", "plan.json"] },
 test "Ctrl-Q quits, and the terminal is put back" {
   // If the key were lost, the program would rightly keep running.
   run_as_written()
-  Stdin.after(1s, "\x1b")
-  Stdin.after(2s, "\x11")
+  Stdin.after(1s, escape)
+  Stdin.after(2s, quit_key)
   expect main() == 0 and Terminal.mode is :normal
   expect Stdout.out.contains("racks.")  // Spaces are sent as moves of the cursor.
 }
 
 test "Ctrl-C isn't a success" {
   run_as_written()
-  Stdin.after(1s, "\x03")
+  Stdin.after(1s, ctrl_c)
   expect main() == 130
 }
 
@@ -99,7 +106,7 @@ test "a plan with a rack of more than 100 units is reported and left alone" {
   run_as_written()
   contents = `{"racks":[{"name":"A2","units":4248,"depth_mm":1000,"devices":[]}]}`
   io.save("plan.json", contents)
-  Stdin.after(1s, "\x11")
+  Stdin.after(1s, quit_key)
   expect main() == 1 and Fs.files["plan.json"] == contents
   expect Log.lines
     == ["rack-slots: can't open the plan: rack A2 has 4248 units, and the limit is 100"]
@@ -111,7 +118,7 @@ test "a plan with a rack of more than 100 units is reported and left alone" {
 test "a plan in a folder that doesn't exist is refused at the start" {
   run_as_written()
   Env.arguments = ["catalog.csv", "nosuch/plan.json"]
-  Stdin.after(1s, "\x03")
+  Stdin.after(1s, ctrl_c)
   expect main() == 1 and not Fs.is_folder("nosuch")
   expect Log.lines
     == [`rack-slots: can't create the plan: "nosuch/plan.json": no such file or folder`]
@@ -119,16 +126,16 @@ test "a plan in a folder that doesn't exist is refused at the start" {
 
 test "a new plan is saved at the start, and then saves like any other" {
   run_as_written()
-  Stdin.after(1s, "\x1b")
-  Stdin.after(2s, "\x11")
+  Stdin.after(1s, escape)
+  Stdin.after(2s, quit_key)
   expect main() == 0 and Fs.files["plan.json"] == "\{\n  \"racks\": []\n}\n"
 
   // This is the first start again, or else the second.
   if each(true, false) { io.remove("plan.json") }
-  Stdin.after(3s, "A1\r\x13")
-  Stdin.after(4s, "\x11")
+  Stdin.after(3s, "A1\r{save_key}")
+  Stdin.after(4s, quit_key)
   expect main() == 0 and Stdout.out.contains("Saved.") and not Stdout.out.contains("changed")
-  expect plan_file.open("plan.json").1.racks.values == [Rack { name: "A1", units: 42, depth: 1000 }]
+  expect saved_plan().racks.values == [Rack { name: "A1", units: 42, depth: 1000 }]
 }
 
 // Where a plan that doesn't exist yet may be asked for.
@@ -161,7 +168,7 @@ test "wherever a new plan is, either the work can be saved or the editor doesn't
   (files, folders) = (copy Fs.files, copy Fs.folders)
 
   // This adds a rack and saves it. The second Ctrl-C would discard what wasn't saved.
-  Stdin.after(1s, "A1\r\x13\x03\x03")
+  Stdin.after(1s, "A1\r{save_key}{ctrl_c}{ctrl_c}")
   exit_code = main()
   if place is :usable_folder | :link_to_usable_folder {
     expect plan_file.open("plans/new.json").1.racks.values.map(rack => rack.name) == ["A1"]
@@ -184,12 +191,11 @@ test "a plan that exists isn't written at the start, and opens even if it's read
 
   Env.arguments = ["catalog.csv", "plans/old.json"]
   changes = Fs.changes_tried
-  Stdin.after(1s, "\x11")
+  Stdin.after(1s, quit_key)
   expect main() == 0 and Stdout.out.contains("A1:")
   expect Fs.changes_tried == changes and Fs.files["plans/old.json"] == contents
 }
 
-const sample_catalog: Str = embed "../catalog.csv"
 const empty_rack = `{"racks":[{"name":"A","units":6,"depth_mm":1000,"devices":[]}]}`
 
 // Opens the plan and types each piece at once, with a pause before the next. Returns the last
@@ -213,32 +219,30 @@ fn start_with_empty_rack() {
   io.save("plan.json", empty_rack)
 }
 
-fn status_of(screen: Str) -> Text { screen.lines()[20].trim() }
-
 test "a device in hand is canceled by an Esc that comes together with the next key" {
   start_with_empty_rack()
-  screen = screen_after(["patch\r", "\x1bg", "pu\r\r"])
+  screen = screen_after(["patch\r", "{escape}g", "pu\r\r"])
   expect status_of(screen) == "U1-U4: GPU Server 4U (4U, 900 mm, front). U1 has 100 mm free."
   expect not screen.contains("Patch Panel")
 }
 
 test "a correction and a move are canceled by an Esc that comes together with the next key" {
   start_with_empty_rack()
-  correction: List<Text> = ["\x052", "\x1bg", "pu\r"]
+  correction: List<Text> = ["{edit_rack}2", "{escape}g", "pu\r"]
   screen = screen_after(correction)
   expect screen.starts_with("╭ A: 6U, 1000 mm deep (rack 1 of 1) ─")
   expect status_of(screen) == "GPU Server 4U fits at U1-U4, its lowest fit."
 
-  moved = screen_after(correction + ["\r", "\r\x1b[A\x1b[A", "\x1b\x13"])
+  moved = screen_after(correction + ["\r", "\r{up}{up}", "{escape}{save_key}"])
   expect status_of(moved) == "Saved." and moved.contains("Type a model")
-  expect plan_file.open("plan.json").1.placed.values is [server]
+  expect saved_plan().placed.values is [server]
     and server.device.model == "GPU Server 4U"
     and server.bottom == 1
 }
 
 test "a device that the catalog has since corrected is pointed out, and keeps its size" {
   start_with_empty_rack()
-  _ = screen_after(["Edge Server 1U Short\r\r", "Leaf Switch 25G\r\r", "\x13"])
+  _ = screen_after(["Edge Server 1U Short\r\r", "Leaf Switch 25G\r\r", save_key])
   saved = copy Fs.files["plan.json"]
   io.save("catalog.csv", sample_catalog.replace("Short,1,450", "Short,1,650"))
 
@@ -246,19 +250,24 @@ test "a device that the catalog has since corrected is pointed out, and keeps it
   expect status_of(screen)
     == "Placed devices that differ from the catalog: 1. The first is Edge Server 1U Short at U1 of A."
   expect not screen.contains("[unsaved]") and Fs.files["plan.json"] == saved
-  expect status_of(screen_after(["\x1b[C"]))
+  expect status_of(screen_after([right]))
     == "U1: Leaf Switch 25G (1U, 460 mm, rear). U1 has 90 mm free."
-  expect status_of(screen_after(["\x1b[C", "\x1b[D"]))
+  expect status_of(screen_after([right, left]))
     == "U1: Edge Server 1U Short (1U, 450 mm, front). U1 has 90 mm free. The catalog now says 1U, 650 mm, front."
 
-  expect status_of(screen_after(["\x1b[3~", "Edge Server 1U Short\r\r", "\x13", "\x1b[D"]))
+  expect status_of(screen_after([delete, "Edge Server 1U Short\r\r", save_key, left]))
     == "U2: Edge Server 1U Short (1U, 650 mm, front). U2 has 350 mm free."
   expect status_of(screen_after([])) == "U1 front: empty, with 540 mm free."
 }
 
 test "devices that differ are counted in all racks, but not one whose model the catalog lacks" {
   start_with_empty_rack()
-  _ = screen_after(["UPS 3 kVA\r\r", "GPU Server 4U\r\r\x14gpu1\r", "\x0eB\rpatch\r\r", "\x13"])
+  _ = screen_after([
+    "UPS 3 kVA\r\r",
+    "GPU Server 4U\r\r{label_key}gpu1\r",
+    "{new_rack}B\rpatch\r\r",
+    save_key,
+  ])
   rows = "gpu server 4u,5,900,front\nPatch Panel 24-port,1,100,rear\n"
   io.save("catalog.csv", "model,height_u,depth_mm,mount\n{rows}")
   expect status_of(screen_after([]))
@@ -270,28 +279,60 @@ const openings: List<Text> = [
   "",
   "patch",
   "patch\r",
-  "patch\r\x1b[A\x14pp1\t2",  // a series, above the lowest fit
-  "patch\r\r\r\x1b[A",        // a move
-  "patch\r\r\x14pp1",         // a label
-  "patch\r\r\x14pp1\r\x06",   // the list of labels
-  "\x0eB",                    // a new rack
-  "\x052\t7",                 // a correction
-  "patch\r\r\x11",            // the question whether to quit
+  "patch\r{up}{label_key}pp1\t2",         // a series, above the lowest fit
+  "patch\r\r\r{up}",                      // a move
+  "patch\r\r{label_key}pp1",              // a label
+  "patch\r\r{label_key}pp1\r{find_key}",  // the list of labels
+  "{new_rack}B",                          // a new rack
+  "{edit_rack}2\t7",                      // a correction
+  "patch\r\r{quit_key}",                  // the question whether to quit
 ]
 
-// After an Esc, the last two rows begin as a special key or a terminal's reply does, but aren't
-// one.
-const later_keys: List<Text> = [
-  "gpu", "é", " ", "2", "\r", "\t", "\x7f", "\x1b", "\x1b[A", "\x1bOB", "\x1b[3~", "\x1b[Z",
-  "\x05", "\x06", "\x0e", "\x13", "\x14", "\x1b[200~ups\x1b[201~",
-  "O\r", "Outlet", "On", "O 2u", "[\r", "[gpu", "[ gpu", "[1\r",
-  "PDU", "P24", "P2 port", "P3\x7f", "]1", "_G",
+// After an Esc, these begin as a special key or a terminal's reply does, but aren't one.
+const lookalikes: List<Text> = [
+  "O\r",
+  "Outlet",
+  "On",
+  "O 2u",
+  "[\r",
+  "[gpu",
+  "[ gpu",
+  "[1\r",
+  "PDU",
+  "P24",
+  "P2 port",
+  "P3{backspace}",
+  "]1",
+  "_G",
 ]
+
+const ordinary_keys: List<Text> = [
+  "gpu",
+  "é",
+  " ",
+  "2",
+  "\r",
+  "\t",
+  backspace,
+  escape,
+  up,
+  application_down,
+  delete,
+  shift_tab,
+  edit_rack,
+  find_key,
+  new_rack,
+  save_key,
+  label_key,
+  pasted("ups"),
+]
+
+const later_keys: List<Text> = ordinary_keys + lookalikes
 
 fn expect_same_at_any_speed(opening: Str, later: [Text]) {
-  var keys: List<Text> = [opening, "\x1b"]
+  var keys: List<Text> = [opening, escape]
   for text in later {
-    keys.append(if text.starts_with("\x1b") { [text] } else { text.chars.map(char => "{char}") })
+    keys.append(if text.starts_with(escape) { [text] } else { text.chars.map(char => "{char}") })
   }
 
   start_with_empty_rack()
@@ -310,8 +351,8 @@ test "any run of keys and Escs does the same together as it does apart" (
 ) {
   later = choices.first_items(8).flat_map(((is_canceled, choice)) => {
     key = later_keys[choice % later_keys.size]
-    if is_canceled { [key, "\x1b"] } else { [key] }
+    if is_canceled { [key, escape] } else { [key] }
   })
 
-  expect_same_at_any_speed(openings[opening % openings.size], later + ["\r", "\x13"])
+  expect_same_at_any_speed(openings[opening % openings.size], later + ["\r", save_key])
 }

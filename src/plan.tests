@@ -1,5 +1,5 @@
 import ./rack { Device }
-import ./samples { at, panel, server, small_rack, switch }
+import ./test_helpers/samples { at, panel, server, small_rack, switch }
 
 fn empty_rack() -> (Plan, RackId) {
   var plan = Plan.new()

@@ -2,7 +2,7 @@ import io
 import system { FakeDisk }
 import tasks
 import ./rack { Rack }
-import ./samples { small_rack }
+import ./test_helpers/samples { small_rack }
 
 with Fs, Disk, FileInfo, FileControl = FakeDisk.new()
 

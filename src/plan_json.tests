@@ -1,4 +1,4 @@
-import ./samples { at, panel, server, small_rack, switch }
+import ./test_helpers/samples { at, contents, panel, server, small_rack, switch }
 
 const sample = """
   \{
@@ -23,14 +23,6 @@ const sample = """
   }
 
   """
-
-// Returns each rack with its placements, in a fixed order and without their ids.
-fn contents(plan: Plan) -> List<(Rack, List<Placement>)> {
-  plan.order.map(home => {
-    placements = plan.homes.members_of(home).map(id => plan.placed.at(id))
-    (plan.racks.at(home), placements.sorted_by(item => (item.bottom, Int(item.device.side))))
-  })
-}
 
 test "the file shows the front and the rear of each unit" {
   var plan = Plan.new()

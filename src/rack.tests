@@ -1,4 +1,4 @@
-import ./samples { at, panel, server, small_rack, switch }
+import ./test_helpers/samples { at, panel, server, small_rack, switch }
 
 test "a short rear switch shares a unit with a shallow panel, but not with a deep server" {
   expect not small_rack.collides(at(1, switch), at(1, panel))

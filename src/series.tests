@@ -1,4 +1,4 @@
-import ./samples { at, panel, server, small_rack, switch }
+import ./test_helpers/samples { at, panel, server, small_rack, switch }
 import ./rack { Rack }
 
 // A rack of 10 units, with a switch in U4 that leaves room for a panel but not for a server.

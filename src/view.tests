@@ -1,72 +1,24 @@
-// A Session runs the view with no terminal.
 import random
 import system { FakeDisk }
 import extra/tui { Frame }
-import ./catalog { Catalog }
 import ./model { DrawnUnit, FieldKey, Key, Model, ModelField, ModelRack }
 import ./plan { Plan }
 import ./plan_json
 import ./rack { Device, Placement, Rack, Side }
-import ./samples { at, panel, server, similar_devices, small_rack, switch }
-
-const up = "\x1b[A"
-const down = "\x1b[B"
-const right = "\x1b[C"
-const home = "\x1b[H"
-const left = "\x1b[D"
-const end = "\x1b[F"
-const page_up = "\x1b[5~"
-const page_down = "\x1b[6~"
-const escape = "\x1b"
-const backspace = "\x7f"
-const delete = "\x1b[3~"
-const clear_field = "\x15"
-const new_rack = "\x0e"
-const edit_rack = "\x05"
-const label_key = "\x14"
-const find_key = "\x06"
-const remove_rack = "\x18"
-const save_key = "\x13"
-const replace_key = "\x12"
-const quit_key = "\x11"
-const ctrl_c = "\x03"
-const shift_tab = "\x1b[Z"
+import ./test_helpers/editor_bench { Bench, bench_with_empty_rack, sample_bench, saved_plan }
+import ./test_helpers/keyboard {
+  backspace, clear_field, ctrl_c, delete, down, edit_rack, end, escape, find_key, home, label_key,
+  left, new_rack, page_down, page_up, pasted, quit_key, remove_rack, replace_key, right, save_key,
+  shift_tab, up,
+}
+import ./test_helpers/samples {
+  at, chassis, contents, in_order, panel, server, small_rack, switch, two_racks,
+}
+import ./test_helpers/screen_readers {
+  drawn_unit, listed, refusal_in_form, shown_in_field, status_of, text_of, title_of,
+}
 
 with Fs, Disk, FileInfo, FileControl = FakeDisk.new()
-
-// An editor, and the screen that it's on.
-type Bench { editor: Editor, file: PlanFile, session: ui.Session }
-
-const chassis = Device { model: "Blade Chassis", height: 10, depth: 500, side: :front }
-
-fn Bench.new(
-  take plan: Plan,
-  size: (Int, Int) = (80, 14),
-  devices: [Device] = [server, panel, switch, chassis],
-) -> Bench {
-  catalog = Catalog.new(copy devices)
-  (file, _) = plan_file.open("plan.json")
-  Bench { editor: Editor.new(catalog, plan), file, session: ui.Session.new(size) }
-}
-
-fn Bench.frame_after(edit self, keys: Str) -> Frame {
-  @session.send_keys(keys, uses_alt: false)
-  @session.render((edit provider) => with ui.View = edit provider {
-    show(edit @editor, edit @file)
-  })
-}
-
-// Returns the text on the screen after these keys.
-fn Bench.press(edit self, keys: Str) -> Text { @frame_after(keys).text() }
-
-// A1 has a server in U1-U2, and a panel and a switch in U3. B1 is tall, shallow and empty.
-fn two_racks() -> Plan {
-  var plan = Plan.new()
-  first = plan.add_rack(small_rack)
-  for placement in [at(1, server), at(3, panel), at(3, switch)] { _ = plan.place(first, placement) }
-  _ = plan.add_rack(Rack { name: "B1", units: 42, depth: 600 })
-  plan
-}
 
 test "the screen shows both sides of each unit, and the depth between them" {
   var bench = Bench.new(two_racks(), (50, 14))
@@ -106,13 +58,13 @@ test "whatever is in a name, it stays in its column and leaves room for the stat
   device = Device { ..panel, model: "X{text_of(chars)}" }
   var bench = Bench.new(two_racks(), (50, 14), [device])
 
-  in_hand = bench.press(" \r").lines()
-  expect in_hand[4].ends_with("│▒··········│                │")
-  expect "{in_hand[10].trim()} {in_hand[11].trim()}".contains("fits at U4, its lowest fit.")
+  in_hand = bench.press(" \r")
+  expect in_hand.lines()[4].ends_with("│▒··········│                │")
+  expect status_of(in_hand).contains("fits at U4, its lowest fit.")
 
-  placed = bench.press("\r").lines()
-  expect placed[4].ends_with("│█··········│                │")
-  expect "{placed[10].trim()} {placed[11].trim()}".contains("U4 has 900 mm free.")
+  placed = bench.press("\r")
+  expect placed.lines()[4].ends_with("│█··········│                │")
+  expect status_of(placed).contains("U4 has 900 mm free.")
 }
 
 test "however long the names are, a warning that the catalog differs is shown whole" {
@@ -190,12 +142,6 @@ test "the arrows choose among the matches, and more typing goes back to the best
   expect bench.press("p").contains("Patch Panel would snap")
 }
 
-fn bench_with_empty_rack() -> Bench {
-  var plan = Plan.new()
-  _ = plan.add_rack(Rack { name: "A1", units: 42, depth: 1000 })
-  Bench.new(plan, (120, 14), similar_devices)
-}
-
 test "a model that has the typed words is listed above one that only has their letters" {
   (keys, first, second, units) = each(
     ("gen 2", "Server 2U Gen 2", "Server 2U Gen 1", "U1-U2"),
@@ -204,9 +150,9 @@ test "a model that has the typed words is listed above one that only has their l
     ("2u gen", "Server 2U Gen 1", "Server 2U Gen 2", "U1-U2"),
   )
   var bench = bench_with_empty_rack()
-  lines = bench.press(keys).lines()
-  expect lines[3].contains(first) and lines[5].contains(second)
-  expect lines[10].trim() == "{first} would snap to {units}."
+  screen = bench.press(keys)
+  expect screen.lines()[3].contains(first) and screen.lines()[5].contains(second)
+  expect status_of(screen) == "{first} would snap to {units}."
 }
 
 test "Esc leaves the search with the cursor where it was" {
@@ -238,8 +184,7 @@ test "a special key that the editor has no use for, or a terminal's reply, cance
 
 test "a pasted name is searched for" {
   var bench = Bench.new(two_racks())
-  expect bench.press("\x1b[200~Deep\tServer\r\x1b[201~")
-    .contains("Deep Server would snap to U4-U5.")
+  expect bench.press(pasted("Deep\tServer\r")).contains("Deep Server would snap to U4-U5.")
 }
 
 test "with no match, Enter picks nothing" {
@@ -354,9 +299,9 @@ test "a rack has at most 100 units, and a taller device is listed but has no roo
     and screen.contains("Units must be a whole number from 1 to 100.")
   expect bench.press("{backspace}0\r").contains("B1: 100U, 1000 mm deep")
 
-  lines = bench.press("tower").lines()
-  expect lines[3].contains("Tower")
-  expect lines[10].trim() == "No room in B1 for Tower: it's 101U, and the rack is 100U."
+  search = bench.press("tower")
+  expect search.lines()[3].contains("Tower")
+  expect status_of(search) == "No room in B1 for Tower: it's 101U, and the rack is 100U."
 }
 
 test "a rack's form names bad units before a bad depth" {
@@ -493,13 +438,6 @@ test "a series' refusal stays until its text changes" {
   expect not bench.press(each("b", "\t0")).contains("A series needs")
 }
 
-// Returns the lines in the list of labels.
-fn listed(screen: Str) -> List<Text> {
-  screen.lines()
-    .flat_map(line => line.split_text("│").filter(part => part.contains(" at U")))
-    .map(part => part.trim())
-}
-
 test "labels are listed with their places, the arrows choose, and typing goes back to the first" {
   var bench = Bench.new(two_racks())
   _ = bench.press("{label_key}db1\r\tswi\r{up}{label_key}sw1\t2\r\t")
@@ -535,14 +473,14 @@ test "saving and quitting work in each dialog as in a new rack's form" {
   expect not Fs.files["plan.json"].contains("label") and not Fs.files["plan.json"].contains("A1x")
 }
 
-fn saved_device_count() -> Size { plan_file.open("plan.json").1.placed.size() }
+fn saved_device_count() -> Size { saved_plan().placed.size() }
 
 test "each kind of change is marked as unsaved, until it's saved" {
   var bench = Bench.new(two_racks())
   expect not bench.press("").contains("[unsaved]")
   change = each(
     "swi\r\r",
-    "\r\x1b[H\r",
+    "\r{home}\r",
     delete,
     "{new_rack}C1\r",
     "\t{remove_rack}",
@@ -688,7 +626,7 @@ test "no run of the editor's own keys replaces someone else's save" (choices: Li
     "r",
     "y",
     "swi",
-    "\x1b[200~yes\r\x1b[201~",
+    pasted("yes\r"),
   ]
   var bench = Bench.new(two_racks())
   Fs.files["plan.json"] = copy "theirs".bytes
@@ -742,19 +680,6 @@ test "whenever others write, the file is replaced only as it was last seen here 
     expect screen.contains("The file has changed {question else ""}") == (question is not none)
   }
 }
-
-const sample_catalog: Str = embed "../catalog.csv"
-
-// The sample catalog, and two empty racks.
-fn sample_bench() -> Bench {
-  var plan = Plan.new()
-  _ = plan.add_rack(Rack { name: "A1", units: 10, depth: 1000 })
-  _ = plan.add_rack(Rack { name: "A2", units: 6, depth: 1000 })
-  Bench.new(plan, (80, 24), Catalog.from_csv(sample_catalog).devices)
-}
-
-// Returns the status on a screen of 24 rows.
-fn status_of(screen: Str) -> Text { screen.lines()[20].trim() }
 
 // Returns each labeled device, in the order that it was placed or read.
 fn labeled(plan: Plan) -> List<Text> {
@@ -829,20 +754,18 @@ test "two racks are labeled, filled with series, searched, saved and opened agai
     `{"bottom_unit":1,"model":"Compute Server 1U","height_u":1,"depth_mm":750,"mount":"front","label":"db-1"}`
   )
 
-  reopened = labeled(plan_file.open("plan.json").1)
+  reopened = labeled(saved_plan())
   expect reopened.size == 6 and reopened.sorted() == labeled(bench.editor.plan).sorted()
 }
 
 test "a series with a blank label has no labels, even in the file" {
   var bench = sample_bench()
   _ = bench.press("Blanking Panel 1U\r{label_key}\t3\r{save_key}")
-  placements = plan_file.open("plan.json").1.placed.values
+  placements = saved_plan().placed.values
   expect placements.map(placement => placement.bottom).sorted() == [1, 2, 3]
   expect placements.all(placement => placement.device.model == "Blanking Panel 1U")
   expect not Fs.files["plan.json"].contains("label")
 }
-
-fn pasted(text: Str) -> Text { "\x1b[200~{text}\x1b[201~" }
 
 // Returns the matches after these keys, in a catalog of these models.
 fn matches_after(models: [Text], keys: Str) -> List<Text> {
@@ -885,7 +808,7 @@ test "a name that's pasted with no-break or wide spaces is found" {
 }
 
 fn saved_models() -> List<Text> {
-  plan_file.open("plan.json").1.placed.values.map(placement => placement.device.model).sorted()
+  saved_plan().placed.values.map(placement => placement.device.model).sorted()
 }
 
 test "a save that's made while the question is up is asked about too" {
@@ -899,8 +822,6 @@ test "a save that's made while the question is up is asked about too" {
   expect screen.contains("│ The file has changed again.") and screen.contains("[unsaved]")
   expect status_of(first.press(replace_key)) == "Saved." and saved_models() == ["GPU Server 4U"]
 }
-
-fn title_of(screen: Str) -> Text { screen.lines()[0].trim_prefix("╭").cut_text("─").0.trim() }
 
 fn rename_and_enlarge(edit bench: Bench) {
   form = bench.press("GPU Server 4U\r\r{label_key}gpu1\r{save_key}{edit_rack}")
@@ -932,8 +853,8 @@ test "a rack is renamed, enlarged, saved and opened again, and another is made s
   rename_and_enlarge(edit bench)
 
   _ = bench.press(save_key)
-  reopened = plan_file.open("plan.json").1
-  expect racks_of(reopened).map(saved => (saved.rack, saved.placements.size)) == [
+  reopened = saved_plan()
+  expect contents(reopened).map(((rack, placements)) => (rack, placements.size)) == [
     (Rack { name: "B7", units: 12, depth: 1400 }, 1),
     (Rack { name: "A2", units: 6, depth: 1000 }, 0),
   ]
@@ -975,10 +896,10 @@ const field_keys: List<(Text, FieldKey)> = [
   ("4", :insert("4")),
   ("2", :insert("2")),
   ("U", :insert("U")),
-  ("\x1b[200~42\x1b[201~", :insert("42")),
-  ("\x1b[200~90\r\x1b[201~", :insert("90")),
-  ("\x1b[200~\x1b[201~", :nothing),
-  ("\x1b[200~\r\x1b[201~", :nothing),
+  (pasted("42"), :insert("42")),
+  (pasted("90\r"), :insert("90")),
+  (pasted(""), :nothing),
+  (pasted("\r"), :nothing),
   (page_up, :nothing),
   (backspace, :backspace),
   (delete, :delete),
@@ -994,13 +915,6 @@ const field_keys: List<(Text, FieldKey)> = [
   ("\x01", :home),
   ("\x05", :end),
 ]
-
-// Returns what the form shows beside this title.
-fn shown_in_field(screen: Str, title: Str) -> Text {
-  line = screen.lines().first_where(line => line.contains(title)) else panic("a field is missing")
-  (_, some(rest)) = line.cut_text(title) else panic("the line has the title")
-  rest.cut_text("│").0.trim()
-}
 
 test "after each key, the form's fields agree with a plain model" (choices: List<u8>) {
   var bench = if each(true, false) { bench_with_empty_rack() } else { Bench.new(Plan.new()) }
@@ -1180,48 +1094,9 @@ fn typed(key: Key) -> Text {
   }
 }
 
-fn racks_of(plan: Plan) -> List<ModelRack> {
-  plan.order.map(id => ModelRack {
-    rack: plan.racks.at(id),
-    placements: plan.homes.members_of(id).map(placed => plan.placed.at(placed)),
-  })
+fn contents_of_model(racks: [ModelRack]) -> List<(Rack, List<Placement>)> {
+  racks.map(modeled => (modeled.rack, in_order(modeled.placements)))
 }
-
-fn in_order(take racks: List<ModelRack>) -> List<ModelRack> {
-  for edit rack in racks {
-    rack.placements.sort_by(item => (item.bottom, Int(item.device.side)))
-  }
-
-  racks
-}
-
-// Returns the unit that's drawn on this row of the screen.
-fn drawn_unit(frame: Frame, row: Int) -> DrawnUnit {
-  var chars = List<Char>(), is_reversed = List<Bool>()
-  for run in frame.runs()[row] {
-    for char in run.text.chars {
-      chars.push(char)
-      is_reversed.push(run.style.reverse)
-    }
-  }
-
-  // A name starts with a bracket, which may look like a rail or the panel's edge.
-  headings = frame.text().lines()[1]
-  front = (headings.cut_text("Front").0).char_count() - 2
-  rear = (headings.cut_text("Rear").0).char_count() - 2
-  width = chars[front + 1..].find('│') else panic("the row has no front rail")
-  rail = front + 1 + width
-  DrawnUnit {
-    unit: text_of(chars[1..front]).trim().trim_prefix("U").to_int()
-      else panic("the row has no unit"),
-    front: text_of(chars[front..rail]).trim(),
-    side_view: text_of(chars[rail + 1..rear - 1]),
-    rear: text_of(chars[rear..=rear + width]).trim(),
-    highlighted: Side.all.filter(side => is_reversed[if side is :front { front } else { rear }]),
-  }
-}
-
-fn text_of(chars: [Char]) -> Text { chars.map(char => "{char}").join("") }
 
 // The screen has room for seven units.
 fn expect_drawing(frame: Frame, model: Model) {
@@ -1248,32 +1123,19 @@ fn expect_drawing(frame: Frame, model: Model) {
   }
 }
 
-// Returns what a correction's form says below its fields, which may take several lines.
-fn refusal_in_form(screen: Str) -> Text {
-  lines = screen.lines()
-  depth = lines.find_where(line => line.contains("Usable depth")) else panic("no form is up")
-  hints = lines.find_where(line => line.contains("Enter apply")) else panic("the form has no hints")
-  column = lines[depth].cut_text("Usable depth").0.char_count()
-  lines[depth + 1..hints]
-    .map(line => "{text_of(line.char_list()[column..]).cut_text("│").0.trim()}")
-    .join(" ")
-}
-
 fn expect_agreement(choices: [(u8, u8)]) {
   var bench = Bench.new(two_racks(), (120, 14), drawn_devices)
   _ = bench.press(save_key)
-  racks = racks_of(two_racks())
+  racks = contents(two_racks()).map(((rack, placements)) => ModelRack { rack, placements })
   var model = Model { catalog: copy drawn_devices[..], racks, saved: racks }
   for step, (choice, detail) in choices {
     for key in keys_for(choice, detail, step, model) {
       if not model.press(key) { continue }
-      if key is :reopen(catalog) {
-        bench = Bench.new(plan_file.open("plan.json").1, (120, 14), catalog)
-      }
+      if key is :reopen(catalog) { bench = Bench.new(saved_plan(), (120, 14), catalog) }
 
       frame = bench.frame_after(typed(key))
-      expect in_order(racks_of(bench.editor.plan)) == in_order(model.racks)
-      expect in_order(racks_of(plan_file.open("plan.json").1)) == in_order(model.saved)
+      expect contents(bench.editor.plan) == contents_of_model(model.racks)
+      expect contents(saved_plan()) == contents_of_model(model.saved)
       expect bench.editor.has_unsaved_changes == model.is_unsaved
       if not model.refusals.is_empty() {
         if key is :correct_rack(_, _, _) {
@@ -1285,7 +1147,7 @@ fn expect_agreement(choices: [(u8, u8)]) {
         continue
       }
 
-      expect model.statuses().has(frame.text().lines()[10].trim())
+      expect model.statuses().has(status_of(frame.text()))
       expect_drawing(frame, model)
     }
   }
