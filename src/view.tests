@@ -1,22 +1,15 @@
-import random
 import system { FakeDisk }
-import extra/tui { Frame }
-import ./model { DrawnUnit, FieldKey, Key, Model, ModelField, ModelRack }
 import ./plan { Plan }
 import ./plan_json
-import ./rack { Device, Placement, Rack, Side }
+import ./rack { Device, Rack }
 import ./test_helpers/editor_bench { Bench, bench_with_empty_rack, sample_bench, saved_plan }
 import ./test_helpers/keyboard {
   backspace, clear_field, ctrl_c, delete, down, edit_rack, end, escape, find_key, home, label_key,
   left, new_rack, page_down, page_up, pasted, quit_key, remove_rack, replace_key, right, save_key,
-  shift_tab, up,
+  shift_tab, single_keys, typed, up,
 }
-import ./test_helpers/samples {
-  at, chassis, contents, in_order, panel, server, small_rack, switch, two_racks,
-}
-import ./test_helpers/screen_readers {
-  drawn_unit, listed, refusal_in_form, shown_in_field, status_of, text_of, title_of,
-}
+import ./test_helpers/samples { at, panel, server, small_rack, switch, two_racks }
+import ./test_helpers/screen_readers { listed, shown_in_field, status_of, text_of }
 
 with Fs, Disk, FileInfo, FileControl = FakeDisk.new()
 
@@ -681,83 +674,6 @@ test "whenever others write, the file is replaced only as it was last seen here 
   }
 }
 
-// Returns each labeled device, in the order that it was placed or read.
-fn labeled(plan: Plan) -> List<Text> {
-  plan.placed.ids()
-    .filter(id => plan.placed.at(id).label is not none)
-    .map(id => wording.label_and_place(plan, id))
-}
-
-fn label_two_devices(edit bench: Bench) {
-  _ = bench.press("Compute Server 1U\r\r{save_key}")
-  screen = bench.press("{label_key} db-1 \r")
-  expect screen.contains("[unsaved]") and screen.contains("U1 ╶ [db-1] Compute Server 1U")
-  expect status_of(screen)
-    == "U1: [db-1] Compute Server 1U (1U, 750 mm, front). U1 has 250 mm free."
-
-  _ = bench.press("Leaf Switch 25G\r{up}{up}\r{label_key}")
-  expect bench.press("DB-1\r").contains("db-1 is already at U1 of A1.")
-  for bad in ["leaf 1", "x".repeat(41)] {
-    expect bench.press("{clear_field}{bad}\r")
-      .contains("A label has up to 40 letters, digits, dots, dashes and underscores.")
-  }
-
-  expect status_of(bench.press("{clear_field}leaf-1\r")).starts_with("U4: [leaf-1] Leaf Switch 25G")
-}
-
-fn place_two_series(edit bench: Bench) {
-  expect bench.press("Compute Server 2U\r").contains("fits at U2-U3, its lowest fit.")
-  expect bench.press("{label_key}web09\t5\r").contains("Only 4 of 5 fit from U2 up.")
-  expect bench.editor.plan.placed.size() == 2
-  expect status_of(bench.press("{backspace}3\r"))
-    == "U7-U8: [web11] Compute Server 2U (2U, 800 mm, front). U7 has 200 mm free."
-
-  _ = bench.press("\tPatch Panel 24-port\r{up}{label_key}")
-  expect bench.press("pp\t0\r").contains("How many must be a whole number from 1 to 100.")
-  expect bench.press("{backspace}2\r").contains("A series needs a label that ends in a number.")
-  expect bench.press("\t{clear_field}WEB08\r").contains("web09 is already at U2-U3 of A1.")
-  _ = bench.press("{clear_field}pp99\r")
-  expect bench.editor.plan.placed.size() == 7
-  expect labeled(bench.editor.plan)[2..] == [
-    "web09 at U2-U3 of A1",
-    "web10 at U5-U6 of A1",
-    "web11 at U7-U8 of A1",
-    "pp99 at U2 of A2",
-    "pp100 at U3 of A2",
-  ]
-}
-
-fn find_and_move(edit bench: Bench) {
-  expect bench.press("{find_key}zz").contains("No label matches.")
-  expect listed(bench.press("{clear_field}1")).map(line => line.cut(' ').0)
-    == ["db-1", "leaf-1", "web10", "web11", "pp100"]
-  screen = bench.press("{clear_field}LEAF\r")
-  expect screen.contains("A1: 10U")
-  expect status_of(screen) == "U4: [leaf-1] Leaf Switch 25G (1U, 460 mm, rear). U4 has 540 mm free."
-
-  expect status_of(bench.press("{find_key}web11\r\r\t"))
-    == "[web11] Compute Server 2U fits at U4-U5, its lowest fit."
-  expect status_of(bench.press("\r{delete}")) == "Removed [web11] Compute Server 2U from U4-U5."
-  expect status_of(bench.press("{find_key}pp99\r{label_key}{clear_field}WEB11\r"))
-    .starts_with("U2: [WEB11] Patch Panel 24-port")
-}
-
-test "two racks are labeled, filled with series, searched, saved and opened again" {
-  var bench = sample_bench()
-  label_two_devices(edit bench)
-  place_two_series(edit bench)
-  find_and_move(edit bench)
-
-  _ = bench.press(save_key)
-  expect Fs.files["plan.json"].contains(`{"unit":4,"rear":"Leaf Switch 25G","rear_label":"leaf-1"}`)
-  expect Fs.files["plan.json"].contains(
-    `{"bottom_unit":1,"model":"Compute Server 1U","height_u":1,"depth_mm":750,"mount":"front","label":"db-1"}`
-  )
-
-  reopened = labeled(saved_plan())
-  expect reopened.size == 6 and reopened.sorted() == labeled(bench.editor.plan).sorted()
-}
-
 test "a series with a blank label has no labels, even in the file" {
   var bench = sample_bench()
   _ = bench.press("Blanking Panel 1U\r{label_key}\t3\r{save_key}")
@@ -823,62 +739,6 @@ test "a save that's made while the question is up is asked about too" {
   expect status_of(first.press(replace_key)) == "Saved." and saved_models() == ["GPU Server 4U"]
 }
 
-fn rename_and_enlarge(edit bench: Bench) {
-  form = bench.press("GPU Server 4U\r\r{label_key}gpu1\r{save_key}{edit_rack}")
-  expect ["Name", "Units", "Usable depth (mm)"].map(title => shown_in_field(form, title))
-    == ["A1", "10", "1000"]
-  expect title_of(bench.press("{backspace}{backspace}B7\r"))
-    == "[unsaved] B7: 10U, 1000 mm deep (rack 1 of 2)"
-  expect listed(bench.press(find_key)) == ["gpu1 at U1-U4 of B7"]
-  _ = bench.press(escape)
-
-  expect search_status(edit bench, "Storage Array 60-bay").starts_with("No room in B7")
-  expect search_status(edit bench, "Leaf Switch 25G") == "Leaf Switch 25G would snap to U5."
-  expect status_of(bench.press("{edit_rack}\t12\t1400\r"))
-    == "U1-U4: [gpu1] GPU Server 4U (4U, 900 mm, front). U1 has 500 mm free."
-  expect search_status(edit bench, "Storage Array 60-bay")
-    == "Storage Array 60-bay would snap to U5-U8."
-  expect search_status(edit bench, "Leaf Switch 25G") == "Leaf Switch 25G would snap to U1."
-}
-
-// Searches for the model, and places nothing.
-fn search_status(edit bench: Bench, model: Str) -> Text {
-  status = status_of(bench.press(model))
-  _ = bench.press(escape)
-  status
-}
-
-test "a rack is renamed, enlarged, saved and opened again, and another is made smaller" {
-  var bench = sample_bench()
-  rename_and_enlarge(edit bench)
-
-  _ = bench.press(save_key)
-  reopened = saved_plan()
-  expect contents(reopened).map(((rack, placements)) => (rack, placements.size)) == [
-    (Rack { name: "B7", units: 12, depth: 1400 }, 1),
-    (Rack { name: "A2", units: 6, depth: 1000 }, 0),
-  ]
-  first_row =
-    Fs.files["plan.json"].utf8_lossy().lines().first_where(line => line.contains(`{"unit"`))
-  expect first_row?.trim() == `{"unit":12,"empty_down_to":5},`
-  title = "B7: 12U, 1400 mm deep (rack 1 of 2)"
-  var second = Bench.new(reopened)
-  expect title_of(second.press("")) == title
-
-  expect bench.press("{edit_rack}{clear_field}a2\r").contains("Another rack has that name.")
-  expect bench.press("{clear_field}\r").contains("Give the rack a name.")
-  expect bench.press("C1\t101\r").contains("Units must be a whole number from 1 to 100.")
-  expect title_of(bench.press(escape)) == title
-
-  expect title_of(bench.press("{edit_rack}\r")) == title and bench.editor.mode is :browsing
-  expect title_of(bench.press("{edit_rack}{clear_field}b7\r"))
-    == "[unsaved] b7: 12U, 1400 mm deep (rack 1 of 2)"
-
-  screen = bench.press("\t{home}{right}{edit_rack}\t4\t600\r")
-  expect title_of(screen) == "[unsaved] A2: 4U, 600 mm deep (rack 2 of 2)"
-  expect status_of(screen) == "U4 rear: empty, with 600 mm free."
-}
-
 test "Ctrl-E does nothing with a device in hand, or with no racks" {
   (start, keys, status) = each(
     (sample_bench(), "Patch Panel 24-port\r", "Patch Panel 24-port fits at U1"),
@@ -888,278 +748,4 @@ test "Ctrl-E does nothing with a device in hand, or with no racks" {
   var bench = start
   screen = bench.press(keys)
   expect screen.contains(status) and bench.press(edit_rack) == screen
-}
-
-// The rest of this file presses drawn keys in both the editor and the model in model.tests.
-
-const field_keys: List<(Text, FieldKey)> = [
-  ("4", :insert("4")),
-  ("2", :insert("2")),
-  ("U", :insert("U")),
-  (pasted("42"), :insert("42")),
-  (pasted("90\r"), :insert("90")),
-  (pasted(""), :nothing),
-  (pasted("\r"), :nothing),
-  (page_up, :nothing),
-  (backspace, :backspace),
-  (delete, :delete),
-  (left, :left),
-  (right, :right),
-  (home, :home),
-  (end, :end),
-
-  // Ctrl with H, B, F, A and E are other ways to type those.
-  ("\x08", :backspace),
-  ("\x02", :left),
-  ("\x06", :right),
-  ("\x01", :home),
-  ("\x05", :end),
-]
-
-test "after each key, the form's fields agree with a plain model" (choices: List<u8>) {
-  var bench = if each(true, false) { bench_with_empty_rack() } else { Bench.new(Plan.new()) }
-  (opening, name) = if bench.editor.shown is none {
-    (new_rack, "")
-  } else {
-    each((new_rack, ""), (edit_rack, "A1"))
-  }
-
-  _ = bench.press(opening)
-  var focus = 0
-  var fields = [
-    ModelField { before: name, is_offered: false },
-    ModelField { before: "42", is_offered: true },
-    ModelField { before: "1000", is_offered: true },
-  ]
-
-  // The fields are wide enough for this many keys.
-  for choice in choices.first_items(12) {
-    var keys = ""
-    match choice % 8 {
-      0 | 1 => (keys, focus) = ("\t", (focus + 1) % 3)
-      2 => (keys, focus) = (shift_tab, (focus + 2) % 3)
-
-      // With no name, the form stays up.
-      3 if "{fields[0].before}{fields[0].after}".is_empty() => keys = "\r"
-      else => {
-        (sent, key) = field_keys[choice / 8 % field_keys.size]
-        keys = sent
-        fields[focus].press(key)
-      }
-    }
-
-    screen = bench.press(keys)
-    for at, title in ["Name", "Units", "Usable depth (mm)"] {
-      expect shown_in_field(screen, title) == fields[at].before + fields[at].after
-    }
-  }
-}
-
-const power_strip = Device { model: "Power Strip", height: 3, depth: 200, side: :rear }
-const drawn_devices = [server, panel, switch, chassis, power_strip]
-
-// Most of these are exactly the depth of one device or of a pair.
-const drawn_depths = [200, 299, 400, 800, 999, 1000]
-
-// There are few of these, so that they're often taken.
-const drawn_labels: List<Text> = [
-  "", "a1", "A2", " a3 ", "a09", "a10", "A9", "9", "Db", "a 1", "é1",
-]
-
-const single_keys: List<Key> = [
-  :up,
-  :down,
-  :page_up,
-  :page_down,
-  :home,
-  :end,
-  :left,
-  :right,
-  :tab,
-  :shift_tab,
-  :enter,
-  :escape,
-  :delete,
-  :space,
-  :remove_rack,
-  :save,
-]
-
-// Single keys alone would seldom fill a rack or finish a move, so some choices are a few in a row.
-fn keys_for(choice: u8, detail: u8, step: Int, model: Model) -> List<Key> {
-  device = model.catalog[detail % model.catalog.size]
-  key = single_keys[detail % single_keys.size]
-  label = drawn_labels[detail % drawn_labels.size]
-  match choice % 17 {
-    0 => [:find(device), :enter, :enter]
-    1 => [:find(device), :enter, :up, :enter]
-    2 => [:find(device), :enter, :down]
-    3 => [:enter, key, :enter]
-    4 => [:enter, :tab, :enter, :escape]
-    5 => [:escape, key]
-    6 if detail % 3 == 0 => [
-      :add_rack(Rack {
-        name: "R{step}",
-        units: detail / 3 % 12 + 1,
-        depth: drawn_depths[choice / 17 % drawn_depths.size],
-      }),
-    ]
-    7 | 8 => [:label(label), :escape]
-    9 | 10 => [
-      :find(device),
-      :enter,
-      if choice % 17 == 9 { :space } else { :up },
-      :series(label, choice / 17 % 5),
-      :escape,
-      :escape,
-    ]
-    11 => [:go_to_label(["", "A", " a1", "9", "z"][detail % 5], choice / 17 % 3), :escape]
-    12 | 13 if not model.racks.is_empty() => [
-      correction_for(choice, detail, model.racks[model.shown]),
-      :escape,
-    ]
-    14 if detail >= 128 => [:save, :reopen(revised_catalog(choice, detail))]
-    else => [key]
-  }
-}
-
-// Each model may be resized, written another way, renamed or left as it is.
-fn revised_catalog(choice: u8, detail: u8) -> List<Device> {
-  var rng = random.new(Int(choice) * 256 + detail), catalog = List<Device>()
-  for device in drawn_devices {
-    names: List<Text> = [
-      device.model,
-      device.model,
-      device.model.upper_ascii(),
-      device.model.replace(" ", "  "),
-    ]
-    sizes = [
-      device,
-      Device { ..device, height: device.height + 1 },
-      Device { ..device, depth: device.depth - 1 },
-      Device { ..device, side: if device.side is :front { :rear } else { :front } },
-    ]
-    catalog.push(Device { ..sizes[rng.below(sizes.size)], model: names[rng.below(names.size)] })
-  }
-
-  catalog
-}
-
-// Most of these sizes are just enough, or not quite enough, for what's in the rack.
-fn correction_for(choice: u8, detail: u8, shown: ModelRack) -> Key {
-  ModelRack { rack, placements } = shown
-  var top = 1, deepest = 1
-  for unit in 1..=rack.units {
-    here = placements.filter(placement => placement.covers(unit))
-    if not here.is_empty() { top = unit }
-    deepest = max(deepest, here.sum(placement => Int(placement.device.depth)))
-  }
-
-  names: List<Text> = [rack.name, rack.name, rack.name, rack.name, "a1", " B1 ", "C1", " "]
-  units: List<Int> = [rack.units, rack.units, top, top, top - 1, top + 3, 42, 100, 101]
-  depths: List<Int> = [rack.depth, rack.depth, deepest, deepest - 1, deepest - 1, 1100, 0]
-  :correct_rack(
-    names[choice / 17 % names.size],
-    units[detail % units.size],
-    depths[detail % depths.size],
-  )
-}
-
-fn typed(key: Key) -> Text {
-  match key {
-    :up => up
-    :down => down
-    :page_up => page_up
-    :page_down => page_down
-    :home => home
-    :end => end
-    :left => left
-    :right => right
-    :tab => "\t"
-    :shift_tab => shift_tab
-    :enter => "\r"
-    :escape => escape
-    :delete => delete
-    :space => " "
-    :remove_rack => remove_rack
-    :save => save_key
-    :reopen(_) => ""
-    :find(device) => device.model
-    :series(first, count) => "{label_key}{first}\t{count}\r"
-    :go_to_label(text, downs) => "{find_key}{text}{down.repeat(downs)}\r"
-    :label(text) => "{label_key}{clear_field}{text}\r"
-    :correct_rack(name, units, depth) => "{edit_rack}{clear_field}{name}\t{units}\t{depth}\r"
-    :add_rack(rack) =>
-      "{new_rack}{rack.name}\t{clear_field}{rack.units}\t{clear_field}{rack.depth}\r"
-  }
-}
-
-fn contents_of_model(racks: [ModelRack]) -> List<(Rack, List<Placement>)> {
-  racks.map(modeled => (modeled.rack, in_order(modeled.placements)))
-}
-
-// The screen has room for seven units.
-fn expect_drawing(frame: Frame, model: Model) {
-  screen = frame.text()
-  if model.racks.is_empty() {
-    expect screen.contains("This plan has no racks.")
-    return
-  }
-
-  expect screen.starts_with("╭ {model.title()} ─")
-  var drawn = List<DrawnUnit>()
-  for row in 0..min(model.rack().units, 7) { drawn.push(drawn_unit(frame, row + 2)) }
-  top = drawn[0].unit
-  bottom = top - drawn.size + 1
-  expect 1 <= bottom <= (model.preview()?.bottom else model.unit) <= top <= model.rack().units
-  for row, unit in drawn {
-    expect unit == model.drawn_unit(top - row, unit.side_view.char_count())
-  }
-
-  if model.mode is :searching(matches, at) {
-    device = matches[at]
-    remark = "{device.height}U, {device.depth} mm, {device.side.name}, no room"
-    expect screen.contains(remark) == (model.lowest_fit(device) is none)
-  }
-}
-
-fn expect_agreement(choices: [(u8, u8)]) {
-  var bench = Bench.new(two_racks(), (120, 14), drawn_devices)
-  _ = bench.press(save_key)
-  racks = contents(two_racks()).map(((rack, placements)) => ModelRack { rack, placements })
-  var model = Model { catalog: copy drawn_devices[..], racks, saved: racks }
-  for step, (choice, detail) in choices {
-    for key in keys_for(choice, detail, step, model) {
-      if not model.press(key) { continue }
-      if key is :reopen(catalog) { bench = Bench.new(saved_plan(), (120, 14), catalog) }
-
-      frame = bench.frame_after(typed(key))
-      expect contents(bench.editor.plan) == contents_of_model(model.racks)
-      expect contents(saved_plan()) == contents_of_model(model.saved)
-      expect bench.editor.has_unsaved_changes == model.is_unsaved
-      if not model.refusals.is_empty() {
-        if key is :correct_rack(_, _, _) {
-          expect model.refusals.has(refusal_in_form(frame.text()))
-        } else {
-          expect model.refusals.any(refusal => frame.text().contains("│ {refusal} "))
-        }
-
-        continue
-      }
-
-      expect model.statuses().has(status_of(frame.text()))
-      expect_drawing(frame, model)
-    }
-  }
-}
-
-test "after each key, the plan, its file and the screen agree with a plain model" (
-  choices: List<(u8, u8)>,
-) {
-  expect_agreement(choices.first_items(30))
-}
-
-test "they still agree in a long session, in which racks fill up" {
-  var rng = random.new(each(0..4))
-  expect_agreement(List.filled_by(200, _ => (u8(rng.below(256)), u8(rng.below(256)))))
 }
