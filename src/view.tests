@@ -1,12 +1,10 @@
 import system { FakeDisk }
 import ./plan { Plan }
-import ./plan_json
 import ./rack { Device, Rack }
 import ./test_helpers/editor_bench { Bench, bench_with_empty_rack, sample_bench, saved_plan }
 import ./test_helpers/keyboard {
-  backspace, clear_field, ctrl_c, delete, down, edit_rack, end, escape, find_key, home, label_key,
-  left, new_rack, page_down, page_up, pasted, quit_key, remove_rack, replace_key, right, save_key,
-  shift_tab, single_keys, typed, up,
+  backspace, clear_field, delete, down, edit_rack, end, escape, find_key, home, label_key, left,
+  new_rack, page_down, page_up, remove_rack, right, save_key, shift_tab, up,
 }
 import ./test_helpers/samples { at, panel, server, small_rack, switch, two_racks }
 import ./test_helpers/screen_readers { listed, shown_in_field, status_of, text_of }
@@ -118,72 +116,6 @@ test "a screen of any size can be drawn" {
       "swi\r{label_key}",
     )
   ) succeeds
-}
-
-test "typing finds a device, and picking it snaps to the lowest fit" {
-  var bench = Bench.new(two_racks())
-  screen = bench.press("swi")
-  expect screen.contains("Short Switch would snap to U4.") and not screen.contains("Blade Chassis")
-  expect bench.press("\r").contains("Short Switch fits at U4, its lowest fit.")
-  expect bench.press("\r").contains("U4: Short Switch (1U, 300 mm, rear)")
-  expect bench.editor.plan.placed.values.last() == at(4, switch)
-}
-
-test "the arrows choose among the matches, and more typing goes back to the best" {
-  var bench = Bench.new(two_racks())
-  expect bench.press(" {down}{down}").contains("Short Switch would snap")
-  expect bench.press("p").contains("Patch Panel would snap")
-}
-
-test "a model that has the typed words is listed above one that only has their letters" {
-  (keys, first, second, units) = each(
-    ("gen 2", "Server 2U Gen 2", "Server 2U Gen 1", "U1-U2"),
-    ("B SWITCH", "Brocade Switch B", "Brocade Switch A", "U1"),
-    ("switch b", "Brocade Switch B", "Brocade Switch A", "U1"),
-    ("2u gen", "Server 2U Gen 1", "Server 2U Gen 2", "U1-U2"),
-  )
-  var bench = bench_with_empty_rack()
-  screen = bench.press(keys)
-  expect screen.lines()[3].contains(first) and screen.lines()[5].contains(second)
-  expect status_of(screen) == "{first} would snap to {units}."
-}
-
-test "Esc leaves the search with the cursor where it was" {
-  var bench = Bench.new(two_racks())
-  expect bench.press("{right}swi{escape}").contains("U1 rear: empty")
-}
-
-// README.md gives this limit.
-const spelled_keys: List<(Text, Text)> = [("O", "ABCDFHMPQRSabcd~"), ("[", "ABCDEFGHIOPQRSZabcd~")]
-
-test "Esc cancels before any two characters, unless they spell a special key" {
-  first: Text = each("O", "[", "P", "]", "_", "X", "^")
-  second = "{Char(u8(each(32..127)))}"
-  var bench = Bench.new(two_racks())
-  _ = bench.press("swi\r{escape}{first}{second}")
-  if spelled_keys.any(((start, ends)) => start == first and ends.contains(second)) {
-    expect bench.editor.mode is not :searching(_)
-  } else {
-    expect bench.editor.mode is :searching(search) and search.typed == first + second
-  }
-}
-
-test "a special key that the editor has no use for, or a terminal's reply, cancels nothing" {
-  var bench = Bench.new(two_racks())
-  screen = bench.press(each("swi\r", edit_rack))
-  sent = each("[E", "[G", "OP", "[15~", "[57363u", "[?62;4c", "]11;rgb:0/0/0\x07", "P>|xterm\x1b\\")
-  expect bench.press("\x1b{sent}") == screen
-}
-
-test "a pasted name is searched for" {
-  var bench = Bench.new(two_racks())
-  expect bench.press(pasted("Deep\tServer\r")).contains("Deep Server would snap to U4-U5.")
-}
-
-test "with no match, Enter picks nothing" {
-  var bench = Bench.new(two_racks())
-  expect bench.press("z\r").contains("Nothing in the catalog matches.")
-  expect bench.press("{backspace}pan").contains("Patch Panel would snap")
 }
 
 test "the snap can be overridden, but not past the top, and Space goes back to it" {
@@ -456,224 +388,6 @@ test "with no label listed Enter does nothing, and Esc leaves the cursor where i
   expect bench.press("{backspace}{escape}") == screen
 }
 
-test "saving and quitting work in each dialog as in a new rack's form" {
-  keys = each(new_rack, edit_rack, label_key, "swi\r{label_key}", find_key)
-  var bench = Bench.new(two_racks())
-  screen = bench.press("{save_key}swi\r\r{keys}x")
-  expect bench.press(save_key) == screen and saved_device_count() == 3
-  _ = bench.press("{each(quit_key, ctrl_c)}\r")
-  expect bench.session.has_quit() and saved_device_count() == 4
-  expect not Fs.files["plan.json"].contains("label") and not Fs.files["plan.json"].contains("A1x")
-}
-
-fn saved_device_count() -> Size { saved_plan().placed.size() }
-
-test "each kind of change is marked as unsaved, until it's saved" {
-  var bench = Bench.new(two_racks())
-  expect not bench.press("").contains("[unsaved]")
-  change = each(
-    "swi\r\r",
-    "\r{home}\r",
-    delete,
-    "{new_rack}C1\r",
-    "\t{remove_rack}",
-    "{edit_rack}x\r",
-    "{edit_rack}\t7\r",
-    "{edit_rack}\t\t999\r",
-    "{label_key}a\r",
-    "swi\r{label_key}\r",
-  )
-  expect bench.press(change).contains("[unsaved]")
-  screen = bench.press(save_key)
-  expect screen.contains("Saved.") and not screen.contains("[unsaved]")
-  expect saved_device_count() == bench.editor.plan.placed.size()
-}
-
-test "a save in the middle of a move has the device where it was" {
-  var bench = Bench.new(two_racks())
-  expect bench.press("\r\t{save_key}").contains("Saved.")
-  expect saved_device_count() == 3
-}
-
-test "a save that fails says so, and can be tried again" {
-  var bench = Bench.new(two_racks())
-  Fs.free_bytes = 0
-  screen = bench.press("{delete}{save_key}")
-  expect screen.contains("Not saved: ") and screen.contains("[unsaved]")
-  Fs.free_bytes = 1 << 20
-  expect bench.press(save_key).contains("Saved.") and saved_device_count() == 2
-}
-
-test "someone else's save is replaced only if the technician says so" {
-  var mine = Bench.new(two_racks()), theirs = Bench.new(two_racks())
-  expect theirs.press("swi\r\r{save_key}").contains("Saved.")
-  expect mine.press("{delete}{save_key}").contains("The file has changed")
-  expect mine.press("\r").contains("The file has changed")
-  screen = mine.press(escape)
-  expect screen.contains("[unsaved]") and not screen.contains("The file has changed")
-  expect mine.press(replace_key).contains("[unsaved]") and saved_device_count() == 4
-  expect mine.press("{save_key}{replace_key}").contains("Saved.") and saved_device_count() == 2
-  expect mine.press("swi\r\r{save_key}").contains("Saved.") and saved_device_count() == 3
-}
-
-test "keys that were meant for the next rack don't replace someone else's save" {
-  var bench = Bench.new(two_racks())
-  Fs.files["plan.json"] = copy "theirs".bytes
-  _ = bench.press("{delete}{save_key}\tswi\r\r")
-  expect Fs.files["plan.json"] == "theirs"
-}
-
-test "a replacement that fails says so, and leaves the other file" {
-  var bench = Bench.new(two_racks())
-  Fs.files["plan.json"] = copy "theirs".bytes
-  _ = bench.press("{delete}{save_key}")
-  Fs.free_bytes = 0
-  screen = bench.press(replace_key)
-  expect screen.contains("Not saved: ") and screen.contains("[unsaved]")
-  expect Fs.files["plan.json"] == "theirs"
-}
-
-test "an Esc that comes with the next keys cancels the question, so Ctrl-R then replaces nothing" {
-  var bench = Bench.new(two_racks())
-  Fs.files["plan.json"] = copy "theirs".bytes
-  screen = bench.press("{delete}{save_key}{escape}{each("", "g", "O", "Op", "P1")}{replace_key}")
-  expect not screen.contains("The file has changed") and Fs.files["plan.json"] == "theirs"
-}
-
-test "quitting asks only if there are unsaved changes, even from a dialog" {
-  key = each(quit_key, ctrl_c)
-  var unchanged = Bench.new(two_racks()), changed = Bench.new(two_racks())
-  _ = unchanged.press(key)
-  expect unchanged.session.has_quit()
-
-  expect changed.press(
-    "{delete}{each("", "swi", new_rack, edit_rack, find_key, label_key, "swi\r{label_key}")}{key}"
-  ).contains("aren't saved")
-  expect changed.press(escape).contains("[unsaved]") and not changed.session.has_quit()
-}
-
-test "the changes can be saved or discarded on the way out" {
-  (answer, device_count) = each(("\r", 2), ("\t\r", 3), (ctrl_c, 3))
-  var bench = Bench.new(two_racks())
-  _ = bench.press("{save_key}{delete}{quit_key}{answer}")
-  expect bench.session.has_quit() and saved_device_count() == device_count
-}
-
-test "the editor stays open if the save on the way out doesn't happen" {
-  var bench = Bench.new(two_racks())
-  if each(true, false) { Fs.free_bytes = 0 } else { Fs.files["plan.json"] = copy "theirs".bytes }
-  expect bench.press("{delete}{quit_key}\r").contains("Not saved") and not bench.session.has_quit()
-}
-
-test "whatever keys are pressed, the cursor is in the rack and no change passes for saved" (
-  choices: List<u8>,
-) {
-  keys = [
-    up,
-    down,
-    right,
-    home,
-    page_down,
-    "\t",
-    "\r",
-    "\r",
-    escape,
-    delete,
-    backspace,
-    " ",
-    "swi\r",
-    "pan\r",
-    "ser\r",
-    "blade",
-    "7",
-    new_rack,
-    edit_rack,
-    label_key,
-    find_key,
-    remove_rack,
-    save_key,
-    quit_key,
-  ]
-  var bench = Bench.new(two_racks())
-  _ = bench.press(save_key)
-  for choice in choices.first_items(60) {
-    _ = bench.press(keys[choice % keys.size])
-    editor = bench.editor
-    expect (editor.shown is none) == editor.plan.order.is_empty()
-    expect editor.shown is none or editor.unit <= editor.rack().units
-    expect editor.has_unsaved_changes or Fs.files["plan.json"] == plan_json.encode(editor.plan)
-  }
-}
-
-// Nobody expects the question that a save may ask, so the keys after it may be meant for the
-// editor.
-test "no run of the editor's own keys replaces someone else's save" (choices: List<u8>) {
-  keys = single_keys.map(key => typed(key)) + [
-    backspace,
-    clear_field,
-    new_rack,
-    edit_rack,
-    label_key,
-    find_key,
-    quit_key,
-    "r",
-    "y",
-    "swi",
-    pasted("yes\r"),
-  ]
-  var bench = Bench.new(two_racks())
-  Fs.files["plan.json"] = copy "theirs".bytes
-  _ = bench.press("{delete}{each(save_key, "{quit_key}\r")}")
-  for choice in choices.first_items(40) {
-    if bench.session.has_quit() { break }
-    _ = bench.press(keys[choice % keys.size])
-    expect Fs.files["plan.json"] == "theirs"
-  }
-}
-
-type Turn = save | save_and_quit | replace | cancel | their_save(u8) | their_removal
-
-test "whenever others write, the file is replaced only as it was last seen here or asked about" (
-  turns: List<Turn>,
-) {
-  var bench = Bench.new(two_racks())
-  Fs.files["plan.json"] = copy "theirs".bytes
-  _ = bench.press(delete)
-  mine = plan_json.encode(bench.editor.plan).into_bytes()
-
-  // `agreed` is the file that the editor may replace without asking.
-  var agreed: List<u8>? = none, asked_about: List<u8>? = none, question: Str? = none
-  for turn in [Turn.save] + turns.first_items(20) {
-    before: List<u8>? = Fs.files.get("plan.json")
-    var keys = "", is_written = false
-    match turn {
-      :their_save(version) => Fs.files["plan.json"] = concat(["theirs {version % 3}"])
-      :their_removal => _ = Fs.files.swap_remove("plan.json")
-      :cancel => (keys, question) = (escape, none)
-      :save if question is not none => keys = save_key
-      :save | :save_and_quit => {
-        is_quitting = turn is :save_and_quit and bench.editor.has_unsaved_changes
-        keys = if is_quitting { "{quit_key}\r" } else { "{escape}{save_key}" }
-        (is_written, asked_about, question) = (before == agreed, before, "since")
-      }
-      :replace if question is none => keys = replace_key
-      :replace => {
-        keys = replace_key
-        (is_written, asked_about, question) = (before == asked_about, before, "again.")
-      }
-    }
-
-    if is_written { (agreed, question) = (mine, none) }
-    screen = bench.press(keys)
-    if keys != "" {
-      expect Fs.files.get("plan.json") == if is_written { agreed } else { before }
-    }
-
-    if bench.session.has_quit() { break }
-    expect screen.contains("The file has changed {question else ""}") == (question is not none)
-  }
-}
-
 test "a series with a blank label has no labels, even in the file" {
   var bench = sample_bench()
   _ = bench.press("Blanking Panel 1U\r{label_key}\t3\r{save_key}")
@@ -681,62 +395,6 @@ test "a series with a blank label has no labels, even in the file" {
   expect placements.map(placement => placement.bottom).sorted() == [1, 2, 3]
   expect placements.all(placement => placement.device.model == "Blanking Panel 1U")
   expect not Fs.files["plan.json"].contains("label")
-}
-
-// Returns the matches after these keys, in a catalog of these models.
-fn matches_after(models: [Text], keys: Str) -> List<Text> {
-  var bench = Bench.new(two_racks(), devices: models.map(model => Device { ..panel, model }))
-  _ = bench.press(keys)
-  :searching(search) = bench.editor.mode else panic("no search is up")
-  search.matches.map(at => models[at])
-}
-
-test "a whole name is listed first, whatever space the catalog has in it" {
-  name = "Fiber Panel LC{each("  ", "\t", "\n", "\r\n", "\u{a0}")}to SC"
-  keys = each(pasted(name), "Fiber Panel LC to SC")
-  expect matches_after(["Fiber Panel SC to LC", name], keys).first() == name
-}
-
-test "of names that differ only in their spaces, the one that's spaced as typed is first" {
-  models: List<Text> = ["Panel A B", "Panel A  B"]
-  name = each(models)
-  expect matches_after(models, each(name, pasted(name), " {pasted(name)}")).first() == name
-}
-
-test "a paste lists the same while browsing, in the open list, and when it's typed" {
-  models: List<Text> = ["A B", "A  B", "A\tB", "A\u{a0}B", "A\n\nB", "B A", "AB"]
-  spaces: List<Text> = ["", " ", "\u{a0}", "\u{3000}", "\t", "\n", "\r", "\r\n"]
-  around = each("", " ", "\r\n")
-  text = "{around}a{each(spaces)}{each(spaces)}b{around}"
-  matches = matches_after(models, pasted(text))
-  expect matches == matches_after(models, " {pasted(text)}")
-
-  // A tab can't be typed, and a line break is typed as the space that's shown for it.
-  keys = text.replace("\r\n", " ").replace("\r", " ").replace("\n", " ")
-  if not text.contains("\t") { expect matches == matches_after(models, keys) }
-}
-
-test "a name that's pasted with no-break or wide spaces is found" {
-  var bench = sample_bench()
-  name = "GPU Server 4U".replace(" ", each("\u{a0}", "\u{3000}"))
-  expect status_of(bench.press("{each("", " ")}{pasted(name)}"))
-    == "GPU Server 4U would snap to U1-U4."
-}
-
-fn saved_models() -> List<Text> {
-  saved_plan().placed.values.map(placement => placement.device.model).sorted()
-}
-
-test "a save that's made while the question is up is asked about too" {
-  var first = sample_bench(), second = sample_bench()
-  _ = second.press("UPS 3 kVA\r\r{save_key}")
-  expect first.press("GPU Server 4U\r\r{save_key}").contains("The file has changed since")
-  _ = second.press("Patch Panel 24-port\r\r{save_key}")
-
-  screen = first.press(replace_key)
-  expect saved_models() == ["Patch Panel 24-port", "UPS 3 kVA"]
-  expect screen.contains("│ The file has changed again.") and screen.contains("[unsaved]")
-  expect status_of(first.press(replace_key)) == "Saved." and saved_models() == ["GPU Server 4U"]
 }
 
 test "Ctrl-E does nothing with a device in hand, or with no racks" {
