@@ -38,11 +38,15 @@ pub fn bench_with_empty_rack() -> Bench {
   Bench.new(plan, (120, 14), similar_devices)
 }
 
-// The sample catalog, and two empty racks.
-pub fn sample_bench() -> Bench {
+const sample_racks = [
+  Rack { name: "A1", units: 10, depth: 1000 },
+  Rack { name: "A2", units: 6, depth: 1000 },
+]
+
+// The sample catalog, and these racks, which are empty.
+pub fn sample_bench(racks: [Rack] = sample_racks) -> Bench {
   var plan = Plan.new()
-  _ = plan.add_rack(Rack { name: "A1", units: 10, depth: 1000 })
-  _ = plan.add_rack(Rack { name: "A2", units: 6, depth: 1000 })
+  for rack in racks { _ = plan.add_rack(rack) }
   Bench.new(plan, (80, 24), Catalog.from_csv(sample_catalog).devices)
 }
 

@@ -4,6 +4,7 @@ import ../plan { Plan }
 import ../rack { Device, Placement, Rack, Units }
 
 pub const small_rack = Rack { name: "A1", units: 6, depth: 1000 }
+pub const rack_a = Rack { ..small_rack, name: "A" }
 
 pub const server = Device { model: "Deep Server", height: 2, depth: 800, side: :front }
 pub const panel = Device { model: "Patch Panel", height: 1, depth: 100, side: :front }

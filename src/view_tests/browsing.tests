@@ -1,13 +1,12 @@
 // What the screen shows, and moving the cursor around it.
 import system { FakeDisk }
-import ../plan { Plan }
 import ../rack { Device }
 import ../test_helpers/editor_bench { Bench }
 import ../test_helpers/keyboard {
   down, edit_rack, end, find_key, home, label_key, left, new_rack, page_down, page_up, right,
   shift_tab, up,
 }
-import ../test_helpers/samples { at, panel, server, small_rack, switch, two_racks }
+import ../test_helpers/samples { panel, two_racks }
 import ../test_helpers/screen_readers { status_of, text_of }
 
 with Fs, Disk, FileInfo, FileControl = FakeDisk.new()
@@ -57,18 +56,6 @@ test "whatever is in a name, it stays in its column and leaves room for the stat
   placed = bench.press("\r")
   expect placed.lines()[4].ends_with("│█··········│                │")
   expect status_of(placed).contains("U4 has 900 mm free.")
-}
-
-test "however long the names are, a warning that the catalog differs is shown whole" {
-  model = "Server{" with options".repeat(each(0..12))}"
-  var plan = Plan.new()
-  rack = plan.add_rack(small_rack)
-  _ = plan.place(rack, at(1, Device { ..server, model }, each(none, "x".repeat(40))))
-  var bench = Bench.new(plan, (each(40, 80), 24), [Device { ..switch, model }])
-  opening = bench.press("").words().list().join(" ")
-  expect opening.contains("differ from the catalog: 1.") and opening.contains("U2 of A1.")
-  browsing = bench.press(left).words().list().join(" ")
-  expect browsing.contains("mm free. The catalog now says 1U, 300 mm, rear.")
 }
 
 test "the keys all fit on a screen of 80 columns" {

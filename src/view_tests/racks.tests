@@ -7,8 +7,8 @@ import ../test_helpers/keyboard {
   backspace, clear_field, delete, edit_rack, escape, home, label_key, left, new_rack, remove_rack,
   right, save_key, up,
 }
-import ../test_helpers/samples { small_rack, two_racks }
-import ../test_helpers/screen_readers { shown_in_field, status_of }
+import ../test_helpers/samples { rack_a, small_rack, two_racks }
+import ../test_helpers/screen_readers { shown_in_field, status_of, title_of }
 
 with Fs, Disk, FileInfo, FileControl = FakeDisk.new()
 
@@ -68,6 +68,21 @@ test "only an empty rack can be removed, and a plan can end up with none" {
   screen = bench.press("{delete}{up}{up}{delete}{right}{delete}{remove_rack}s\t\r{up}")
   expect screen.contains("This plan has no racks.")
   expect bench.press("{new_rack}C1\r").contains("C1: 42U, 1000 mm deep")
+}
+
+test "removing a rack shows the next one, or else the last, and the cursor stays in it" {
+  var bench = sample_bench([
+    rack_a,
+    Rack { name: "B", units: 10, depth: 1000 },
+    Rack { name: "C", units: 4, depth: 600 },
+  ])
+  next = bench.press("\t{home}{right}{remove_rack}")
+  expect title_of(next) == "[unsaved] C: 4U, 600 mm deep (rack 2 of 2)"
+  expect status_of(next) == "U4 rear: empty, with 600 mm free."
+
+  last = bench.press(remove_rack)
+  expect title_of(last) == "[unsaved] A: 6U, 1000 mm deep (rack 1 of 1)"
+  expect status_of(last) == "U4 rear: empty, with 1000 mm free."
 }
 
 test "a correction that's too small for the devices is refused whole, and says which" {

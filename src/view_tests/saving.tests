@@ -1,4 +1,6 @@
 // Saving, the question about someone else's file, and quitting.
+import file_details
+import io
 import system { FakeDisk }
 import ../plan_json
 import ../test_helpers/editor_bench { Bench, sample_bench, saved_plan }
@@ -7,8 +9,8 @@ import ../test_helpers/keyboard {
   new_rack, page_down, pasted, quit_key, remove_rack, replace_key, right, save_key, single_keys,
   typed, up,
 }
-import ../test_helpers/samples { two_racks }
-import ../test_helpers/screen_readers { status_of }
+import ../test_helpers/samples { rack_a, two_racks }
+import ../test_helpers/screen_readers { status_of, title_of }
 
 with Fs, Disk, FileInfo, FileControl = FakeDisk.new()
 
@@ -85,6 +87,18 @@ test "a save in the middle of a move has the device where it was" {
   expect saved_device_count() == 3
 }
 
+test "a save writes through a link, and keeps the file's permissions" {
+  io.save("target.json", `{"racks":[]}`)
+  file_details.chmod("target.json", 0o640)
+  file_details.make_symlink("target.json", "plan.json")
+  var bench = sample_bench([rack_a])
+  expect status_of(bench.press("UPS 3 kVA\r\r{save_key}")) == "Saved."
+
+  expect file_details.link_target("plan.json") == "target.json"
+  expect Fs.files["target.json"].contains("UPS 3 kVA")
+  expect file_details.metadata("target.json", true)?.mode == 0o640
+}
+
 test "a save that fails says so, and can be tried again" {
   var bench = Bench.new(two_racks())
   Fs.free_bytes = 0
@@ -133,6 +147,19 @@ test "a save that's made while the question is up is asked about too" {
   expect saved_models() == ["Patch Panel 24-port", "UPS 3 kVA"]
   expect screen.contains("│ The file has changed again.") and screen.contains("[unsaved]")
   expect status_of(first.press(replace_key)) == "Saved." and saved_models() == ["GPU Server 4U"]
+}
+
+test "a file that's removed while the question is up has changed again" {
+  var bench = sample_bench([rack_a])
+  _ = bench.press("{save_key}UPS 3 kVA\r\r")
+  Fs.files["plan.json"].push('\n')
+  expect bench.press(save_key).contains("The file has changed since")
+
+  io.remove("plan.json")
+  expect bench.press(replace_key).contains("The file has changed again.")
+  expect not Fs.files.has("plan.json")
+  expect status_of(bench.press(replace_key)) == "Saved."
+  expect saved_plan().placed.values is [ups] and ups.device.model == "UPS 3 kVA" and ups.bottom == 1
 }
 
 // Nobody expects the question that a save may ask, so the keys after it may be meant for the
@@ -214,6 +241,17 @@ test "quitting asks only if there are unsaved changes, even from a dialog" {
     "{delete}{each("", "swi", new_rack, edit_rack, find_key, label_key, "swi\r{label_key}")}{key}"
   ).contains("aren't saved")
   expect changed.press(escape).contains("[unsaved]") and not changed.session.has_quit()
+}
+
+test "the question whether to quit drops a series' form, and the device in hand" {
+  var bench = sample_bench([rack_a])
+  expect bench.press("UPS 3 kVA\r\rPatch Panel 24-port\r{label_key}pp1\t2{quit_key}")
+    .contains("aren't saved")
+
+  screen = bench.press(escape)
+  expect bench.editor.mode is :browsing and bench.editor.plan.placed.size() == 1
+  expect title_of(screen).starts_with("[unsaved]")
+  expect status_of(screen) == "U3 front: empty, with 1000 mm free."
 }
 
 test "the changes can be saved or discarded on the way out" {

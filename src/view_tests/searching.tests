@@ -1,10 +1,10 @@
 // Finding a model in the catalog.
 import system { FakeDisk }
-import ../rack { Device }
+import ../rack { Device, Rack }
 import ../test_helpers/editor_bench { Bench, bench_with_empty_rack, sample_bench }
 import ../test_helpers/keyboard { backspace, down, escape, pasted, right }
-import ../test_helpers/samples { at, panel, switch, two_racks }
-import ../test_helpers/screen_readers { status_of }
+import ../test_helpers/samples { at, panel, rack_a, switch, two_racks }
+import ../test_helpers/screen_readers { status_of, title_of }
 
 with Fs, Disk, FileInfo, FileControl = FakeDisk.new()
 
@@ -34,6 +34,17 @@ test "a model that has the typed words is listed above one that only has their l
   screen = bench.press(keys)
   expect screen.lines()[3].contains(first) and screen.lines()[5].contains(second)
   expect status_of(screen) == "{first} would snap to {units}."
+}
+
+test "Tab keeps the search open, and tries its match in the next rack" {
+  var bench = sample_bench([rack_a, Rack { name: "B", units: 6, depth: 1100 }])
+  expect status_of(bench.press("array"))
+    == "No room in A for Storage Array 60-bay: it's 1050 mm deep, and the rack is 1000 mm."
+  expect status_of(bench.press("\t")) == "Storage Array 60-bay would snap to U1-U4."
+
+  screen = bench.press("\r\r")
+  expect title_of(screen) == "[unsaved] B: 6U, 1100 mm deep (rack 2 of 2)"
+  expect status_of(screen) == "U1-U4: Storage Array 60-bay (4U, 1050 mm, front). U1 has 50 mm free."
 }
 
 test "Esc leaves the search with the cursor where it was" {
