@@ -4,25 +4,26 @@ must only panic explicitly
 import file_changes { Snapshot }
 import ./catalog { Catalog }
 import ./differences { Differences, find_differences, has_differences }
+import ./form { Field, Form, Refusal }
 import ./label { Label }
-import ./label_form { LabelForm, SeriesForm, read_label }
+import ./label_form { label_form, read_label, read_series, series_form }
 import ./label_search { find_labeled }
 import ./plan { Misfit, NameTaken, Obstacle, PlacedId, Plan, RackId, RackNotEmpty }
 import ./rack { Device, Placement, Rack, Side, Units }
-import ./rack_form { Field, Mistake, RackForm }
+import ./rack_form { correction_form, first_rack_form, next_rack_form, read_correction, read_rack }
 import ./series { Series, are_free }
 
 pub type Mode =
   | browsing
   | searching(Search)
   | placing(Held)
-  | adding_series(Device, SeriesForm)
-  | labeling(PlacedId, LabelForm)
+  | filling_in(Purpose, Form)
   | finding(LabelSearch)
-  | adding_rack(RackForm)
-  | correcting_rack(RackForm)
   | confirming_overwrite(Conflict)
   | confirming_quit
+
+// What the form that's up is for. A correction is to the rack that's shown.
+pub type Purpose = new_rack | correction | label(PlacedId) | series(Device)
 
 // `matches` are positions in the catalog, and `selected` is a position among those.
 pub data Search { typed: Text, matches: List<Size>, selected: Size = 0 }
@@ -49,7 +50,7 @@ pub fn Held.at(self, bottom: Units) -> Placement {
 pub fn Mode.held(self) -> Held? {
   match self {
     :placing(held) => held
-    :adding_series(device, _) => Held { device }
+    :filling_in(:series(device), _) => Held { device }
     else => none
   }
 }
@@ -80,7 +81,7 @@ pub type Editor {
   claim match @shown {
     some(home) => @plan.racks.has(home) and @unit <= @plan.racks.at(home).units
     none => @plan.order.is_empty()
-      and @mode is not :searching(_) | :placing(_) | :adding_series(_, _) | :correcting_rack(_)
+      and @mode is not :searching(_) | :placing(_) | :filling_in(:series(_) | :correction, _)
   }
 
   // The cursor is on a held device's side, and keeps its top in the rack unless it's too tall.
@@ -98,7 +99,7 @@ pub type Editor {
     }
   }
 
-  claim if @mode is :labeling(id, _) { @plan.placed.has(id) }
+  claim if @mode is :filling_in(:label(id), _) { @plan.placed.has(id) }
   claim if @mode is :finding(search) {
     every id in search.matches { @plan.placed.has(id) }
   }
@@ -138,7 +139,7 @@ pub fn Editor.new(take catalog: Catalog, take plan: Plan) -> Editor {
 
   notice = find_differences(plan, catalog).map(found => Notice.differences(found))
   shown = plan.order.first()
-  mode: Mode = if shown is none { :adding_rack(RackForm {}) } else { :browsing }
+  mode: Mode = if shown is none { :filling_in(:new_rack, first_rack_form()) } else { :browsing }
   Editor { catalog: Frozen.of(catalog), mode, notice, last_saved: proof_only(plan), plan, shown }
 }
 
@@ -206,23 +207,52 @@ pub fn Editor.switch_rack(edit self, places: i32) {
   @snap()
 }
 
-pub fn Editor.open_rack_form(edit self) {
-  @mode = :adding_rack(if @shown is none { RackForm {} } else { RackForm.like(@rack()) })
+pub fn Editor.fill_form(edit self, take fields: List<Field>) {
+  claim identical(self, Editor { ..old self, mode: @mode })
+
+  if edit @mode is :filling_in(_, form) { form.fill(fields) }
 }
 
-pub fn Editor.fill_rack_form(edit self, take form: RackForm) { @mode = :adding_rack(form) }
+// Does what the form asks for and closes it, or else shows a refusal in it.
+pub fn Editor.submit_form(edit self) {
+  :filling_in(purpose, form) = @mode else return
+  match purpose {
+    :new_rack => @add_rack(form)
+    :correction => @correct_rack(form)
+    :label(id) => @set_label(id, form)
+    :series(device) => @add_series(device, form)
+  }
+}
 
-pub fn Editor.add_rack(edit self, form: RackForm) {
-  claim if form.rack() returns rack and not (old @plan).has_rack_named(rack.name, none) {
+fn Editor.refuse(edit self, take refusal: Refusal) {
+  if edit @mode is :filling_in(_, form) { form.refusal = refusal }
+}
+
+// True if the same form is still up, with a refusal, and nothing else has changed.
+spec fn Editor.has_only_refused(self, before: Editor) -> Bool {
+  identical(self, Editor { ..before, mode: @mode })
+    and before.mode is :filling_in(purpose, form)
+    and @mode is :filling_in(same, again)
+    and same == purpose
+    and again.fields == form.fields
+    and again.refusal is not none
+}
+
+pub fn Editor.open_rack_form(edit self) {
+  form = if @shown is none { first_rack_form() } else { next_rack_form(@rack()) }
+  @mode = :filling_in(:new_rack, form)
+}
+
+fn Editor.add_rack(edit self, form: Form) {
+  proved require @mode == :filling_in(:new_rack, form)
+  claim if read_rack(form) returns rack and not (old @plan).has_rack_named(rack.name, none) {
     @shown is some(home) and @plan.has_added_rack(old @plan, home, rack) and @mode is :browsing
   } else {
-    identical(@plan, old @plan) and @mode is :adding_rack(again) and again.mistake is not none
+    @has_only_refused(old self)
   }
 
-  rack = form.rack() catch mistake { return @fill_rack_form(RackForm { ..form, mistake }) }
-  home = @plan.add_rack(rack) catch NameTaken {} {
-    return @fill_rack_form(RackForm { ..form, mistake: :name_taken })
-  }
+  rack = read_rack(form) catch refusal { return @refuse(refusal) }
+  home = @plan.add_rack(rack) catch NameTaken {} { return @refuse(:name_taken) }
 
   @has_unsaved_changes = true
   @mode = :browsing
@@ -233,48 +263,35 @@ pub fn Editor.add_rack(edit self, form: RackForm) {
 pub fn Editor.open_correction_form(edit self) {
   claim identical(self, Editor { ..old self, mode: @mode })
 
-  @mode = :correcting_rack(RackForm.to_correct(@rack()))
-}
-
-pub fn Editor.fill_correction_form(edit self, take form: RackForm) {
-  claim identical(self, Editor { ..old self, mode: @mode })
-
-  if @mode is :correcting_rack(_) { @mode = :correcting_rack(form) }
+  @mode = :filling_in(:correction, correction_form(@rack()))
 }
 
 // Gives the rack that's shown the name and size in the form.
-pub fn Editor.correct_rack(edit self) {
+fn Editor.correct_rack(edit self, form: Form) {
+  proved require @mode == :filling_in(:correction, form)
   claim @shown == old @shown and @side == old @side
-  claim if old @mode is :correcting_rack(form) and @shown is some(home) {
+  claim if @shown is some(home) {
     before = (old @plan).racks.at(home)
-    if form.correction_of(before) returns rack and (old @plan).can_correct(home, rack) {
+    if read_correction(form, before) returns rack and (old @plan).can_correct(home, rack) {
       @plan.has_corrected_rack(old @plan, home, rack)
         and @mode is :browsing
         and @unit == min(old @unit, rack.units)
         and @has_unsaved_changes == (old @has_unsaved_changes or rack != before)
     } else {
-      identical(self, Editor { ..old self, mode: @mode })
-        and @mode is :correcting_rack(again)
-        and again.mistake is not none
+      @has_only_refused(old self)
     }
   }
 
   // Whatever is typed, no device is moved, removed or relabeled, and no other rack changes.
   claim if @shown is some(home) { @plan.differs_only_in_rack(old @plan, home) }
 
-  :correcting_rack(form) = @mode else return
-  rack = form.correction_of(@rack()) catch mistake {
-    return @fill_correction_form(RackForm { ..form, mistake })
-  }
-
+  rack = read_correction(form, @rack()) catch refusal { return @refuse(refusal) }
   if rack != @rack() {
     @plan.correct_rack(@home(), rack) catch e {
-      mistake: Mistake = match e {
-        NameTaken(_) => :name_taken
-        Misfit(misfit) => :misfit(misfit)
+      return match e {
+        NameTaken(_) => @refuse(:name_taken)
+        Misfit(misfit) => @refuse(:misfit(misfit))
       }
-
-      return @fill_correction_form(RackForm { ..form, mistake })
     }
 
     @has_unsaved_changes = true
@@ -378,41 +395,26 @@ pub fn Editor.remove(edit self) {
 pub fn Editor.open_label_form(edit self) {
   claim identical(self, Editor { ..old self, mode: @mode })
   claim match (old self).under_cursor() {
-    some(id) => @mode is :labeling(target, _) and target == id
+    some(id) => @mode is :filling_in(:label(target), _) and target == id
     none => @mode == old @mode
   }
 
   id = @under_cursor() else return
-  @mode = :labeling(id, LabelForm { label: Field { text: @plan.placed.at(id).label else "" } })
+  @mode = :filling_in(:label(id), label_form(@plan.placed.at(id).label))
 }
 
-pub fn Editor.fill_label_form(edit self, take form: LabelForm) {
-  if @mode is :labeling(id, _) { @mode = :labeling(id, form) }
-}
-
-pub fn Editor.set_label(edit self) {
+fn Editor.set_label(edit self, id: PlacedId, form: Form) {
+  proved require @mode == :filling_in(:label(id), form)
   claim @shown == old @shown and @unit == old @unit and @side == old @side
-  claim if old @mode is :labeling(id, form) {
-    if read_label(form.label.text) returns label and (old @plan).is_free(label, id) {
-      @plan.has_relabeled(old @plan, id, label) and @mode is :browsing
-    } else {
-      identical(@plan, old @plan)
-        and @mode is :labeling(same, again)
-        and same == id
-        and again.refusal is not none
-    }
+  claim if read_label(form.text_in(:label)) returns label and (old @plan).is_free(label, id) {
+    @plan.has_relabeled(old @plan, id, label) and @mode is :browsing
+  } else {
+    @has_only_refused(old self)
   }
 
-  :labeling(id, form) = @mode else return
-  label = read_label(form.label.text) catch refusal {
-    return @fill_label_form(LabelForm { ..form, refusal })
-  }
-
+  label = read_label(form.text_in(:label)) catch refusal { return @refuse(refusal) }
   if label != @plan.placed.at(id).label {
-    @plan.set_label(id, label) catch taken {
-      return @fill_label_form(LabelForm { ..form, refusal: :label_taken(taken) })
-    }
-
+    @plan.set_label(id, label) catch taken { return @refuse(:label_taken(taken)) }
     @has_unsaved_changes = true
   }
 
@@ -525,48 +527,36 @@ pub fn Editor.can_start_series(self) -> Bool {
 
 pub fn Editor.open_series_form(edit self) {
   if @mode is :placing(held) and @can_start_series() {
-    @mode = :adding_series(held.device, SeriesForm {})
+    @mode = :filling_in(:series(held.device), series_form())
   }
 }
 
-pub fn Editor.fill_series_form(edit self, take form: SeriesForm) {
-  if @mode is :adding_series(device, _) { @mode = :adding_series(device, form) }
-}
-
 pub fn Editor.close_series_form(edit self) {
-  if @mode is :adding_series(device, _) { @mode = :placing(Held { device }) }
+  if @mode is :filling_in(:series(device), _) { @mode = :placing(Held { device }) }
 }
 
 // Places the series that the form asks for, from the cursor up.
-pub fn Editor.add_series(edit self) {
+fn Editor.add_series(edit self, device: Device, form: Form) {
+  proved require @mode == :filling_in(:series(device), form)
   claim @shown == old @shown and @side == old @side
-  claim if old @mode is :adding_series(device, form) and @shown is some(home) {
+  claim if @shown is some(home) {
     series = Series { home, device, first: old @unit }
     bottoms = series.bottoms(old @plan)
     if @mode is :browsing {
-      form.labels(old @plan) returns labels
+      read_series(form, old @plan) returns labels
         and series.is_added(@plan, old @plan, bottoms, labels)
         and @unit == bottoms[labels.size - 1]
     } else {
-      identical(self, Editor { ..old self, mode: @mode })
-        and @mode is :adding_series(_, again)
-        and again.refusal is not none
-        and not (form.labels(@plan) returns labels
+      @has_only_refused(old self)
+        and not (read_series(form, @plan) returns labels
           and labels.size <= bottoms.size
           and are_free(@plan, labels))
     }
   }
 
-  :adding_series(device, form) = @mode else return
   series = Series { home: @home(), device, first: @unit }
-  labels = form.labels(@plan) catch refusal {
-    return @fill_series_form(SeriesForm { ..form, refusal })
-  }
-
-  @unit = series.place(edit @plan, labels) catch refusal {
-    return @fill_series_form(SeriesForm { ..form, refusal })
-  }
-
+  labels = read_series(form, @plan) catch refusal { return @refuse(refusal) }
+  @unit = series.place(edit @plan, labels) catch refusal { return @refuse(refusal) }
   @has_unsaved_changes = true
   @mode = :browsing
 }

@@ -1,26 +1,20 @@
-// What's typed to label a device, or a series of them.
+// The forms that label a device, or a series of them.
 import unicode
+import ./form { Field, Form, Refusal }
 import ./label { Label, count_up, ends_in_number }
-import ./plan { LabelTaken, Plan }
-import ./rack { Units }
-import ./rack_form { Field }
+import ./plan { Plan }
 
 const max_count = 100
 
-pub data LabelForm { label: Field, refusal: Refusal? = none }
-
-pub data SeriesForm {
-  first_label: Field = Field { text: "" },
-  count: Field = Field { text: "1", is_offered: true },
-  refusal: Refusal? = none,
+pub fn label_form(label: Label?) -> Form {
+  Form { fields: [Field { name: :label, text: label else "" }] }
 }
 
-pub type Refusal =
-  | bad_count
-  | no_number
-  | bad_label
-  | label_taken(LabelTaken)
-  | too_few_fit(fitting: Size, count: Size, from: Units)
+pub fn series_form() -> Form {
+  Form {
+    fields: [Field { name: :first_label }, Field { name: :count, text: "1", is_offered: true }],
+  }
+}
 
 // A blank text asks for no label.
 pub fn read_label(typed: Str) -> Label? {
@@ -30,19 +24,15 @@ pub fn read_label(typed: Str) -> Label? {
   label
 }
 
-pub fn SeriesForm.has_same_text(self, other: SeriesForm) -> Bool {
-  @first_label.text == other.first_label.text and @count.text == other.count.text
-}
-
 // Returns the label of each device in the series.
-pub fn SeriesForm.labels(self, plan: Plan) -> List<Label?> {
+pub fn read_series(form: Form, plan: Plan) -> List<Label?> {
   claim if succeeds {
-    1 <= result.size <= 100 and @count.text.trim().to_int() == result.size
+    1 <= result.size <= 100 and form.text_in(:count).trim().to_int() == result.size
   }
 
-  count = @count.text.trim().to_int() else fail Refusal.bad_count
+  count = form.text_in(:count).trim().to_int() else fail Refusal.bad_count
   if not 1 <= count <= max_count { fail Refusal.bad_count }
-  var text: Text = unicode.trim(@first_label.text)
+  var text: Text = unicode.trim(form.text_in(:first_label))
   if text.is_empty() { return List.filled(count, none) }
   if count > 1 and not ends_in_number(text) { fail Refusal.no_number }
 

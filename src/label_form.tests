@@ -1,3 +1,4 @@
+import ./plan { LabelTaken }
 import ./test_helpers/samples { at, panel, small_rack }
 
 // Returns a series' labels, in a plan that has these already.
@@ -5,7 +6,8 @@ fn labels_for(first: Str, count: Str, taken: [Label] = []) -> List<Label?> {
   var plan = Plan.new()
   home = plan.add_rack(small_rack)
   for below, label in taken { _ = plan.place(home, at(below + 1, panel, label)) }
-  SeriesForm { first_label: Field { text: first }, count: Field { text: count } }.labels(plan)
+  fields = [Field { name: :first_label, text: first }, Field { name: :count, text: count }]
+  read_series(Form { fields }, plan)
 }
 
 expect labels_for(" web09 ", " 3 ") == ["web09", "web10", "web11"]

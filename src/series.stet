@@ -1,8 +1,8 @@
 // Places several devices of one model up a rack.
 must only panic explicitly
 
+import ./form { Refusal }
 import ./label { Label, is_same_label }
-import ./label_form { Refusal }
 import ./plan { LabelTaken, Obstacle, PlacedId, Plan, RackId }
 import ./rack { Device, Placement, Units }
 

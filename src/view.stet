@@ -2,16 +2,16 @@
 import io
 import extra/term_ui as ui
 import extra/tui { Event, Run, Style }
-import ./editor { Conflict, Editor, Held, LabelSearch, Search }
+import ./editor { Conflict, Editor, Held, LabelSearch, Purpose, Search }
 import ./elevation
-import ./label_form { LabelForm, Refusal, SeriesForm }
+import ./form { Field, Form }
 import ./plan_file { PlanFile }
 import ./quick_escape { text_after_escape }
-import ./rack { Device, on_one_line }
-import ./rack_form { Field, RackForm }
+import ./rack { on_one_line }
 import ./wording
 
 const units_per_page = 10
+const narrow_dialog_width = 50
 const wide_dialog_width = 72  // This has room for any label, and for the rule on one line.
 const line_breaks = ascii_set("\r\n")
 const notice_style = Style { color: :yellow, bold: true }
@@ -46,11 +46,8 @@ pub fn show(edit editor: Editor, edit file: PlanFile) {
     :browsing => browsing(edit editor)
     :searching(search) => searching(edit editor, search)
     :placing(held) => placing(edit editor, held)
-    :adding_series(device, form) => adding_series(edit editor, device, form)
-    :labeling(_, form) => labeling(edit editor, form)
+    :filling_in(purpose, form) => filling_in(edit editor, purpose, form)
     :finding(search) => finding(edit editor, search)
-    :adding_rack(form) => adding_rack(edit editor, form)
-    :correcting_rack(form) => correcting_rack(edit editor, form)
     :confirming_overwrite(conflict) => confirming_overwrite(edit editor, edit file, conflict)
     :confirming_quit => confirming_quit(edit editor, edit file)
   }
@@ -208,40 +205,31 @@ fn placing(edit editor: Editor, held: Held) {
   escape_key(edit editor)
 }
 
-fn adding_series(edit editor: Editor, device: Device, form: SeriesForm) {
-  in_hand(editor, Held { device })
-  ui.dialog("series", "Place a series", width: :fixed(wide_dialog_width), () => {
-    var draft = form
-    is_submitted =
-      [field("First label", edit draft.first_label), field("How many", edit draft.count)].has(true)
-    refusal_line(form.refusal)
-    ui.text("Enter place  Tab next field  Esc back", ui.theme().muted)
-
-    if not draft.has_same_text(form) { draft.refusal = none }
-    if draft != form { editor.fill_series_form(draft) }
-    if is_submitted { editor.add_series() }
-    escape_key(edit editor)
-  })
+// Returns the title, the width and the key hints of a form's dialog.
+table dialog_for(purpose: Purpose) -> (Str, Size, Str) {
+  :new_rack   => ("New rack", narrow_dialog_width, "Enter add  Tab next field  Esc cancel")
+  :correction => ("Edit the rack", wide_dialog_width, "Enter apply  Tab next field  Esc cancel")
+  :label(_)   => ("Label the device", wide_dialog_width, "Enter set, or remove if blank  Esc cancel")
+  :series(_)  => ("Place a series", wide_dialog_width, "Enter place  Tab next field  Esc back")
 }
 
-fn labeling(edit editor: Editor, form: LabelForm) {
-  overview(editor)
-  ui.dialog("label", "Label the device", width: :fixed(wide_dialog_width), () => {
-    var draft = form
-    is_submitted = field("Label", edit draft.label)
-    refusal_line(form.refusal)
-    ui.text("Enter set, or remove if blank  Esc cancel", ui.theme().muted)
+fn filling_in(edit editor: Editor, purpose: Purpose, form: Form) {
+  if editor.mode.held() is some(held) { in_hand(editor, held) } else { overview(editor) }
+  (title, width, keys) = dialog_for(purpose)
+  ui.dialog(title, title, width: :fixed(width), () => {
+    var draft = form.fields, is_submitted = false
+    for edit field in draft {
+      if field_input(edit field) { is_submitted = true }
+    }
 
-    if draft.label.text != form.label.text { draft.refusal = none }
-    if draft != form { editor.fill_label_form(draft) }
-    if is_submitted { editor.set_label() }
+    message = form.refusal.map(refusal => wording.refusal_message(refusal)) else ""
+    ui.text(on_one_line(message), ui.theme().error)
+    ui.text(keys, ui.theme().muted)
+
+    if draft != form.fields { editor.fill_form(draft) }
+    if is_submitted { editor.submit_form() }
     escape_key(edit editor)
   })
-}
-
-fn refusal_line(refusal: Refusal?) {
-  message = refusal.map(reason => wording.refusal_message(reason)) else ""
-  ui.text(on_one_line(message), ui.theme().error)
 }
 
 fn finding(edit editor: Editor, search: LabelSearch) {
@@ -263,71 +251,34 @@ fn finding(edit editor: Editor, search: LabelSearch) {
   })
 }
 
-fn adding_rack(edit editor: Editor, form: RackForm) {
-  overview(editor)
-  ui.dialog("new rack", "New rack", () => {
-    var draft = form
-    is_submitted = rack_fields(edit draft)
-    ui.text("Enter add  Tab next field  Esc cancel", ui.theme().muted)
-
-    if not draft.has_same_text(form) { draft.mistake = none }
-    if draft != form { editor.fill_rack_form(draft) }
-    if is_submitted { editor.add_rack(draft) }
-    escape_key(edit editor)
-  })
-}
-
-fn correcting_rack(edit editor: Editor, form: RackForm) {
-  overview(editor)
-  ui.dialog("edit rack", "Edit the rack", width: :fixed(wide_dialog_width), () => {
-    var draft = form
-    is_submitted = rack_fields(edit draft)
-    ui.text("Enter apply  Tab next field  Esc cancel", ui.theme().muted)
-
-    if not draft.has_same_text(form) { draft.mistake = none }
-    if draft != form { editor.fill_correction_form(draft) }
-    if is_submitted { editor.correct_rack() }
-    escape_key(edit editor)
-  })
-}
-
-// Shows a rack's fields, with any mistake below them. Returns true at Enter.
-fn rack_fields(edit form: RackForm) -> Bool {
-  is_submitted = [
-    field("Name", edit form.name),
-    field("Units", edit form.units),
-    field("Usable depth (mm)", edit form.depth),
-  ].has(true)
-  message = form.mistake.map(mistake => wording.mistake_message(mistake)) else ""
-  ui.text(on_one_line(message), ui.theme().error)
-  is_submitted
-}
-
 // Returns true at Enter.
-fn field(title: Str, edit value: Field) -> Bool {
+fn field_input(edit field: Field) -> Bool {
+  title = field.name.title
   ui.intercept_keys(event => {
-    if value.is_offered and ui.has_focus(title) { settle_offer(edit value, event) }
+    if field.is_offered and ui.has_focus(title) { settle_offer(edit field, event) }
     false
   })
 
   var is_submitted = false
   ui.row(() => {
     ui.label(title, Style { bold: ui.has_focus(title) }, width: :fixed(19))
-    is_submitted = ui.text_input(title, edit value.text)
+    is_submitted = ui.text_input(title, edit field.text)
   })
 
   is_submitted
 }
 
 // Clears an offered value for text that's about to reach its input, or keeps it to be edited.
-fn settle_offer(edit value: Field, event: Event) {
+fn settle_offer(edit field: Field, event: Event) {
   match event {
-    :key(:char(_), :plain) => value = Field { text: "" }
-    :paste(text) if not text.trim_chars(line_breaks).is_empty() => value = Field { text: "" }
-    :key(:backspace | :delete | :left | :right | :home | :end, _) => value.is_offered = false
+    :key(:char(_), :plain) => field = Field { name: field.name }
+    :paste(text) if not text.trim_chars(line_breaks).is_empty() => field = Field {
+      name: field.name,
+    }
+    :key(:backspace | :delete | :left | :right | :home | :end, _) => field.is_offered = false
 
     // The input also takes readline's keys for moving and deleting.
-    :key(:char('a' | 'b' | 'e' | 'f' | 'h' | 'k' | 'u' | 'w'), :ctrl) => value.is_offered = false
+    :key(:char('a' | 'b' | 'e' | 'f' | 'h' | 'k' | 'u' | 'w'), :ctrl) => field.is_offered = false
     else => {}
   }
 }
@@ -400,7 +351,7 @@ fn escape_key(edit editor: Editor) {
     }
 
     editor.dismiss_notice()
-    if editor.mode is :adding_series(_, _) {
+    if editor.mode is :filling_in(:series(_), _) {
       editor.close_series_form()
       if text.contains(" ") { editor.snap() }
     } else {

@@ -1,9 +1,8 @@
 // The sentences that tell the technician what's under the cursor, and what has just happened.
 import ./editor { Editor, Held, Notice }
-import ./label_form { Refusal }
+import ./form { Refusal }
 import ./plan { PlacedId, Plan }
 import ./rack { Device, Placement, Rack, Side }
-import ./rack_form { Mistake }
 
 pub fn name_of(placement: Placement) -> Text {
   label = placement.label else return placement.device.model
@@ -38,8 +37,8 @@ pub fn notice_status(notice: Notice) -> Text {
   }
 }
 
-pub fn mistake_message(mistake: Mistake) -> Text {
-  match mistake {
+pub fn refusal_message(refusal: Refusal) -> Text {
+  match refusal {
     :no_name => "Give the rack a name."
     :name_taken => "Another rack has that name."
     :bad_units => "Units must be a whole number from 1 to 100."
@@ -48,11 +47,6 @@ pub fn mistake_message(mistake: Mistake) -> Text {
       "{name_and_span(placement)} needs a depth of {placement.device.depth} mm."
     :misfit(:above_top(placement)) => "{name_and_span(placement)} would reach above the top unit."
     :misfit(:collision(a, b)) => "{name_and_span(a)} and {name_and_span(b)} need {a.device.depth + b.device.depth} mm together."
-  }
-}
-
-pub fn refusal_message(refusal: Refusal) -> Text {
-  match refusal {
     :bad_count => "How many must be a whole number from 1 to 100."
     :no_number => "A series needs a label that ends in a number."
     :bad_label => "A label has up to 40 letters, digits, dots, dashes and underscores."
