@@ -1,19 +1,19 @@
 // What the screen shows, and what each key does.
-import io
 import extra/term_ui as ui
 import extra/tui { Event, Run, Style }
 import ./editor { Conflict, Editor, Held, LabelSearch, Purpose, Search }
 import ./elevation
-import ./form { Field, Form }
+import ./form { Form }
 import ./plan_file { PlanFile }
 import ./quick_escape { text_after_escape }
 import ./rack { on_one_line }
+import ./saving
+import ./text_field
 import ./wording
 
 const units_per_page = 10
 const narrow_dialog_width = 50
 const wide_dialog_width = 72  // This has room for any label, and for the rule on one line.
-const line_breaks = ascii_set("\r\n")
 const notice_style = Style { color: :yellow, bold: true }
 
 // This runs again after every key, so it changes the editor only inside a handler.
@@ -52,7 +52,7 @@ pub fn show(edit editor: Editor, edit file: PlanFile) {
     :confirming_quit => confirming_quit(edit editor, edit file)
   }
 
-  if ui.is_pressed(:char('s'), mods: :ctrl) { save(edit editor, edit file) }
+  if ui.is_pressed(:char('s'), mods: :ctrl) { saving.save(edit editor, edit file) }
 }
 
 // These have to work inside dialogs too, where Ctrl-C would otherwise quit without asking. Returns
@@ -138,17 +138,12 @@ fn browsing(edit editor: Editor) {
   ui.on_event(event => {
     match event {
       :key(:char(char), :plain) => editor.search("{char}".trim())
-      :paste(text) => editor.search(as_pasted_in_input(text))
+      :paste(text) => editor.search(text_field.as_pasted(text))
       else => return false
     }
 
     true
   })
-}
-
-// Returns what the search's input makes of a paste, so that the list is the same if that's open.
-fn as_pasted_in_input(text: Str) -> Text {
-  text.trim_chars(line_breaks).replace("\r\n", " ").replace("\r", " ").replace("\n", " ")
 }
 
 fn searching(edit editor: Editor, search: Search) {
@@ -219,7 +214,7 @@ fn filling_in(edit editor: Editor, purpose: Purpose, form: Form) {
   ui.dialog(title, title, width: :fixed(width), () => {
     var draft = form.fields, is_submitted = false
     for edit field in draft {
-      if field_input(edit field) { is_submitted = true }
+      if text_field.show(edit field) { is_submitted = true }
     }
 
     message = form.refusal.map(refusal => wording.refusal_message(refusal)) else ""
@@ -251,59 +246,6 @@ fn finding(edit editor: Editor, search: LabelSearch) {
   })
 }
 
-// Returns true at Enter.
-fn field_input(edit field: Field) -> Bool {
-  title = field.name.title
-  ui.intercept_keys(event => {
-    if field.is_offered and ui.has_focus(title) { settle_offer(edit field, event) }
-    false
-  })
-
-  var is_submitted = false
-  ui.row(() => {
-    ui.label(title, Style { bold: ui.has_focus(title) }, width: :fixed(19))
-    is_submitted = ui.text_input(title, edit field.text)
-  })
-
-  is_submitted
-}
-
-// Clears an offered value for text that's about to reach its input, or keeps it to be edited.
-fn settle_offer(edit field: Field, event: Event) {
-  match event {
-    :key(:char(_), :plain) => field = Field { name: field.name }
-    :paste(text) if not text.trim_chars(line_breaks).is_empty() => field = Field {
-      name: field.name,
-    }
-    :key(:backspace | :delete | :left | :right | :home | :end, _) => field.is_offered = false
-
-    // The input also takes readline's keys for moving and deleting.
-    :key(:char('a' | 'b' | 'e' | 'f' | 'h' | 'k' | 'u' | 'w'), :ctrl) => field.is_offered = false
-    else => {}
-  }
-}
-
-fn save(edit editor: Editor, edit file: PlanFile) {
-  file.save(editor.plan) catch e { return not_saved(edit editor, file, e, was_asked: false) }
-  editor.mark_saved()
-}
-
-fn overwrite(edit editor: Editor, edit file: PlanFile, conflict: Conflict) {
-  editor.cancel()
-  file.overwrite(editor.plan, conflict.theirs) catch e {
-    return not_saved(edit editor, file, e, was_asked: true)
-  }
-
-  editor.mark_saved()
-}
-
-// Asks about the file if it has changed, and otherwise says what went wrong.
-fn not_saved(edit editor: Editor, file: PlanFile, error: io.Error, was_asked: Bool) {
-  if error.reason is not :changed { return editor.mark_not_saved("{error}") }
-  theirs = file.current() catch e { return editor.mark_not_saved("{e}") }
-  editor.ask_to_overwrite(Conflict { theirs, has_changed_again: was_asked })
-}
-
 // This opens unexpectedly, so the next keys may be meant for the editor. It has no buttons, which
 // those would press, and Ctrl-R means nothing anywhere else.
 fn confirming_overwrite(edit editor: Editor, edit file: PlanFile, conflict: Conflict) {
@@ -316,7 +258,7 @@ fn confirming_overwrite(edit editor: Editor, edit file: PlanFile, conflict: Conf
     }
 
     ui.text("^R replace it with this plan  Esc cancel")
-    if ui.is_pressed(:char('r'), mods: :ctrl) { overwrite(edit editor, edit file, conflict) }
+    if ui.is_pressed(:char('r'), mods: :ctrl) { saving.overwrite(edit editor, edit file, conflict) }
     escape_key(edit editor)
   }))
 }
@@ -328,7 +270,7 @@ fn confirming_quit(edit editor: Editor, edit file: PlanFile) {
     ui.row(gap: 1, () => {
       if ui.button("save", "Save and quit") {
         editor.cancel()
-        save(edit editor, edit file)
+        saving.save(edit editor, edit file)
         if not editor.has_unsaved_changes { ui.quit() }
       }
 
