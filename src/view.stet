@@ -1,8 +1,9 @@
 // What the screen shows, and what each key does.
 import extra/term_ui as ui
-import extra/tui { Event, Run, Style }
-import ./editor { Conflict, Editor, Held, LabelSearch, Purpose, Search }
+import extra/tui { Event }
+import ./editor { Conflict, Editor, LabelSearch, Purpose, Search }
 import ./elevation
+import ./footer
 import ./form { Form }
 import ./plan_file { PlanFile }
 import ./quick_escape { text_after_escape }
@@ -14,7 +15,6 @@ import ./wording
 const units_per_page = 10
 const narrow_dialog_width = 50
 const wide_dialog_width = 72  // This has room for any label, and for the rule on one line.
-const notice_style = Style { color: :yellow, bold: true }
 
 // This runs again after every key, so it changes the editor only inside a handler.
 pub fn show(edit editor: Editor, edit file: PlanFile) {
@@ -45,7 +45,7 @@ pub fn show(edit editor: Editor, edit file: PlanFile) {
   match editor.mode {
     :browsing => browsing(edit editor)
     :searching(search) => searching(edit editor, search)
-    :placing(held) => placing(edit editor, held)
+    :placing(_) => placing(edit editor)
     :filling_in(purpose, form) => filling_in(edit editor, purpose, form)
     :finding(search) => finding(edit editor, search)
     :confirming_overwrite(conflict) => confirming_overwrite(edit editor, edit file, conflict)
@@ -81,42 +81,18 @@ fn rack_panel(editor: Editor) {
   })
 }
 
-fn footer(editor: Editor, status: Str, style: Style, keys: Str, is_warning: Bool = false) {
-  match editor.notice {
-    some(notice) =>
-      status_line(wording.notice_status(notice), notice_style, notice is :differences(_))
-    none => status_line(status, style, is_warning)
-  }
-
-  ui.column(height: :fixed(2), () => ui.text(keys, ui.theme().muted))
-}
-
-// This has two rows, so that the rack doesn't jump about as its words change. Only a warning that
-// the catalog differs may take more, since a long name would otherwise cut it off.
-fn status_line(status: Str, style: Style, is_warning: Bool) {
-  text = on_one_line(status)
-  ui.with_size(height: :fit, (columns, _) => {
-    rows = if is_warning { max(tui.wrap([Run { text }], columns).size, 2) } else { 2 }
-    ui.column(height: :fixed(rows), () => ui.text(text, style))
-  })
-}
-
 // The screen for browsing, which also stays behind each dialog.
 fn overview(editor: Editor) {
-  var status = "", keys: Str = "^N new rack  ^S save  ^Q quit", is_warning = false
   if editor.shown is none {
     ui.panel("Rack Slot Picker", height: :fill, () => ui.text("This plan has no racks."))
+    footer.show(editor, "^N new rack  ^S save  ^Q quit")
   } else {
     rack_panel(editor)
-    status = wording.cursor_status(editor)
-    is_warning = editor.revision() is not none
-    keys = """
+    footer.show(editor, """
       Type a model  Space catalog  Arrows cursor  Enter move  Del remove  ^E edit rack
       ^T label  ^F find  Tab next rack  ^N new rack  ^X remove rack  ^S save  ^Q quit
-      """
+      """)
   }
-
-  footer(editor, status, Style {}, keys, is_warning)
 }
 
 fn browsing(edit editor: Editor) {
@@ -152,12 +128,7 @@ fn searching(edit editor: Editor, search: Search) {
     ui.panel("Catalog", width: :percent(40), () => catalog_picker(edit editor, search))
   })
 
-  footer(
-    editor,
-    wording.search_status(editor),
-    Style {},
-    "↑↓ choose  Enter pick  Tab next rack  Esc cancel",
-  )
+  footer.show(editor, "↑↓ choose  Enter pick  Tab next rack  Esc cancel")
   rack_keys(edit editor)
   escape_key(edit editor)
 }
@@ -178,20 +149,14 @@ fn catalog_picker(edit editor: Editor, search: Search) {
 }
 
 // The screen for a device in hand, which also stays behind the form for a series.
-fn in_hand(editor: Editor, held: Held) {
+fn in_hand(editor: Editor) {
   rack_panel(editor)
-  style = Style { color: if editor.obstacle() is none { :green } else { :red } }
   series_key = if editor.can_start_series() { "^T series  " } else { "" }
-  footer(
-    editor,
-    wording.placing_status(editor, held),
-    style,
-    "Enter place  ↑↓ override  Space snap  {series_key}Tab next rack  Esc cancel",
-  )
+  footer.show(editor, "Enter place  ↑↓ override  Space snap  {series_key}Tab next rack  Esc cancel")
 }
 
-fn placing(edit editor: Editor, held: Held) {
-  in_hand(editor, held)
+fn placing(edit editor: Editor) {
+  in_hand(editor)
   unit_keys(edit editor)
   rack_keys(edit editor)
   if ui.is_pressed(:char(' ')) { editor.snap() }
@@ -209,7 +174,7 @@ table dialog_for(purpose: Purpose) -> (Str, Size, Str) {
 }
 
 fn filling_in(edit editor: Editor, purpose: Purpose, form: Form) {
-  if editor.mode.held() is some(held) { in_hand(editor, held) } else { overview(editor) }
+  if purpose is :series(_) { in_hand(editor) } else { overview(editor) }
   (title, width, keys) = dialog_for(purpose)
   ui.dialog(title, title, width: :fixed(width), () => {
     var draft = form.fields, is_submitted = false
