@@ -327,6 +327,17 @@ pub fn Editor.cancel(edit self) {
   @mode = :browsing
 }
 
+// Cancels one step, so closing the form for a series leaves the device in hand.
+pub fn Editor.go_back(edit self) {
+  claim identical(self, Editor { ..old self, mode: @mode })
+
+  if @mode is :filling_in(:series(device), _) {
+    @mode = :placing(Held { device })
+  } else {
+    @cancel()
+  }
+}
+
 pub fn Editor.search(edit self, typed: Str) {
   require @shown is not none
 
@@ -529,10 +540,6 @@ pub fn Editor.open_series_form(edit self) {
   if @mode is :placing(held) and @can_start_series() {
     @mode = :filling_in(:series(held.device), series_form())
   }
-}
-
-pub fn Editor.close_series_form(edit self) {
-  if @mode is :filling_in(:series(device), _) { @mode = :placing(Held { device }) }
 }
 
 // Places the series that the form asks for, from the cursor up.

@@ -43,7 +43,8 @@ type State { editor: Editor, file: PlanFile }
 
 // Takes over the terminal, runs the view until it ends, and then puts the terminal back.
 fn run_on_screen(edit state: State) -> ui.Ending {
-  // With Alt keys, Esc and a quick next key would be read as one of those.
+  // With Alt keys, Esc and a quick next key would be read as one of those. quick_escape.stet
+  // deals with the few that are still joined.
   options = ui.Options { uses_mouse: false, uses_alt: false }
   (ending, received) = terminal.full_screen(time_to_stop, screen => with ScreenIo = screen.io() {
     ui.run(edit state, options, (edit draft, edit provider) => with ui.View = edit provider {

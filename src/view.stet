@@ -111,13 +111,13 @@ fn browsing(edit editor: Editor) {
   if ui.is_pressed(:char('t'), mods: :ctrl) { editor.open_label_form() }
   if ui.is_pressed(:char('e'), mods: :ctrl) { editor.open_correction_form() }
   if ui.is_pressed(:char('x'), mods: :ctrl) { editor.remove_rack() }
-  ui.on_event(event => {
-    match event {
-      :key(:char(char), :plain) => editor.search("{char}".trim())
-      :paste(text) => editor.search(text_field.as_pasted(text))
-      else => return false
-    }
+  if ui.is_pressed(:char(' ')) { editor.search("") }
+  character_keys(edit editor)
 
+  // A paste lists the same matches as it would if the search were open.
+  ui.on_event(event => {
+    :paste(text) = event else return false
+    editor.search(text_field.as_pasted(text))
     true
   })
 }
@@ -159,7 +159,7 @@ fn placing(edit editor: Editor) {
   in_hand(editor)
   unit_keys(edit editor)
   rack_keys(edit editor)
-  if ui.is_pressed(:char(' ')) { editor.snap() }
+  character_keys(edit editor)
   if ui.is_pressed(:enter) { editor.put_down() }
   if ui.is_pressed(:char('t'), mods: :ctrl) { editor.open_series_form() }
   escape_key(edit editor)
@@ -247,27 +247,34 @@ fn confirming_quit(edit editor: Editor, edit file: PlanFile) {
   }))
 }
 
-// Every screen and dialog takes Esc here, since `ui.is_pressed` misses one that's hidden in an
-// event.
+// Every screen and dialog takes Esc here. `ui.is_pressed` would miss one that's joined to the text
+// after it, and `ui.intercept_keys` isn't given most such events, so the notice is still up too.
 fn escape_key(edit editor: Editor) {
   ui.on_event(event => {
-    text = if event is :key(:escape, :plain) {
-      ""
-    } else {
-      text_after_escape(event) else return false
-    }
-
+    text = text_after_escape(event) else return false
     editor.dismiss_notice()
-    if editor.mode is :filling_in(:series(_), _) {
-      editor.close_series_form()
-      if text.contains(" ") { editor.snap() }
-    } else {
-      editor.cancel()
-      if not text.is_empty() and editor.shown is not none { editor.search(text) }
-    }
-
+    editor.go_back()
+    if not text.is_empty() { type_text(edit editor, text) }
     true
   })
+}
+
+fn character_keys(edit editor: Editor) {
+  ui.on_event(event => {
+    :key(:char(char), :plain) = event else return false
+    type_text(edit editor, "{char}")
+    true
+  })
+}
+
+// What typing does when there's no field to take it. With a device in hand, Space is the key that
+// snaps, and other characters do nothing. While browsing, the text starts a search.
+fn type_text(edit editor: Editor, text: Str) {
+  if editor.mode is :placing(_) {
+    if text.contains(" ") { editor.snap() }
+  } else if editor.shown is not none {
+    editor.search(text)
+  }
 }
 
 fn unit_keys(edit editor: Editor) {
