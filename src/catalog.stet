@@ -1,8 +1,7 @@
 // The devices that can be placed, and the search for them by name.
-import csv
 import unicode
 import extra/fuzzy
-import ./rack { Device, Millimeters, Name, Side, Units, is_same_name, on_one_line }
+import ./rack { Device, is_same_name, on_one_line }
 
 pub type Catalog {
   pub readonly devices: List<Device>,
@@ -17,74 +16,27 @@ pub type Catalog {
   claim every at in 0..@devices.size { @words[at] == words_of(@keys[at]) }
   claim every key: Text { @positions.get(key) == @keys.find(key) }
 
-data Row is csv.Csv { model: Name, height_u: Units, depth_mm: Millimeters, mount: Side }
-
-// The picker couldn't tell two devices with one name apart.
-pub data RepeatedModel { model: Text, line: Int }
-
-RepeatedModel is Shown {
-  fn text(self) -> LogLine { "line {@line}: {@model} is already in the catalog" }
-}
-
-pub data RepeatedColumn { column: Text }
-
-RepeatedColumn is Shown {
-  fn text(self) -> LogLine { "two columns are named {@column}" }
-}
-
 fn words_of(text: Str) -> List<Text> { unicode.words(text).map(word => copy word) }
 
 fn single_spaced(text: Str) -> Text { unicode.words(text).join(" ") }
 
-pub fn Catalog.new(take devices: List<Device>) -> Catalog {
-  models = devices.map(device => single_spaced(device.model))
-  keys = devices.map(device => unicode.name_key(device.model))
-  words = keys.map(key => words_of(key))
-  var positions = Map<Text, Size>()
-  for at, key in keys {
-    if not positions.has(key) { positions[key] = at }
-  }
-
-  Catalog { devices, models, keys, words, positions }
+pub fn Catalog.new(devices: [Device]) -> Catalog {
+  var catalog = Catalog { devices: [], models: [], keys: [], words: [], positions: Map() }
+  for device in devices { catalog.add(device) }
+  catalog
 }
 
-pub fn Catalog.from_csv(text: Str) -> Catalog {
-  var devices = List<Device>(), seen = Set<Text>()
-  for (line, row) in numbered_rows(text) {
-    key = unicode.name_key(row.model)
-    if seen.has(key) { fail RepeatedModel { model: row.model, line } }
-    seen.add(key)
-    devices.push(Device {
-      model: row.model,
-      height: row.height_u,
-      depth: row.depth_mm,
-      side: row.mount,
-    })
-  }
-
-  Catalog.new(devices)
+pub fn Catalog.add(edit self, take device: Device) {
+  key = unicode.name_key(device.model)
+  if not @positions.has(key) { @positions[key] = @devices.size }
+  @models.push(single_spaced(device.model))
+  @words.push(words_of(key))
+  @keys.push(key)
+  @devices.push(device)
 }
 
-// Returns each row with the line that it starts on. Only the columns that aren't read may have the
-// same heading, which `csv.named_reader` wouldn't allow.
-fn numbered_rows(text: Str) -> List<(Int, Row)> {
-  options = csv.Options { header_rules: csv.HeaderRules { duplicate_names: :first } }
-  var reader = csv.named_line_reader_with(options), rows = List<(Int, Row)>()
-  for line in text.split_inclusive('\n') {
-    match reader.add_line(line) {
-      :row => rows.push((reader.line, reader.decode<Row>(csv.RecordOptions { trim_cells: true })))
-      :need_input => {}
-      :invalid(kind) => fail csv.ParseError { line: reader.error_line(), kind }
-    }
-  }
-
-  if reader.end() is :invalid(kind) { fail csv.ParseError { line: reader.error_line(), kind } }
-  for column in csv.column_names<Row>() {
-    if reader.names.count(name => name.trim() == column) > 1 { fail RepeatedColumn { column } }
-  }
-
-  rows
-}
+// Returns where the model with this name is.
+pub fn Catalog.position_of(self, model: Str) -> Size? { @positions.get(unicode.name_key(model)) }
 
 pub spec fn Catalog.listed_as(self, model: Str) -> Device? {
   @devices.first_where(device => is_same_name(device.model, model))
@@ -102,7 +54,7 @@ pub spec fn Catalog.differs_from(self, device: Device) -> Bool {
 pub fn Catalog.revision_of(self, device: Device) -> Device? {
   claim result == if @differs_from(device) { @listed_as(device.model) } else { none }
 
-  listed = @devices[try @positions.get(unicode.name_key(device.model))]
+  listed = @devices[try @position_of(device.model)]
   if listed == Device { ..device, model: listed.model } { none } else { listed }
 }
 

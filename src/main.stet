@@ -8,7 +8,7 @@ import io
 import screen_io { ScreenIo }
 import terminal
 import extra/term_ui as ui
-import ./catalog { Catalog }
+import ./catalog_csv
 import ./editor { Editor }
 import ./plan_file { PlanFile }
 import ./view
@@ -59,7 +59,7 @@ fn run_on_screen(edit state: State) -> ui.Ending {
 
 fn main() -> u8 {
   options = cli.read<Options>("rack-slots") catch e { return cli.report(e) }
-  catalog = Catalog.from_csv(io.read_text(options.catalog.path())) catch e {
+  catalog = catalog_csv.decode(io.read_text(options.catalog.path())) catch e {
     return io.report(1, "rack-slots: can't read the catalog: {e}")
   }
 

@@ -14,11 +14,11 @@ import ./test_helpers/keyboard {
 import ./test_helpers/samples { sample_catalog }
 import ./test_helpers/screen_readers { status_of }
 
-const catalog_csv = "model,height_u,depth_mm,mount\nDeep Server,2,800,front\n"
+const small_catalog = "model,height_u,depth_mm,mount\nDeep Server,2,800,front\n"
 
 fn disk_with_catalog() -> FakeDisk {
   var disk = FakeDisk.new()
-  disk.files["catalog.csv"] = copy catalog_csv.bytes
+  disk.files["catalog.csv"] = copy small_catalog.bytes
   disk
 }
 
@@ -64,7 +64,7 @@ test "a file that isn't a plan is reported and left alone" {
 }
 
 test "a mistake in the catalog is reported with its line" {
-  Fs.files["catalog.csv"] = concat([catalog_csv, "Fan,0,100,rear\n"])
+  Fs.files["catalog.csv"] = concat([small_catalog, "Fan,0,100,rear\n"])
   expect main() == 1
   expect Log.lines.any(line => line.contains("can't read the catalog") and line.contains("line 3"))
   expect not Fs.files.has("plan.json")

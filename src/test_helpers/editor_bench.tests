@@ -2,6 +2,7 @@
 import extra/term_ui as ui
 import extra/tui { Frame }
 import ../catalog { Catalog }
+import ../catalog_csv
 import ../editor { Editor }
 import ../plan { Plan }
 import ../plan_file { PlanFile }
@@ -17,7 +18,7 @@ pub fn Bench.new(
   size: (Int, Int) = (80, 14),
   devices: [Device] = [server, panel, switch, chassis],
 ) -> Bench {
-  catalog = Catalog.new(copy devices)
+  catalog = Catalog.new(devices)
   (file, _) = plan_file.open("plan.json")
   Bench { editor: Editor.new(catalog, plan), file, session: ui.Session.new(size) }
 }
@@ -47,7 +48,7 @@ const sample_racks = [
 pub fn sample_bench(racks: [Rack] = sample_racks) -> Bench {
   var plan = Plan.new()
   for rack in racks { _ = plan.add_rack(rack) }
-  Bench.new(plan, (80, 24), Catalog.from_csv(sample_catalog).devices)
+  Bench.new(plan, (80, 24), catalog_csv.decode(sample_catalog).devices)
 }
 
 pub fn saved_plan() -> Plan { plan_file.open("plan.json").1 }
