@@ -1,9 +1,11 @@
 import random
 import ./test_helpers/samples { panel, server, switch }
 
+pub fn devices_in(catalog: Catalog) -> List<Device> { catalog.entries.map(entry => entry.device) }
+
 fn models_found(typed: Str) -> List<Text> {
   catalog = Catalog.new([server, panel, switch])
-  catalog.search(typed).map(index => catalog.devices[index].model)
+  catalog.search(typed).map(index => catalog.device_at(index).model)
 }
 
 test "a device differs only from the model with its name, by the catalog's rule for that" {

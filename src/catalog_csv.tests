@@ -1,3 +1,4 @@
+import ./catalog { devices_in }
 import ./test_helpers/samples { switch }
 
 const header = "model,height_u,depth_mm,mount\n"
@@ -9,12 +10,12 @@ fn complaint(text: Str) -> Text {
 
 test "a catalog is read by its columns' names, and other columns are ignored" {
   text = "mount, model, watts, height_u, depth_mm\r\nrear, Short Switch, 90, 1, 300\r\n"
-  expect decode(text).devices == [switch]
+  expect devices_in(decode(text)) == [switch]
 }
 
 test "other columns are ignored even if two have one heading" {
   text = "model,height_u,depth_mm,mount,weight,unit,power,unit\nShort Switch,1,300,rear,5,kg,90,W\n"
-  expect decode(text).devices == [switch]
+  expect devices_in(decode(text)) == [switch]
 }
 
 test "whatever other columns there are, and wherever, the devices are the same" (
@@ -32,7 +33,7 @@ test "whatever other columns there are, and wherever, the devices are the same" 
   var writer = csv.Writer.for_programs(',')
   writer.write_row(headings)
   writer.write_row(cells)
-  expect decode(writer.take_text()).devices == [switch]
+  expect devices_in(decode(writer.take_text())) == [switch]
 }
 
 test "a column that the editor reads can't be there twice" {
@@ -44,7 +45,7 @@ test "a column that the editor reads can't be there twice" {
 test "a spreadsheet's byte-order mark, line endings and blank lines are read" {
   ending = each("", "\r\n", "\r\n\r\n")
   text = "\u{feff}model,height_u,depth_mm,mount\r\n\r\n\"Short Switch\",1,300,rear{ending}"
-  expect decode(text).devices == [switch]
+  expect devices_in(decode(text)) == [switch]
 }
 
 test "a row that isn't CSV is refused, with its line" {

@@ -351,8 +351,7 @@ pub fn Editor.select_match(edit self, selected: Size) {
 
 pub fn Editor.selected_device(self) -> Device? {
   :searching(search) = @mode else return none
-  at = try search.matches.get(search.selected)
-  @catalog.devices.get(at) else panic("a match is a position in the catalog")
+  @catalog.device_at(try search.matches.get(search.selected))
 }
 
 // Takes the selected match in hand, at its lowest fit.

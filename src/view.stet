@@ -138,7 +138,7 @@ fn catalog_picker(edit editor: Editor, search: Search) {
   is_picked = ui.text_input("model", edit typed, placeholder: "Part of a model name")
   ui.separator()
   selected = ui.list("matches", search.matches.size, search.selected, takes_focus: false, row => {
-    device = editor.catalog.devices[search.matches[row]]
+    device = editor.catalog.device_at(search.matches[row])
     remark = if editor.lowest_fit(device) is none { ", no room" } else { "" }
     ui.label(on_one_line(device.model))
     ui.label(" {wording.dimensions(device)}{remark}", ui.theme().muted)

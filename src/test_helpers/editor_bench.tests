@@ -1,7 +1,7 @@
 // Runs the view with no terminal. A test that uses this provides a fake disk, for plan.json.
 import extra/term_ui as ui
 import extra/tui { Frame }
-import ../catalog { Catalog }
+import ../catalog { Catalog, devices_in }
 import ../catalog_csv
 import ../editor { Editor }
 import ../plan { Plan }
@@ -48,7 +48,7 @@ const sample_racks = [
 pub fn sample_bench(racks: [Rack] = sample_racks) -> Bench {
   var plan = Plan.new()
   for rack in racks { _ = plan.add_rack(rack) }
-  Bench.new(plan, (80, 24), catalog_csv.decode(sample_catalog).devices)
+  Bench.new(plan, (80, 24), devices_in(catalog_csv.decode(sample_catalog)))
 }
 
 pub fn saved_plan() -> Plan { plan_file.open("plan.json").1 }

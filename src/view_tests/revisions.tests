@@ -1,5 +1,6 @@
 // Placed devices whose size the catalog has since revised.
 import system { FakeDisk }
+import ../catalog { devices_in }
 import ../plan { Plan }
 import ../rack { Device }
 import ../test_helpers/editor_bench { Bench, sample_bench, saved_plan }
@@ -14,7 +15,7 @@ with Fs, Disk, FileInfo, FileControl = FakeDisk.new()
 fn revised_bench() -> Bench {
   var bench = sample_bench([rack_a])
   _ = bench.press("Edge Server 1U Short\r\r{label_key}e1\rLeaf Switch 25G\r{up}\r{save_key}")
-  revised = bench.editor.catalog.devices.map(device => {
+  revised = devices_in(bench.editor.catalog).map(device => {
     if device.model == "Edge Server 1U Short" { Device { ..device, depth: 650 } } else { device }
   })
 
