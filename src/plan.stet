@@ -5,7 +5,9 @@ must not panic
 import idmap { Groups, Id, IdMap }
 import unicode
 import ./label { Label, is_same_label }
-import ./rack { Device, Name, Placement, Rack, Side, Units, collision_is_physical, is_same_name }
+import ./rack {
+  Device, Name, Overhang, Placement, Rack, Side, Units, collision_is_physical, is_same_name,
+}
 
 pub type RackId = Id<Rack>
 pub type PlacedId = Id<Placement>
@@ -63,10 +65,10 @@ pub type Plan {
   }
 
 // Why a device can't go somewhere.
-pub type Obstacle = too_deep | above_top | device(PlacedId)
+pub type Obstacle = sticks_out(Overhang) | device(PlacedId)
 
 // Why a rack's devices wouldn't fit in it at another size.
-pub type Misfit = too_deep(Placement) | above_top(Placement) | collision(Placement, Placement)
+pub type Misfit = sticks_out(Placement, Overhang) | collision(Placement, Placement)
 
 pub data NameTaken {}
 pub data RackNotEmpty {}
@@ -139,8 +141,7 @@ fn Plan.misfit(self, home: RackId, rack: Rack) -> Misfit? {
     invariant every done in members[..at] { rack.encloses(@placed.at(done)) }
 
     placement = @placed.at(id)
-    if placement.device.depth > rack.depth { return :too_deep(placement) }
-    if not rack.encloses(placement) { return :above_top(placement) }
+    if rack.overhang(placement) is some(overhang) { return :sticks_out(placement, overhang) }
   }
 
   // A pair is blamed only if each would fit alone.
@@ -211,8 +212,9 @@ pub spec fn Plan.is_stopped_by(
   moving: PlacedId?,
 ) -> Bool {
   @racks.has(home) and match obstacle {
-    :too_deep => placement.device.depth > @racks.at(home).depth
-    :above_top => placement.bottom + placement.device.height - 1 > @racks.at(home).units
+    :sticks_out(:too_deep) => placement.device.depth > @racks.at(home).depth
+    :sticks_out(:above_top) =>
+      placement.bottom + placement.device.height - 1 > @racks.at(home).units
     :device(other) => other != moving
       and @homes.owner_of(other) == home
       and any unit: Int, offset: Int {
@@ -237,8 +239,7 @@ pub fn Plan.obstacle(
   claim if result is :device(_) { @racks.at(home).encloses(placement) }
 
   rack = @racks.at(home)
-  if placement.device.depth > rack.depth { return :too_deep }
-  if not rack.encloses(placement) { return :above_top }
+  if rack.overhang(placement) is some(overhang) { return :sticks_out(overhang) }
   for other in @homes.members_of(home) {
     if other != moving and rack.collides(placement, @placed.at(other)) {
       proof collision_is_physical(rack, placement, @placed.at(other))

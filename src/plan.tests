@@ -12,8 +12,8 @@ test "a placement that doesn't fit is refused, with the reason" {
   first = plan.place(home, at(2, server))
   expect plan.obstacle(home, at(3, switch)) == :device(first)
   expect plan.place(home, at(3, switch)) fails :device(_)
-  expect plan.place(home, at(6, server)) fails :above_top
-  expect plan.place(home, at(1, Device { ..panel, depth: 1001 })) fails :too_deep
+  expect plan.place(home, at(6, server)) fails :sticks_out(:above_top)
+  expect plan.place(home, at(1, Device { ..panel, depth: 1001 })) fails :sticks_out(:too_deep)
   expect plan.placed.values == [at(2, server)]
 }
 
@@ -81,7 +81,7 @@ test "a move to a shallower rack is judged by that rack's depth" {
   var (plan, home) = empty_rack()
   shallow = plan.add_rack(Rack { name: "Wall", units: 6, depth: 600 })
   id = plan.place(home, at(1, server))
-  expect plan.move(id, shallow, 1) fails :too_deep
+  expect plan.move(id, shallow, 1) fails :sticks_out(:too_deep)
   expect plan.homes.owner_of(id) == home
 }
 
@@ -141,10 +141,10 @@ test "a rack shrinks only as far as its highest and its deepest device" {
   _ = plan.place(home, at(1, panel))
   _ = plan.place(home, at(3, server))
   expect plan.correct_rack(home, Rack { name: "B7", units: 3, depth: 800 }) fails Misfit(
-    :above_top(Placement { bottom: 3, .. })
+    :sticks_out(Placement { bottom: 3, .. }, :above_top)
   )
   expect plan.correct_rack(home, Rack { name: "B7", units: 4, depth: 799 }) fails Misfit(
-    :too_deep(Placement { bottom: 3, .. })
+    :sticks_out(Placement { bottom: 3, .. }, :too_deep)
   )
   expect plan.racks.at(home) == small_rack
   expect plan.correct_rack(home, Rack { name: "B7", units: 4, depth: 800 }) succeeds

@@ -60,6 +60,16 @@ pub fn Rack.encloses(self, placement: Placement) -> Bool {
   placement.bottom - 1 <= @units - placement.device.height and placement.device.depth <= @depth
 }
 
+// How a device sticks out of a rack.
+pub type Overhang = too_deep | above_top
+
+// Returns none if the rack encloses the placement.
+pub fn Rack.overhang(self, placement: Placement) -> Overhang? {
+  if placement.device.depth > @depth { return :too_deep }
+  if not @encloses(placement) { return :above_top }
+  none
+}
+
 // Returns whether the two devices can be in the same unit of this rack.
 pub fn Rack.can_share_unit(self, a: Device, b: Device) -> Bool {
   claim result == (a.side != b.side and a.depth + b.depth <= @depth)

@@ -43,9 +43,10 @@ pub fn refusal_message(refusal: Refusal) -> Text {
     :name_taken => "Another rack has that name."
     :bad_units => "Units must be a whole number from 1 to 100."
     :bad_depth => "Depth must be a whole number of millimeters above 0."
-    :misfit(:too_deep(placement)) =>
+    :misfit(:sticks_out(placement, :too_deep)) =>
       "{name_and_span(placement)} needs a depth of {placement.device.depth} mm."
-    :misfit(:above_top(placement)) => "{name_and_span(placement)} would reach above the top unit."
+    :misfit(:sticks_out(placement, :above_top)) =>
+      "{name_and_span(placement)} would reach above the top unit."
     :misfit(:collision(a, b)) => "{name_and_span(a)} and {name_and_span(b)} need {a.device.depth + b.device.depth} mm together."
     :bad_count => "How many must be a whole number from 1 to 100."
     :no_number => "A series needs a label that ends in a number."
