@@ -5,7 +5,6 @@ import file_changes { Snapshot }
 import ./catalog { Catalog }
 import ./differences { Differences, find_differences, has_differences }
 import ./form { Field, Form, Refusal }
-import ./label { Label }
 import ./label_form { label_form, read_label, read_series, series_form }
 import ./label_search { find_labeled }
 import ./plan { Misfit, NameTaken, Obstacle, PlacedId, Plan, RackId, RackNotEmpty }
@@ -34,23 +33,33 @@ pub data LabelSearch { typed: Text, matches: List<PlacedId>, selected: Size = 0 
 // replaces.
 pub data Conflict { theirs: Snapshot, has_changed_again: Bool }
 
-// The device that follows the cursor. The cursor's unit is the device's lowest.
-pub data Held {
-  device: Device,
-  label: Label? = none,
-  // A device that's being moved stays in the plan until it's put down, so it can't be lost.
-  moving: PlacedId? = none,
+// The device that follows the cursor. The cursor's unit is the device's lowest. One that's being
+// moved stays in the plan until it's put down, so it can't be lost.
+pub type Held = from_catalog(Device) | moving(PlacedId)
+
+pub fn Held.device(self, plan: Plan) -> Device {
+  require if self is :moving(id) { plan.placed.has(id) }
+
+  match self {
+    :from_catalog(device) => device
+    :moving(id) => plan.placed.at(id).device
+  }
 }
 
-pub fn Held.at(self, bottom: Units) -> Placement {
-  Placement { device: @device, bottom, label: @label }
+pub fn Held.at(self, plan: Plan, bottom: Units) -> Placement {
+  require if self is :moving(id) { plan.placed.has(id) }
+
+  match self {
+    :from_catalog(device) => Placement { device, bottom }
+    :moving(id) => Placement { ..plan.placed.at(id), bottom }
+  }
 }
 
 // A device stays in hand while the form for a series of it is up.
 pub fn Mode.held(self) -> Held? {
   match self {
     :placing(held) => held
-    :filling_in(:series(device), _) => Held { device }
+    :filling_in(:series(device), _) => :from_catalog(device)
     else => none
   }
 }
@@ -84,19 +93,13 @@ pub type Editor {
       and @mode is not :searching(_) | :placing(_) | :filling_in(:series(_) | :correction, _)
   }
 
+  // A device that's being moved is still in the plan.
+  claim if @mode is :placing(:moving(id)) { @plan.placed.has(id) }
+
   // The cursor is on a held device's side, and keeps its top in the rack unless it's too tall.
   claim if @mode.held() is some(held) and @shown is some(home) {
-    @side == held.device.side
-      and (@unit == 1 or @unit + held.device.height - 1 <= @plan.racks.at(home).units)
-  }
-
-  // A device that's being moved is still in the plan, and is the one that's shown in hand. One from
-  // the catalog has no label.
-  claim if @mode is :placing(held) {
-    match held.moving {
-      some(id) => @plan.placed.get(id) is some(placement) and placement == held.at(placement.bottom)
-      none => held.label is none
-    }
+    device = held.device(@plan)
+    @side == device.side and (@unit == 1 or @unit + device.height - 1 <= @plan.racks.at(home).units)
   }
 
   claim if @mode is :filling_in(:label(id), _) { @plan.placed.has(id) }
@@ -109,7 +112,7 @@ pub type Editor {
 
 // True if the device fits in the rack that's shown, with its bottom in this unit.
 pub spec fn Editor.fits_at(self, device: Device, bottom: Units) -> Bool {
-  moving = if @mode is :placing(held) { held.moving } else { none }
+  moving = if @mode is :placing(:moving(id)) { id } else { none }
   @shown is some(home) and @plan.fits(home, Placement { device, bottom }, moving)
 }
 
@@ -125,7 +128,8 @@ pub spec fn Editor.is_lowest_fit(self, device: Device, bottom: Units) -> Bool {
 
 // True if the cursor is at the held device's lowest fit, or if that device fits nowhere.
 pub spec fn Editor.is_snapped(self) -> Bool {
-  @mode is :placing(held) and (@is_lowest_fit(held.device, @unit) or not @has_room_for(held.device))
+  @mode is :placing(held)
+    and (@is_lowest_fit(held.device(@plan), @unit) or not @has_room_for(held.device(@plan)))
 }
 
 // True if the device is in the rack that's shown, on the cursor's side of the cursor's unit.
@@ -165,25 +169,29 @@ pub fn Editor.revision(self) -> Device? {
   @catalog.revision_of(@plan.placed.at(try @under_cursor()).device)
 }
 
+fn Editor.held_device(self) -> Device? { (try @mode.held()).device(@plan) }
+
 // Moves the cursor up by this many units, or down if that's negative. It stops at the rack's ends.
 pub fn Editor.step(edit self, units: Int) {
   claim identical(self, Editor { ..old self, unit: @unit })
-  claim @unit == min(max(old @unit + units, 1), highest_unit(@rack(), @mode))
+  claim @unit == min(max(old @unit + units, 1), highest_unit(@rack(), @held_device()))
 
   // An override can reach every position where the held device fits.
   claim every bottom: Units {
-    if @mode is :placing(held) and @fits_at(held.device, bottom) and bottom == old @unit + units {
+    if @mode is :placing(held)
+        and @fits_at(held.device(@plan), bottom)
+        and bottom == old @unit + units {
       @unit == bottom
     }
   }
 
-  @unit += units.clamp(1 - @unit, highest_unit(@rack(), @mode) - @unit)
+  @unit += units.clamp(1 - @unit, highest_unit(@rack(), @held_device()) - @unit)
 }
 
 // The cursor goes only as high as keeps a held device's top in the rack.
-fn highest_unit(rack: Rack, mode: Mode) -> Units {
-  held = mode.held() else return rack.units
-  max(rack.units - held.device.height + 1, 1)
+fn highest_unit(rack: Rack, held: Device?) -> Units {
+  device = held else return rack.units
+  max(rack.units - device.height + 1, 1)
 }
 
 pub fn Editor.face(edit self, side: Side) {
@@ -202,8 +210,8 @@ pub fn Editor.switch_rack(edit self, places: i32) {
   home = @plan.order[(@position() + places).floor_mod(@plan.order.size)]
   if home == @shown { return }
 
+  @unit = min(@unit, highest_unit(@plan.racks.at(home), @held_device()))
   @shown = home
-  @unit = min(@unit, highest_unit(@plan.racks.at(home), @mode))
   @snap()
 }
 
@@ -332,7 +340,7 @@ pub fn Editor.go_back(edit self) {
   claim identical(self, Editor { ..old self, mode: @mode })
 
   if @mode is :filling_in(:series(device), _) {
-    @mode = :placing(Held { device })
+    @mode = :placing(:from_catalog(device))
   } else {
     @cancel()
   }
@@ -358,15 +366,14 @@ pub fn Editor.selected_device(self) -> Device? {
 pub fn Editor.pick(edit self) {
   claim identical(@plan, old @plan) and @shown == old @shown
   claim match (old self).selected_device() {
-    some(device) => @mode == :placing(Held { device }) and @is_snapped()
+    some(device) => @mode == :placing(:from_catalog(device)) and @is_snapped()
     none => identical(self, old self)
   }
 
   device = @selected_device() else return
-  mode: Mode = :placing(Held { device })
-  @unit = min(@unit, highest_unit(@rack(), mode))
+  @unit = min(@unit, highest_unit(@rack(), device))
   @side = device.side
-  @mode = mode
+  @mode = :placing(:from_catalog(device))
   @snap()
 }
 
@@ -375,14 +382,13 @@ pub fn Editor.pick_up(edit self) {
   claim identical(@plan, old @plan) and @shown == old @shown
   claim match (old self).under_cursor() {
     some(id) =>
-      @mode is :placing(held) and held.moving == id and held.at(@unit) == @plan.placed.at(id)
+      @mode == :placing(:moving(id)) and Held.moving(id).at(@plan, @unit) == @plan.placed.at(id)
     none => identical(self, old self)
   }
 
   id = @under_cursor() else return
-  placement = @plan.placed.at(id)
-  @unit = placement.bottom
-  @mode = :placing(Held { device: placement.device, label: placement.label, moving: id })
+  @unit = @plan.placed.at(id).bottom
+  @mode = :placing(:moving(id))
 }
 
 pub fn Editor.remove(edit self) {
@@ -457,7 +463,7 @@ pub fn Editor.go_to_found(edit self) {
 pub fn Editor.dismiss_notice(edit self) { @notice = none }
 
 pub fn Editor.moving(self) -> PlacedId? {
-  if @mode is :placing(held) { held.moving } else { none }
+  if @mode is :placing(:moving(id)) { id } else { none }
 }
 
 pub fn Editor.lowest_fit(self, device: Device) -> Units? {
@@ -472,20 +478,20 @@ pub fn Editor.lowest_fit(self, device: Device) -> Units? {
 // Moves the cursor to the held device's lowest fit. If it has none, the cursor stays where it is.
 pub fn Editor.snap(edit self) {
   claim identical(self, Editor { ..old self, unit: @unit })
-  claim if @mode is :placing(held) and @has_room_for(held.device) {
-    @is_lowest_fit(held.device, @unit)
+  claim if @mode is :placing(held) and @has_room_for(held.device(@plan)) {
+    @is_lowest_fit(held.device(@plan), @unit)
   } else {
     @unit == old @unit
   }
 
   :placing(held) = @mode else return
-  if @lowest_fit(held.device) is some(bottom) { @unit = bottom }
+  if @lowest_fit(held.device(@plan)) is some(bottom) { @unit = bottom }
 }
 
 // Returns where the held device is, or where the selected match would snap to.
 pub fn Editor.preview(self) -> Placement? {
   claim if @mode.held() is some(held) {
-    result == held.at(@unit)
+    result == held.at(@plan, @unit)
   } else if @selected_device() is some(device) and @has_room_for(device) {
     result is some(placement)
       and placement.device == device
@@ -494,7 +500,7 @@ pub fn Editor.preview(self) -> Placement? {
     result is none
   }
 
-  if @mode.held() is some(held) { return held.at(@unit) }
+  if @mode.held() is some(held) { return held.at(@plan, @unit) }
   device = try @selected_device()
   Placement { device, bottom: try @lowest_fit(device) }
 }
@@ -506,22 +512,23 @@ pub fn Editor.obstacle(self) -> Obstacle? { @plan.obstacle(@home(), try @preview
 // already says why.
 pub fn Editor.put_down(edit self) {
   claim @shown == old @shown and @unit == old @unit and @side == old @side
-  claim if old @mode is :placing(held) and (old self).fits_at(held.device, @unit) {
+  claim if old @mode is :placing(held) and (old self).fits_at(held.device(old @plan), @unit) {
     @mode is :browsing
       and @under_cursor() is some(id)
-      and @plan.placed.at(id) == held.at(@unit)
+      and @plan.placed.at(id) == held.at(old @plan, @unit)
       and @plan.differs_only_in(old @plan, id)
       // A move is of the same device, so it's neither lost nor copied.
-      and if held.moving is none { not (old @plan).placed.has(id) } else { id == held.moving }
+      and if held is :moving(moved) { id == moved } else { not (old @plan).placed.has(id) }
   } else {
     identical(self, old self)
   }
 
   :placing(held) = @mode else return
-  if held.moving is some(id) {
-    @plan.move(id, @home(), @unit) catch _ { return }
-  } else {
-    _ = @plan.place(@home(), held.at(@unit)) catch _ { return }
+  match held {
+    :from_catalog(device) => _ = @plan.place(@home(), Placement { device, bottom: @unit }) catch _ {
+      return
+    }
+    :moving(id) => @plan.move(id, @home(), @unit) catch _ { return }
   }
 
   @has_unsaved_changes = true
@@ -530,14 +537,14 @@ pub fn Editor.put_down(edit self) {
 
 // True if the device in hand is from the catalog, and fits where it is.
 pub fn Editor.can_start_series(self) -> Bool {
-  claim result == (@mode is :placing(held) and held.moving is none and @fits_at(held.device, @unit))
+  claim result == (@mode is :placing(:from_catalog(device)) and @fits_at(device, @unit))
 
-  @mode is :placing(held) and held.moving is none and @obstacle() is none
+  @mode is :placing(:from_catalog(_)) and @obstacle() is none
 }
 
 pub fn Editor.open_series_form(edit self) {
-  if @mode is :placing(held) and @can_start_series() {
-    @mode = :filling_in(:series(held.device), series_form())
+  if @mode is :placing(:from_catalog(device)) and @can_start_series() {
+    @mode = :filling_in(:series(device), series_form())
   }
 }
 

@@ -100,16 +100,16 @@ pub fn placing_status(editor: Editor, held: Held) -> Text {
   require editor.mode.held() == held
 
   // It says that the device fits exactly when Enter would put it down.
-  claim if editor.fits_at(held.device, editor.unit) {
-    result.starts_with("{name_of(held.at(editor.unit))} fits at ")
-  } else if editor.has_room_for(held.device) {
+  claim if editor.fits_at(held.device(editor.plan), editor.unit) {
+    result.starts_with("{name_of(held.at(editor.plan, editor.unit))} fits at ")
+  } else if editor.has_room_for(held.device(editor.plan)) {
     result.starts_with("Can't go at ")
   } else {
     result.starts_with("No room in ")
   }
 
-  device = held.device
-  placement = held.at(editor.unit)
+  placement = held.at(editor.plan, editor.unit)
+  device = placement.device
   name = name_of(placement)
   lowest = editor.lowest_fit(device) else return no_room(editor.rack(), device, name)
   if editor.obstacle() is :device(id) {
