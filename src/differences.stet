@@ -12,7 +12,7 @@ pub spec fn has_differences(plan: Plan, catalog: Catalog) -> Bool {
   }
 }
 
-// The first is by the racks' order, and then from the bottom up, front before rear.
+// The first is by the racks' order, and then by the order in its rack.
 pub fn find_differences(plan: Plan, catalog: Catalog) -> Differences? {
   claim (result is not none) == has_differences(plan, catalog)
   claim if result is some(found) {
@@ -23,7 +23,7 @@ pub fn find_differences(plan: Plan, catalog: Catalog) -> Differences? {
   for home in plan.order {
     first = plan.homes.members_of(home)
         .filter(id => catalog.revision_of(plan.placed.at(id).device) is not none)
-        .min_by(id => (plan.placed.at(id).bottom, Int(plan.placed.at(id).device.side)))
+        .min_by(id => plan.placed.at(id).order_in_rack())
       else continue
     count = plan.placed.values.count(placement => catalog.revision_of(placement.device) is not none)
     return Differences { count, first: plan.placed.at(first), rack: plan.racks.at(home).name }

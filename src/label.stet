@@ -1,7 +1,7 @@
 // The name that an installer knows a placed device by, such as web07.
 must not panic
 
-const max_label_size = 40
+pub const max_label_size = 40
 
 fn is_label(text: Str) -> Bool {
   1 <= text.size <= max_label_size

@@ -4,7 +4,7 @@ import ./form { Field, Form, Refusal }
 import ./label { Label, count_up, ends_in_number }
 import ./plan { Plan }
 
-const max_count = 100
+pub const max_series_count = 100
 
 pub fn label_form(label: Label?) -> Form {
   Form { fields: [Field { name: :label, text: label else "" }] }
@@ -31,7 +31,7 @@ pub fn read_series(form: Form, plan: Plan) -> List<Label?> {
   }
 
   count = form.text_in(:count).trim().to_int() else fail Refusal.bad_count
-  if not 1 <= count <= max_count { fail Refusal.bad_count }
+  if not 1 <= count <= max_series_count { fail Refusal.bad_count }
   var text: Text = unicode.trim(form.text_in(:first_label))
   if text.is_empty() { return List.filled(count, none) }
   if count > 1 and not ends_in_number(text) { fail Refusal.no_number }

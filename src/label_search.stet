@@ -8,7 +8,7 @@ fn has_in_label(placement: Placement, lowercase: Str) -> Bool {
 }
 
 // Returns the devices whose labels contain the text. A whole label comes first, and the rest go by
-// rack and then from the bottom up.
+// rack and then by their order in it.
 pub fn find_labeled(plan: Plan, typed: Str) -> List<PlacedId> {
   claim every id: PlacedId {
     result.has(id)
@@ -38,7 +38,7 @@ pub fn find_labeled(plan: Plan, typed: Str) -> List<PlacedId> {
 
     var ids = plan.homes.members_of(home)
       .filter(id => id != whole and has_in_label(plan.placed.at(id), lowercase))
-    ids.sort_by(id => (plan.placed.at(id).bottom, Int(plan.placed.at(id).device.side)))
+    ids.sort_by(id => plan.placed.at(id).order_in_rack())
     found.append(ids)
   }
 

@@ -3,7 +3,7 @@
 part plan_json_rules
 
 import json { Json }
-import ./label { Label }
+import ./label { Label, max_label_size }
 import ./plan { LabelTaken, NameTaken, Obstacle, PlacedId, Plan, RackId }
 import ./rack {
   Device, Millimeters, Name, Placement, Rack, RackHeight, Side, Units, max_rack_units,
@@ -61,7 +61,7 @@ Inconsistency is Shown {
       :repeated_name(rack) => "two racks are named {rack}"
       :too_tall(rack, units) => "rack {rack} has {units} units, and the limit is {max_rack_units}"
       :no_room(rack, model, bottom) => "{model} doesn't fit at U{bottom} of rack {rack}"
-      :bad_label(rack, label) => "the label {label} in rack {rack} isn't 1 to 40 letters, digits, dots, dashes and underscores"
+      :bad_label(rack, label) => "the label {label} in rack {rack} isn't 1 to {max_label_size} letters, digits, dots, dashes and underscores"
       :repeated_label(rack, label, first_rack) =>
         "the label {label} in rack {rack} is already used in rack {first_rack}"
       :stale_elevation(rack) => "the elevation of rack {rack} doesn't match its devices"

@@ -51,6 +51,9 @@ pub fn Placement.top(self) -> Units {
   @bottom - 1 + @device.height
 }
 
+// A key that sorts a rack's devices from the bottom up, front before rear.
+pub fn Placement.order_in_rack(self) -> (Units, Int) { (@bottom, Int(@device.side)) }
+
 // Returns whether the placement is within the rack's units and its depth.
 pub fn Rack.encloses(self, placement: Placement) -> Bool {
   claim result

@@ -1,8 +1,10 @@
 // The sentences that tell the technician what's under the cursor, and what has just happened.
 import ./editor { Editor, Held, Notice }
 import ./form { Refusal }
+import ./label { max_label_size }
+import ./label_form { max_series_count }
 import ./plan { PlacedId, Plan }
-import ./rack { Device, Placement, Rack, Side }
+import ./rack { Device, Placement, Rack, Side, max_rack_units }
 
 pub fn name_of(placement: Placement) -> Text {
   label = placement.label else return placement.device.model
@@ -41,16 +43,17 @@ pub fn refusal_message(refusal: Refusal) -> Text {
   match refusal {
     :no_name => "Give the rack a name."
     :name_taken => "Another rack has that name."
-    :bad_units => "Units must be a whole number from 1 to 100."
+    :bad_units => "Units must be a whole number from 1 to {max_rack_units}."
     :bad_depth => "Depth must be a whole number of millimeters above 0."
     :misfit(:sticks_out(placement, :too_deep)) =>
       "{name_and_span(placement)} needs a depth of {placement.device.depth} mm."
     :misfit(:sticks_out(placement, :above_top)) =>
       "{name_and_span(placement)} would reach above the top unit."
     :misfit(:collision(a, b)) => "{name_and_span(a)} and {name_and_span(b)} need {a.device.depth + b.device.depth} mm together."
-    :bad_count => "How many must be a whole number from 1 to 100."
+    :bad_count => "How many must be a whole number from 1 to {max_series_count}."
     :no_number => "A series needs a label that ends in a number."
-    :bad_label => "A label has up to 40 letters, digits, dots, dashes and underscores."
+    :bad_label =>
+      "A label has up to {max_label_size} letters, digits, dots, dashes and underscores."
     :label_taken(taken) => {
       label = taken.holder.label else panic("a label's holder has it")
       "{label} is already at {span(taken.holder)} of {taken.rack}."
