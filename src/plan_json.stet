@@ -125,7 +125,7 @@ fn elevation(plan: Plan, home: RackId) -> List<Row> {
 }
 
 fn saved_devices(plan: Plan, home: RackId) -> List<SavedDevice> {
-  claim lists_devices_of(result, plan, home)
+  claim has_devices_of(result, plan, home)
 
   var devices = plan.homes.members_of(home).map(id => {
     Placement { device, bottom, label } = plan.placed.at(id)

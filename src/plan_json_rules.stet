@@ -16,7 +16,7 @@ spec fn SavedRack.describes(self, plan: Plan, home: RackId) -> Bool {
     and @name == rack.name
     and @units == rack.units
     and @depth_mm == rack.depth
-    and lists_devices_of(@devices, plan, home)
+    and has_devices_of(@devices, plan, home)
     and @elevation is some(rows)
     and is_elevation_of(rows, plan, home)
 }
@@ -30,15 +30,19 @@ spec fn SavedDevice.describes(self, placement: Placement) -> Bool {
     and @label == placement.label
 }
 
-// True if there's an entry for each of the rack's devices, and no more.
-spec fn lists_devices_of(entries: [SavedDevice], plan: Plan, home: RackId) -> Bool {
-  ids = plan.homes.members_of(home)
-  entries.size == ids.size
-    and (every id in ids {
-      any entry in entries { entry.describes(plan.placed.at(id)) }
+// True if each entry is a device in the rack, and each device in the rack has an entry. Without the
+// count, two entries that are alike could pass for one device.
+spec fn has_devices_of(entries: [SavedDevice], plan: Plan, home: RackId) -> Bool {
+  plan.homes.members_of(home).size == entries.size
+    and (every entry in entries {
+      any id: PlacedId {
+        plan.homes.owner_of(id) == home and entry.describes(plan.placed.at(id))
+      }
     })
-    and every entry in entries {
-      any id in ids { entry.describes(plan.placed.at(id)) }
+    and every id: PlacedId {
+      if plan.homes.owner_of(id) == home {
+        any entry in entries { entry.describes(plan.placed.at(id)) }
+      }
     }
 }
 
@@ -60,22 +64,6 @@ spec fn SavedRack.is_opened_as(self, plan: Plan, home: RackId) -> Bool {
     and @units == rack.units
     and @depth_mm == rack.depth
     and has_devices_of(@devices, plan, home)
-}
-
-// True if each entry is a device in the rack, and each device in the rack has an entry. Without the
-// count, two entries that are alike could pass for one device.
-spec fn has_devices_of(entries: [SavedDevice], plan: Plan, home: RackId) -> Bool {
-  plan.homes.members_of(home).size == entries.size
-    and (every entry in entries {
-      any id: PlacedId {
-        plan.homes.owner_of(id) == home and entry.describes(plan.placed.at(id))
-      }
-    })
-    and every id: PlacedId {
-      if plan.homes.owner_of(id) == home {
-        any entry in entries { entry.describes(plan.placed.at(id)) }
-      }
-    }
 }
 
 // True if the racks that were there before, and their devices, are as they were.
