@@ -1,7 +1,8 @@
 // The devices that can be placed, and the search for them by name.
 import unicode
 import extra/fuzzy
-import ./rack { Device, is_same_name, on_one_line }
+import ./one_line { on_one_line }
+import ./rack { Device, is_same_name }
 
 // A device, and its name's words as the search compares them.
 type Entry { device: Device, words: List<Text> }

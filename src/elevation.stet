@@ -3,7 +3,8 @@
 import unicode
 import extra/tui { Color, Frame, Style }
 import ./editor { Editor }
-import ./rack { Millimeters, Placement, Rack, Side, Units, on_one_line }
+import ./one_line { on_one_line }
+import ./rack { Millimeters, Placement, Rack, Side, Units }
 import ./wording
 
 const muted = Style { dim: true }

@@ -2,7 +2,7 @@
 import extra/term_ui as ui
 import extra/tui { Run, Style }
 import ./editor { Editor }
-import ./rack { on_one_line }
+import ./one_line { on_one_line }
 import ./wording
 
 const notice_style = Style { color: :yellow, bold: true }

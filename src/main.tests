@@ -240,7 +240,7 @@ test "a correction and a move are canceled by an Esc that comes together with th
     and server.bottom == 1
 }
 
-test "a device that the catalog has since corrected is pointed out, and keeps its size" {
+test "a device that the catalog has since revised is pointed out, and keeps its size" {
   start_with_empty_rack()
   _ = screen_after(["Edge Server 1U Short\r\r", "Leaf Switch 25G\r\r", save_key])
   saved = copy Fs.files["plan.json"]

@@ -194,7 +194,7 @@ pub fn Model.press(edit self, key: Key) -> Bool {
 }
 
 // Returns what the catalog says of this model, if that's another size. The drawn names are ASCII.
-fn Model.correction_of(self, device: Device) -> Device? {
+fn Model.revision_of(self, device: Device) -> Device? {
   for listed in @catalog {
     if listed.model.trim().upper_ascii() == device.model.trim().upper_ascii()
         and listed != Device { ..device, model: listed.model } {
@@ -214,7 +214,7 @@ fn Model.reopen(edit self, take catalog: List<Device>) {
         for placement in placements {
           if placement.bottom == unit
               and placement.device.side == side
-              and @correction_of(placement.device) is not none {
+              and @revision_of(placement.device) is not none {
             places.push("{named(placement)} at {span(placement)} of {rack.name}")
           }
         }
@@ -412,7 +412,7 @@ fn Model.cursor_status(self) -> Text {
     - @mounted().filter(other => is_in(other, @unit)).sum(other => Int(other.device.depth))
   placement = @under_cursor() else return "U{@unit} {@side.name}: empty, with {free} mm free."
   Device { model: _, height, depth, side } = placement.device
-  warning = match @correction_of(placement.device) {
+  warning = match @revision_of(placement.device) {
     some(now) => " The catalog now says {now.height}U, {now.depth} mm, {now.side.name}."
     none => ""
   }

@@ -19,16 +19,6 @@ pub type Name = Text where not it.is_blank(), "can't be blank"
 // True if the names differ only in case, in the spaces around them, or in how an accent is typed.
 pub spec fn is_same_name(a: Str, b: Str) -> Bool { unicode.name_key(a) == unicode.name_key(b) }
 
-// A name from a file may have tabs or line breaks, which would push other text out of its place.
-pub fn on_one_line(text: Str) -> Text {
-  var line = ""
-  for char in text.chars {
-    line.push_char(if char.is_space() { ' ' } else { char })
-  }
-
-  line
-}
-
 // The rails that a device mounts on.
 pub type Side = front | rear
 

@@ -1,7 +1,8 @@
 // The forms that describe a new rack, or correct one.
 import unicode
 import ./form { Field, Form, Refusal }
-import ./rack { Millimeters, Name, Rack, RackHeight, on_one_line }
+import ./one_line { on_one_line }
+import ./rack { Millimeters, Name, Rack, RackHeight }
 
 fn offering(name: Str, units: RackHeight, depth: Millimeters) -> Form {
   Form {

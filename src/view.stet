@@ -5,9 +5,9 @@ import ./editor { Conflict, Editor, LabelSearch, Purpose, Search }
 import ./elevation
 import ./footer
 import ./form { Form }
+import ./one_line { on_one_line }
 import ./plan_file { PlanFile }
 import ./quick_escape { text_after_escape }
-import ./rack { on_one_line }
 import ./saving
 import ./text_field
 import ./wording
@@ -103,7 +103,7 @@ fn browsing(edit editor: Editor) {
   if editor.shown is none { return }
 
   unit_keys(edit editor)
-  rack_keys(edit editor)
+  switch_rack_keys(edit editor)
   if ui.is_pressed(:left) { editor.face(:front) }
   if ui.is_pressed(:right) { editor.face(:rear) }
   if ui.is_pressed(:enter) { editor.pick_up() }
@@ -129,7 +129,7 @@ fn searching(edit editor: Editor, search: Search) {
   })
 
   footer.show(editor, "↑↓ choose  Enter pick  Tab next rack  Esc cancel")
-  rack_keys(edit editor)
+  switch_rack_keys(edit editor)
   escape_key(edit editor)
 }
 
@@ -158,7 +158,7 @@ fn in_hand(editor: Editor) {
 fn placing(edit editor: Editor) {
   in_hand(editor)
   unit_keys(edit editor)
-  rack_keys(edit editor)
+  switch_rack_keys(edit editor)
   character_keys(edit editor)
   if ui.is_pressed(:enter) { editor.put_down() }
   if ui.is_pressed(:char('t'), mods: :ctrl) { editor.open_series_form() }
@@ -286,7 +286,7 @@ fn unit_keys(edit editor: Editor) {
   if ui.is_pressed(:end) { editor.step(-editor.rack().units) }
 }
 
-fn rack_keys(edit editor: Editor) {
+fn switch_rack_keys(edit editor: Editor) {
   if ui.is_pressed(:tab) { editor.switch_rack(1) }
   if ui.is_pressed(:tab, mods: :shift) { editor.switch_rack(-1) }
 }

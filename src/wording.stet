@@ -1,4 +1,5 @@
-// The sentences that tell the technician what's under the cursor, and what has just happened.
+// The words that tell the technician what's under the cursor or in hand, what has just happened,
+// and why a form was refused.
 import ./editor { Editor, Held, Notice }
 import ./form { Refusal }
 import ./label { max_label_size }

@@ -1,6 +1,6 @@
 #!/usr/bin/env python3
 """Edits a whole data hall with the built program: 1,000 full racks of the greatest height, with the
-longest labels on their fronts, and a catalog of 50,000 models that has since corrected those fronts."""
+longest labels on their fronts, and a catalog of 50,000 models that has since revised those fronts."""
 import fcntl, json, os, pty, select, struct, subprocess, termios, time
 
 

@@ -89,8 +89,8 @@ test "two racks are labeled, filled with series, searched, saved and opened agai
   expect reopened.size == 6 and reopened.sorted() == labeled(bench.editor.plan).sorted()
 }
 
-// Searches for the model, and places nothing.
-fn search_status(edit bench: Bench, model: Str) -> Text {
+// Returns the status of a search for the model, which is then canceled.
+fn try_search(edit bench: Bench, model: Str) -> Text {
   status = status_of(bench.press(model))
   _ = bench.press(escape)
   status
@@ -105,13 +105,13 @@ fn rename_and_enlarge(edit bench: Bench) {
   expect listed(bench.press(find_key)) == ["gpu1 at U1-U4 of B7"]
   _ = bench.press(escape)
 
-  expect search_status(edit bench, "Storage Array 60-bay").starts_with("No room in B7")
-  expect search_status(edit bench, "Leaf Switch 25G") == "Leaf Switch 25G would snap to U5."
+  expect try_search(edit bench, "Storage Array 60-bay").starts_with("No room in B7")
+  expect try_search(edit bench, "Leaf Switch 25G") == "Leaf Switch 25G would snap to U5."
   expect status_of(bench.press("{edit_rack}\t12\t1400\r"))
     == "U1-U4: [gpu1] GPU Server 4U (4U, 900 mm, front). U1 has 500 mm free."
-  expect search_status(edit bench, "Storage Array 60-bay")
+  expect try_search(edit bench, "Storage Array 60-bay")
     == "Storage Array 60-bay would snap to U5-U8."
-  expect search_status(edit bench, "Leaf Switch 25G") == "Leaf Switch 25G would snap to U1."
+  expect try_search(edit bench, "Leaf Switch 25G") == "Leaf Switch 25G would snap to U1."
 }
 
 test "a rack is renamed, enlarged, saved and opened again, and another is made smaller" {
