@@ -524,11 +524,10 @@ pub fn Editor.put_down(edit self) {
   }
 
   :placing(held) = @mode else return
+  (home, bottom) = (@home(), @unit)
   match held {
-    :from_catalog(device) => _ = @plan.place(@home(), Placement { device, bottom: @unit }) catch _ {
-      return
-    }
-    :moving(id) => @plan.move(id, @home(), @unit) catch _ { return }
+    :from_catalog(device) => _ = @plan.place(home, Placement { device, bottom }) catch _ { return }
+    :moving(id) => @plan.move(id, home, bottom) catch _ { return }
   }
 
   @has_unsaved_changes = true

@@ -24,11 +24,10 @@ pub fn show(edit field: Field) -> Bool {
 
 // Clears an offered value for text that's about to reach its input, or keeps it to be edited.
 fn settle_offer(edit field: Field, event: Event) {
+  cleared = Field { name: field.name }
   match event {
-    :key(:char(_), :plain) => field = Field { name: field.name }
-    :paste(text) if not text.trim_chars(line_breaks).is_empty() => field = Field {
-      name: field.name,
-    }
+    :key(:char(_), :plain) => field = cleared
+    :paste(text) if not text.trim_chars(line_breaks).is_empty() => field = cleared
     :key(:backspace | :delete | :left | :right | :home | :end, _) => field.is_offered = false
 
     // The input also takes readline's keys for moving and deleting.

@@ -247,8 +247,8 @@ fn confirming_quit(edit editor: Editor, edit file: PlanFile) {
   }))
 }
 
-// Every screen and dialog takes Esc here. `ui.is_pressed` would miss one that's joined to the text
-// after it, and `ui.intercept_keys` isn't given most such events, so the notice is still up too.
+// Every screen and dialog takes Esc here, since `ui.is_pressed` misses one that's joined to the
+// text after it. `ui.intercept_keys` misses most of those too, so this also ends any notice.
 fn escape_key(edit editor: Editor) {
   ui.on_event(event => {
     text = text_after_escape(event) else return false
