@@ -13,8 +13,8 @@ None.
 4. The cursor snaps to the lowest position where the device fits. If there's none, the editor says so.
 5. Removing a device frees exactly the units and depth that it held.
 6. What's refused or canceled changes nothing, however fast the technician types. So a series or a
-   correction is done whole or not at all. The only exception is an Esc that can't be told from the
-   start of a special key, and README.md says when that is.
+   correction is done whole or not at all. The only exception is an Esc that can't be told from part
+   of a terminal's own message, and README.md says when that is.
 7. An action changes only what it's about. A move never loses or copies a device or its label, a
    series changes no other device, and a correction changes no device and no other rack.
 8. The saved file is never half written. It shows what's on the front and the rear of each unit, and
@@ -84,5 +84,3 @@ None.
   through a link. A plan opens even if it's read-only.
 - A file has changed if its bytes differ, or if it has been removed. If a replacement of someone else's
   changes fails, the next save asks again.
-- Changes are saved only when the technician asks. With unsaved changes, Ctrl-Q and Ctrl-C ask first.
-  A signal discards them.
