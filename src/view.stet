@@ -111,13 +111,16 @@ fn browsing(edit editor: Editor) {
   if ui.is_pressed(:char('t'), mods: :ctrl) { editor.open_label_form() }
   if ui.is_pressed(:char('e'), mods: :ctrl) { editor.open_correction_form() }
   if ui.is_pressed(:char('x'), mods: :ctrl) { editor.remove_rack() }
-  if ui.is_pressed(:char(' ')) { editor.search("") }
-  character_keys(edit editor)
 
-  // A paste lists the same matches as it would if the search were open.
+  // Space searches for nothing, which lists the whole catalog. A paste lists the same matches as it
+  // would if the search were open.
   ui.on_event(event => {
-    :paste(text) = event else return false
-    editor.search(text_field.as_pasted(text))
+    match event {
+      :key(:char(char), :plain) => type_text(edit editor, "{char}".trim())
+      :paste(text) => type_text(edit editor, text_field.as_pasted(text))
+      else => return false
+    }
+
     true
   })
 }
@@ -159,7 +162,7 @@ fn placing(edit editor: Editor) {
   in_hand(editor)
   unit_keys(edit editor)
   switch_rack_keys(edit editor)
-  character_keys(edit editor)
+  if ui.is_pressed(:char(' ')) { type_text(edit editor, " ") }
   if ui.is_pressed(:enter) { editor.put_down() }
   if ui.is_pressed(:char('t'), mods: :ctrl) { editor.open_series_form() }
   escape_key(edit editor)
@@ -255,14 +258,6 @@ fn escape_key(edit editor: Editor) {
     editor.dismiss_notice()
     editor.go_back()
     if not text.is_empty() { type_text(edit editor, text) }
-    true
-  })
-}
-
-fn character_keys(edit editor: Editor) {
-  ui.on_event(event => {
-    :key(:char(char), :plain) = event else return false
-    type_text(edit editor, "{char}")
     true
   })
 }
